@@ -1,0 +1,72 @@
+// One service's view of the hall: just the speakers that are on and the pews that are in use.
+// Settings are worked out from a Scene alone, so nothing that's left out of it can affect them.
+import ./acoustics { Celsius, Source, combined_level, source_of, voice_of }
+import ./desk { Desk, Setting }
+import ./echo { Arrival, EchoRule }
+import ./hall { Pew, Point, Pulpit, Speaker }
+import ./units { Level, decibel }
+
+// How loud the sermon should be at each seat.
+pub type Target = Int where 50 * decibel <= it <= 90 * decibel
+
+// How far a seat may be from the target before it's marked.
+pub const allowed_below: Level = 6 * decibel
+pub const allowed_above: Level = 8 * decibel
+
+pub data Scene {
+  pulpit: Pulpit,
+  speakers: List<Speaker>,
+  pews: List<Pew>,
+  air: Celsius = 20,
+  target: Target = 68 * decibel,
+  rule: EchoRule = EchoRule {},
+  desk: Desk = Desk {},
+}
+
+// What would reach one seat with the desk untouched. `speakers` is in the scene's order.
+pub data Listener { seat: Point, voice: Arrival, speakers: List<Arrival> }
+
+pub type Verdict = clear | echo | quiet | loud
+
+pub fn Scene.listener_at(self, seat: Point) -> Listener {
+  Listener {
+    seat,
+    voice: voice_of(@pulpit).arrival_at(seat, @air),
+    speakers: @speakers.map(speaker => source_of(speaker).arrival_at(seat, @air)),
+  }
+}
+
+pub fn Scene.listeners(self) -> List<Listener> {
+  @pews.flat_map(pew => List.filled_by(pew.seats, seat => @listener_at(pew.seat_point(seat))))
+}
+
+// The pulpit and then the speakers, which is the order of a listener's arrivals too.
+pub fn Scene.sources(self) -> List<Source> { [voice_of(@pulpit)] + @speakers.map(source_of) }
+
+// What reaches the seat once the desk is set. The preacher's own voice can't be delayed.
+pub fn Listener.arrivals(self, settings: [Setting]) -> List<Arrival> {
+  require settings.size == @speakers.size
+  claim result.size == settings.size + 1 and result[0] == @voice
+
+  var heard: List<Arrival> = [@voice]
+  for i, sound in @speakers {
+    heard.push(Arrival {
+      time: sound.time + settings[i].delay,
+      level: sound.level + settings[i].trim,
+    })
+  }
+
+  heard
+}
+
+pub fn Scene.verdict(self, arrivals: [Arrival]) -> Verdict {
+  require arrivals.size > 0
+  claim (result == :echo) == @rule.has_echo(arrivals)
+
+  if @rule.has_echo(arrivals) { :echo } else { @verdict_on_level(combined_level(arrivals)) }
+}
+
+pub fn Scene.verdict_on_level(self, level: Level) -> Verdict {
+  if level < @target - allowed_below { return :quiet }
+  if level > @target + allowed_above { :loud } else { :clear }
+}
