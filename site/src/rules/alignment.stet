@@ -1,0 +1,26 @@
+// The textbook setting for a speaker, which the search in tuning.stet starts from.
+import ./desk { Setting, lowest_trim }
+import ./scene { Listener, Scene }
+import ./units { Level, Microseconds, decibel, millisecond }
+
+// The ear places a voice where it hears it first. So a speaker is held back until just after the
+// preacher's own voice has gone by, and the sound still seems to come from the pulpit.
+pub const head_start: Microseconds = 10 * millisecond
+
+// A speaker serves the seats where it's within this of its loudest.
+const served_range: Level = 6 * decibel
+
+// The delay that lines the speaker up with the pulpit at the seats that it serves, and the trim
+// that brings those seats to the target. A speaker that has no seat in front of it is turned right
+// down.
+pub fn align(scene: Scene, listeners: [Listener], speaker: Size) -> Setting {
+  place = scene.speakers[speaker].place
+  in_front = listeners.filter(listener => place.bearing_of(listener.seat).abs() <= 90.0)
+  loudest = in_front.map(listener => listener.speakers[speaker].level).max()
+    else return Setting { trim: lowest_trim }
+
+  served = in_front.filter(listener => listener.speakers[speaker].level >= loudest - served_range)
+  lead = served.sum(listener => listener.voice.time - listener.speakers[speaker].time) / served.size
+  level = served.sum(listener => listener.speakers[speaker].level) / served.size
+  Setting { delay: lead + head_start, trim: scene.target - level }
+}

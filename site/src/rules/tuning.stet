@@ -1,0 +1,175 @@
+// Proposes a setting for each speaker of a scene. The search is a heuristic, so it only ever
+// suggests, and each setting that it tries has first been made one that the equipment has.
+import ./acoustics { combined_level }
+import ./alignment { align }
+import ./desk { Setting, can_be_set }
+import ./echo { Arrival, Blend }
+import ./scene { Listener, Scene }
+import ./units { Level, Microseconds, decibel, millisecond }
+
+// The search takes large strides first, and then finer ones. These are in milliseconds for a delay,
+// and in half decibels for a trim.
+const strides = [16, 8, 4, 2, 1]
+const rounds_per_stride = 4
+
+pub spec fn suits_equipment(scene: Scene, settings: [Setting]) -> Bool {
+  settings.size == scene.speakers.size and every i, setting in settings {
+    can_be_set(scene.desk, setting) and (scene.speakers[i].has_delay or setting.delay == 0)
+  }
+}
+
+// Gives the settings in the order of the scene's speakers.
+pub fn tune(scene: Scene) -> List<Setting> {
+  claim suits_equipment(scene, result)
+  claim echo_count(scene, result) <= echo_count(scene, without_delays(result))
+
+  found = search(scene)
+  undelayed = without_delays(found)
+  if echo_count(scene, found) <= echo_count(scene, undelayed) { found } else { undelayed }
+}
+
+pub fn without_delays(settings: [Setting]) -> List<Setting> {
+  settings.map(setting => Setting { ..setting, delay: 0 })
+}
+
+fn echo_count(scene: Scene, settings: [Setting]) -> Int {
+  scene.listeners().count(listener => scene.rule.has_echo(listener.arrivals(settings)))
+}
+
+fn search(scene: Scene) -> List<Setting> {
+  claim suits_equipment(scene, result)
+
+  listeners = scene.listeners()
+  aligned = List.filled_by(scene.speakers.size, i => settable(scene, i, align(scene, listeners, i)))
+  problem = Problem { scene, listeners, aligned }
+  var best = problem.trial(aligned)
+  problem.improve(edit best, pairs(scene), :any_gain)
+  problem.improve(edit best, List.filled_by(aligned.size, i => [i]), :fewer_faults)
+  best.settings
+}
+
+fn settable(scene: Scene, speaker: Size, wanted: Setting) -> Setting {
+  delay = if scene.speakers[speaker].has_delay { wanted.delay } else { 0 }
+  scene.desk.nearest(Setting { ..wanted, delay })
+}
+
+// Groups the speakers that are equally far from the pulpit, as a left and a right one are. They're
+// tuned together first, so that a hall that's the same on both sides gets settings that are too.
+fn pairs(scene: Scene) -> List<List<Int>> {
+  pulpit = scene.pulpit.place.point()
+  distances = scene.speakers.map(speaker => speaker.place.point().distance_to(pulpit))
+  var groups = List<List<Int>>()
+  for i, distance in distances {
+    match groups.find_where(group => distances[group[0]].is_near(distance, 30.0)) {
+      some(found) => groups[found].push(i)
+      none => groups.push([i])
+    }
+  }
+
+  groups
+}
+
+type Problem { scene: Scene, listeners: List<Listener>, aligned: List<Setting> }
+
+// `faults` counts the seats that echo, and those that are too quiet or too loud, so that silence
+// doesn't pass for a cure. `strain` breaks ties, and leads the search toward the next cure.
+type Trial { settings: List<Setting>, faults: Int, strain: Int }
+
+type Goal = any_gain | fewer_faults
+
+fn Trial.beats(self, other: Trial, goal: Goal) -> Bool {
+  @faults < other.faults
+    or (goal == :any_gain and @faults == other.faults and @strain < other.strain)
+}
+
+// Moves one group of speakers at a time, and keeps each move that helps.
+fn Problem.improve(self, edit best: Trial, groups: [List<Int>], goal: Goal) {
+  proved require suits_equipment(@scene, best.settings)
+  claim suits_equipment(@scene, best.settings)
+
+  for stride in strides {
+    for _ in 0..rounds_per_stride {
+      if goal == :fewer_faults and best.faults == 0 { return }
+      if not @try_moves(edit best, groups, moves(@scene, stride), goal) { break }
+    }
+  }
+}
+
+// Returns whether any of the moves was kept.
+fn Problem.try_moves(
+  self,
+  edit best: Trial,
+  groups: [List<Int>],
+  changes: [Setting],
+  goal: Goal,
+) -> Bool {
+  proved require suits_equipment(@scene, best.settings)
+  claim suits_equipment(@scene, best.settings)
+
+  var has_improved = false
+  for group in groups {
+    for change in changes {
+      settings = moved(@scene, best.settings, group, change)
+      if settings == best.settings { continue }
+
+      trial = @trial(settings)
+      if trial.beats(best, goal) { (best, has_improved) = (trial, true) }
+    }
+  }
+
+  has_improved
+}
+
+// A move is never smaller than the desk's own step, or it would be rounded away.
+fn moves(scene: Scene, stride: Int) -> List<Setting> {
+  delay: Microseconds = max(stride * millisecond, scene.desk.delay_step)
+  trim: Level = max(stride * decibel / 2, scene.desk.level_step)
+  [Setting { delay }, Setting { delay: -delay }, Setting { trim }, Setting { trim: -trim }]
+}
+
+fn moved(scene: Scene, settings: [Setting], group: [Int], change: Setting) -> List<Setting> {
+  proved require suits_equipment(scene, settings)
+  claim suits_equipment(scene, result)
+
+  var next: List<Setting> = settings
+  for i in group {
+    wanted = Setting { delay: next[i].delay + change.delay, trim: next[i].trim + change.trim }
+    next[i] = settable(scene, i, wanted)
+  }
+
+  next
+}
+
+fn Problem.trial(self, take settings: List<Setting>) -> Trial {
+  claim result.settings == settings
+
+  var faults = 0, strain = @drift(settings) * @listeners.size
+  for listener in @listeners {
+    arrivals = listener.arrivals(settings)
+    severity = echo_severity(@scene.rule.blend(arrivals), arrivals)
+    level = combined_level(arrivals)
+    if severity > 0 { faults += 1 }
+    if @scene.verdict_on_level(level) != :clear { faults += 1 }
+
+    miss = level - @scene.target
+    strain += miss * miss + 100 * severity
+  }
+
+  Trial { settings, faults, strain }
+}
+
+// How far the delays have strayed from the textbook's, in tenths of a millisecond.
+fn Problem.drift(self, settings: [Setting]) -> Int {
+  var total = 0
+  for i, setting in settings { total += (setting.delay - @aligned[i].delay).abs() }
+  total / 100
+}
+
+// How much would have to change to cure a seat's echoes, where a millisecond counts as a decibel.
+// It's 0 just when there are none.
+fn echo_severity(blend: Blend, arrivals: [Arrival]) -> Int {
+  arrivals.sum(sound => {
+    if blend.role_of(sound) != :echo { return 0 }
+    1 + min(sound.level - blend.floor, (sound.time - blend.deadline) / 100)
+  })
+}
