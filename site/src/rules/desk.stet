@@ -1,4 +1,5 @@
 // What the church's equipment can be set to.
+import json { Json }
 import ./units { Level, Microseconds, decibel, decimal_text, millisecond }
 
 pub type DelayStep = Int where 10 <= it <= 20 * millisecond
@@ -8,7 +9,7 @@ pub type LevelStep = Int where 1 <= it <= 3 * decibel
 pub const lowest_trim: Level = -40 * decibel
 pub const highest_trim: Level = 10 * decibel
 
-pub data Desk {
+pub data Desk is Json {
   delay_step: DelayStep = 500,
   longest_delay: LongestDelay = 200 * millisecond,
   level_step: LevelStep = 5,

@@ -1,4 +1,5 @@
 // Decides which of the sounds that reach one seat are echoes.
+import json { Json }
 import ./units { Level, Microseconds, decibel, millisecond }
 
 // The time since the preacher spoke. The longest hall and the longest delay stay well within it.
@@ -12,7 +13,7 @@ pub type Margin = Int where 3 * decibel <= it <= 20 * decibel
 
 // A sound is loud enough to notice if it's within `margin` of the loudest. Of the sounds that are,
 // one that comes more than `gap` after the first is an echo.
-pub data EchoRule { gap: Gap = 30 * millisecond, margin: Margin = 10 * decibel }
+pub data EchoRule is Json { gap: Gap = 30 * millisecond, margin: Margin = 10 * decibel }
 
 // What a listener makes of one arrival.
 pub type Role = voice | echo | drowned

@@ -1,0 +1,169 @@
+// Everything that a volunteer enters, which is what's saved, and the changes that can be made to
+// it.
+import json { Json }
+import ./acoustics { Celsius }
+import ./desk { Desk }
+import ./echo { EchoRule }
+import ./hall { Name, Pew, Place, Pulpit, Reach, Room, Speaker }
+import ./scene { Target }
+import ./units { decibel }
+
+// These keep a proposal quick enough to follow every change.
+pub const max_speakers = 16
+pub const max_pews = 150
+pub const max_services = 8
+
+// A service lists what it leaves out, so a new pew or speaker starts out in use at all of them.
+pub data Service is Json {
+  key id: Int,
+  name: Name,
+  target: Target = 68 * decibel,
+  air: Celsius = 20,
+  speakers_off: Set<Int> = Set(),
+  pews_empty: Set<Int> = Set(),
+}
+
+pub fn Service.uses_speaker(self, id: Int) -> Bool { not @speakers_off.has(id) }
+pub fn Service.uses_pew(self, id: Int) -> Bool { not @pews_empty.has(id) }
+
+pub fn Service.set_speaker(edit self, id: Int, is_on: Bool) {
+  claim @uses_speaker(id) == is_on
+  claim every other: Int {
+    other == id or @uses_speaker(other) == old @uses_speaker(other)
+  }
+
+  if is_on { _ = @speakers_off.swap_remove(id) } else { _ = @speakers_off.add(id) }
+}
+
+pub fn Service.set_pew(edit self, id: Int, is_used: Bool) {
+  claim @uses_pew(id) == is_used
+  claim every other: Int { other == id or @uses_pew(other) == old @uses_pew(other) }
+
+  if is_used { _ = @pews_empty.swap_remove(id) } else { _ = @pews_empty.add(id) }
+}
+
+pub type Plan {
+  pub name: Name,
+  pub desk: Desk = Desk {},
+  pub rule: EchoRule = EchoRule {},
+  pub readonly room: Room,
+  pub readonly pulpit: Pulpit,
+  pub readonly speakers: List<Speaker>,
+  pub readonly pews: List<Pew>,
+  pub readonly services: List<Service>,
+}
+  claim @speakers.size <= max_speakers and @pews.size <= max_pews
+  claim 1 <= @services.size <= max_services
+  // Nothing can be lost beyond a wall.
+  claim is_within(@pulpit.place, @room)
+  claim every speaker in @speakers { is_within(speaker.place, @room) }
+  claim every pew in @pews { is_within(pew.place, @room) }
+  // Ids rise along each list, so no two are the same, and switching one thing never switches
+  // another.
+  claim every i in 1..@speakers.size { @speakers[i - 1].id < @speakers[i].id }
+  claim every i in 1..@pews.size { @pews[i - 1].id < @pews[i].id }
+  claim every i in 1..@services.size { @services[i - 1].id < @services[i].id }
+
+pub Plan is Json { is_saved = true }
+
+fn is_within(place: Place, room: Room) -> Bool { place.x <= room.depth and place.y <= room.width }
+
+fn fitted(place: Place, room: Room, reach: Reach = Reach {}) -> Place {
+  room.fit(place.x, place.y, place.angle, reach)
+}
+
+// An empty hall, with the pulpit in the middle of its front, and one service.
+pub fn Plan.new(name: Name, room: Room) -> Plan {
+  Plan {
+    name,
+    room,
+    pulpit: Pulpit { place: Place { x: 200, y: room.width / 2 } },
+    speakers: [],
+    pews: [],
+    services: [Service { id: 1, name: "Sunday worship" }],
+  }
+}
+
+pub fn Plan.speaker(self, id: Int) -> Speaker? {
+  @speakers.first_where(speaker => speaker.id == id)
+}
+
+pub fn Plan.pew(self, id: Int) -> Pew? { @pews.first_where(pew => pew.id == id) }
+
+pub fn Plan.service(self, id: Int) -> Service? {
+  @services.first_where(service => service.id == id)
+}
+
+// Each `add` gives the thing a new id and returns that, or returns none if the list is full.
+pub fn Plan.add_speaker(edit self, speaker: Speaker) -> Int? {
+  if @speakers.size >= max_speakers { return none }
+
+  id = (@speakers.last()?.id else 0) + 1
+  @speakers.push(Speaker { ..speaker, id, place: fitted(speaker.place, @room) })
+  id
+}
+
+pub fn Plan.add_pew(edit self, pew: Pew) -> Int? {
+  if @pews.size >= max_pews { return none }
+
+  id = (@pews.last()?.id else 0) + 1
+  @pews.push(Pew { ..pew, id, place: fitted(pew.place, @room, reach: pew.reach()) })
+  id
+}
+
+pub fn Plan.add_service(edit self, service: Service) -> Int? {
+  if @services.size >= max_services { return none }
+
+  id = @services[@services.size - 1].id + 1
+  @services.push(Service { ..service, id })
+  id
+}
+
+// Each `put` replaces the thing that has the same id, if it's still there.
+pub fn Plan.put_pulpit(edit self, pulpit: Pulpit) {
+  @pulpit = Pulpit { ..pulpit, place: fitted(pulpit.place, @room) }
+}
+
+pub fn Plan.put_speaker(edit self, speaker: Speaker) {
+  i = @speakers.find_where(other => other.id == speaker.id) else return
+  @speakers[i] = Speaker { ..speaker, place: fitted(speaker.place, @room) }
+}
+
+pub fn Plan.put_pew(edit self, pew: Pew) {
+  i = @pews.find_where(other => other.id == pew.id) else return
+  @pews[i] = Pew { ..pew, place: fitted(pew.place, @room, reach: pew.reach()) }
+}
+
+pub fn Plan.put_service(edit self, service: Service) {
+  i = @services.find_where(other => other.id == service.id) else return
+  @services[i] = service
+}
+
+// The services forget a thing that's removed, since a later one may be given its id.
+pub fn Plan.remove_speaker(edit self, id: Int) {
+  _ = @speakers.remove(@speakers.find_where(speaker => speaker.id == id) else return)
+  for edit service in @services { _ = service.speakers_off.swap_remove(id) }
+}
+
+pub fn Plan.remove_pew(edit self, id: Int) {
+  _ = @pews.remove(@pews.find_where(pew => pew.id == id) else return)
+  for edit service in @services { _ = service.pews_empty.swap_remove(id) }
+}
+
+// The last service stays.
+pub fn Plan.remove_service(edit self, id: Int) {
+  if @services.size == 1 { return }
+  _ = @services.remove(@services.find_where(service => service.id == id) else return)
+}
+
+// Moves the walls. It returns false, and changes nothing, if a wall would cut through something.
+pub fn Plan.resize(edit self, room: Room) -> Bool {
+  claim identical(self, if result { Plan { ..old self, room } } else { old self })
+
+  has_space = is_within(@pulpit.place, room)
+    and @speakers.all(speaker => is_within(speaker.place, room))
+    and @pews.all(pew => fitted(pew.place, room, reach: pew.reach()) == pew.place)
+
+  if has_space { @room = room }
+  has_space
+}
