@@ -6,14 +6,16 @@ import ./units { Centimeters, decibel, meter }
 pub const longest_side: Centimeters = 80 * meter
 pub const seat_width: Centimeters = 55
 pub const pew_depth: Centimeters = 56
-pub const max_name_size = 40
+pub const max_name_letters = 40
 
 pub type Side = Int where 8 * meter <= it <= longest_side
 pub type Coordinate = Int where 0 <= it <= longest_side
 pub type Height = Int where 50 <= it <= 15 * meter
 pub type Spread = Int where 30 <= it <= 180
 pub type SeatCount = Int where 1 <= it <= 12
-pub type Name = Text where 1 <= it.char_count() <= max_name_size
+
+// A size is in bytes, of which a letter may take four.
+pub type Name = Text where 1 <= it.size <= 4 * max_name_letters
 
 // Degrees clockwise on the plan. At 0 a source points at the back wall, and a pew faces the front.
 pub type Angle = Int where -180 <= it <= 180
