@@ -59,6 +59,10 @@ pub fn Listener.arrivals(self, settings: [Setting]) -> List<Arrival> {
   heard
 }
 
+pub fn Scene.arrivals_at(self, pew: Pew, seat: Int, settings: [Setting]) -> List<Arrival> {
+  @listener_at(pew.seat_point(seat)).arrivals(settings)
+}
+
 pub fn Scene.verdict(self, arrivals: [Arrival]) -> Verdict {
   require arrivals.size > 0
   claim (result == :echo) == @rule.has_echo(arrivals)
