@@ -20,6 +20,8 @@
   --loud: light-dark(#b86e00, #f5b83d);
 }
 
+h2 { font-family: var(--font-heading) }
+
 .app { display: grid; grid-template: auto minmax(0, 1fr) / minmax(0, 1fr); height: 100dvh }
 
 .app > header {
@@ -35,7 +37,12 @@
 .app > header h1 svg { color: var(--pulpit) }
 .app > header [role=tablist] { border: 0; box-shadow: none }
 
-.workspace { display: grid; grid-template: minmax(0, 1fr) / minmax(0, 1fr); height: 100%; padding: 0; margin: 0 }
-.hall { display: flex; flex-direction: column; min-width: 0; background: var(--paper) }
+.workspace { display: grid; grid-template: minmax(0, 1fr) / minmax(0, 1fr) 25rem; height: 100%; padding: 0; margin: 0 }
+.hall { display: flex; flex-direction: column; gap: 0.5rem; min-width: 0; padding: 0.9rem 1.25rem; background: var(--paper) }
 .plan-frame { flex: 1; min-height: 0 }
 #plan { user-select: none }
+
+aside { overflow-y: auto; border-left: 1px solid var(--border) }
+aside > section { display: grid; grid-template-columns: minmax(0, 1fr); gap: 0.6rem; padding: 1rem; border-bottom: 1px solid var(--border) }
+aside h2 { margin: 0; font-size: 1.15rem; overflow-wrap: anywhere }
+.channel { display: flex; align-items: center; gap: 0.5rem }

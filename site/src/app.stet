@@ -2,7 +2,10 @@
 import icons { Icon }
 import widgets/tabs
 import ./drawing/hall_plan { HallPlan }
+import ./panels/desk_panel { DeskPanel }
 import ./panels/services { ServiceTabs }
+import ./panels/summary { Legend, Summary }
+import ./state/session
 
 view Page() {
   <div class="app">
@@ -12,7 +15,12 @@ view Page() {
     </header>
     <main>
       <tabs.Panel id="services" class="workspace">
-        <section class="hall"><div class="plan-frame"><HallPlan/></div></section>
+        <section class="hall">
+          <Summary/>
+          <div class="plan-frame"><HallPlan/></div>
+          <Legend seats={session.seats}/>
+        </section>
+        <aside><DeskPanel/></aside>
       </tabs.Panel>
     </main>
   </div>

@@ -1,4 +1,5 @@
 import test_tabs { css, open_tab }
+import ./helpers { corridor, delays, headline, levels, marks, open_plan }
 
 with test_tabs
 
@@ -10,4 +11,46 @@ test "each service shows the seats and speakers that it uses" {
   expect tab.count(css("#plan .seat")) == 5 * 14 and tab.count(css("#plan .pew.unused")) == 36
   expect tab.count(css("#plan .beam")) == 2
   expect tab.texts(css("#plan .speaker.off")) == ["3", "4", "5", "6"]
+}
+
+test "the desk shows the settings that were worked out by hand" {
+  tab = open_plan(corridor())
+
+  // Fill waits 58.3 ms for the voice, and each adds 10 ms. At 65 dB apiece they make the 68 dB
+  // wanted.
+  expect delays(tab) == ["10.0 ms", "68.5 ms"]
+  expect levels(tab) == ["+1.0 dB", "+1.0 dB"]
+  expect headline(tab) == "One voice at the only seat"
+  expect tab.is_visible("The delays bring the seats with an echo from 1 down to 0.")
+}
+
+test "the hall can be compared with no delays, while the desk keeps the proposal" {
+  tab = open_plan(corridor())
+  tab.click("Without delays")
+  expect headline(tab) == "An echo at 1 of 1 seat" and marks(tab, "echo") == 1
+  expect tab.texts(css(".legend li")) == ["Clear 0", "Echo 1", "Too quiet 0", "Too loud 0"]
+  expect delays(tab) == ["10.0 ms", "68.5 ms"]
+
+  tab.click("With delays")
+  expect marks(tab, "echo") == 0 and marks(tab, "clear") == 1
+}
+
+test "a speaker that's switched off has no setting, and the next one keeps its own" {
+  tab = open_plan(corridor())
+  tab.click("Main is on")
+  expect delays(tab) == ["–", "68.5 ms"] and levels(tab) == ["Off", "+4.0 dB"]
+
+  tab.click("Fill is on")
+  expect headline(tab) == "No echo, but 1 seat is too quiet or too loud"
+    and marks(tab, "quiet") == 1
+}
+
+test "a switch belongs to one service, and outlasts a reload" {
+  tab = open_tab("/")
+  tab.click("Front left is on")
+  tab.reload()
+  expect not tab.is_checked("Front left is on")
+
+  tab.click("Dawn prayer")
+  expect tab.is_checked("Front left is on") and not tab.is_checked("Rear left is on")
 }

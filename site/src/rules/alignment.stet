@@ -1,5 +1,6 @@
-// The textbook setting for a speaker, which the search in tuning.stet starts from.
-import ./desk { Setting, lowest_trim }
+// The textbook settings, which the search in tuning.stet starts from.
+import ./acoustics { combined_level }
+import ./desk { Setting, highest_trim, lowest_trim }
 import ./scene { Listener, Scene }
 import ./units { Level, Microseconds, decibel, millisecond }
 
@@ -10,10 +11,25 @@ pub const head_start: Microseconds = 10 * millisecond
 // A speaker serves the seats where it's within this of its loudest.
 const served_range: Level = 6 * decibel
 
+// Each speaker is first set as if it were alone. They add up, so all are then turned down alike
+// until the hall is on target on average.
+pub fn align_all(scene: Scene, listeners: [Listener]) -> List<Setting> {
+  claim result.size == scene.speakers.size
+
+  alone = List.filled_by(scene.speakers.size, speaker => align(scene, listeners, speaker))
+  if listeners.is_empty() { return alone }
+
+  // The time of a sound has no bearing on its level.
+  trims = alone.map(setting => Setting { trim: setting.trim.clamp(lowest_trim, highest_trim) })
+  level = listeners.sum(listener => combined_level(listener.arrivals(trims))) / listeners.size
+  excess = max(level - scene.target, 0)
+  alone.map(setting => Setting { ..setting, trim: min(setting.trim, highest_trim) - excess })
+}
+
 // The delay that lines the speaker up with the pulpit at the seats that it serves, and the trim
 // that brings those seats to the target. A speaker that has no seat in front of it is turned right
 // down.
-pub fn align(scene: Scene, listeners: [Listener], speaker: Size) -> Setting {
+fn align(scene: Scene, listeners: [Listener], speaker: Size) -> Setting {
   place = scene.speakers[speaker].place
   in_front = listeners.filter(listener => place.bearing_of(listener.seat).abs() <= 90.0)
   loudest = in_front.map(listener => listener.speakers[speaker].level).max()

@@ -19,7 +19,7 @@ fn Seating.width(self) -> Centimeters { @blocks * @seats * seat_width + (@blocks
 
 pub fn Seating.misfit(self, room: Room) -> Misfit? {
   if first_row + (@rows - 1) * row_spacing + pew_depth / 2 > room.depth { return :too_deep }
-  if @width() > room.width { return :too_wide }
+  if @width() >= room.width { return :too_wide }
   if @rows * @blocks > max_pews { :too_many_pews } else { none }
 }
 
@@ -43,8 +43,8 @@ pub fn lay_out(name: Name, room: Room, seating: Seating) -> Plan {
 
 // Pews are named by their row and their block, as in 3B.
 fn pew_at(room: Room, seating: Seating, row: Int, block: Int) -> Pew {
-  length = seating.seats * seat_width
-  y = (room.width - seating.width()) / 2 + block * (length + aisle) + length / 2
+  // Measuring from the middle rounds both sides alike.
+  y = room.width / 2 + (2 * block + 1 - seating.blocks) * (seating.seats * seat_width + aisle) / 2
   Pew {
     id: 0,
     name: "{row + 1}{["A", "B", "C", "D"][block]}",

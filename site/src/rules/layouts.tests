@@ -1,4 +1,4 @@
-const room = Room { depth: 1030, width: 1000 }
+const room = Room { depth: 1030, width: 1001 }
 
 test "pews are laid out in rows, evenly about the middle" {
   plan = lay_out("Chapel", room, Seating { rows: 2, blocks: 2, seats: 4 })
@@ -25,4 +25,9 @@ test "seating that fits gets every pew where it was meant to be" (
   for i, pew in plan.pews {
     expect pew.place == pew_at(any_room, seating, i / seating.blocks, i % seating.blocks).place
   }
+}
+
+test "the two sides of the example mirror each other to the centimeter" {
+  plan = example()
+  expect plan.pews[0].place.y + plan.pews[1].place.y == plan.room.width
 }

@@ -1,7 +1,7 @@
 // Proposes a setting for each speaker of a scene. The search is a heuristic, so it only ever
 // suggests, and each setting that it tries has first been made one that the equipment has.
 import ./acoustics { combined_level }
-import ./alignment { align }
+import ./alignment { align_all }
 import ./desk { Setting, can_be_set }
 import ./echo { Arrival, Blend }
 import ./scene { Listener, Scene }
@@ -40,7 +40,8 @@ fn search(scene: Scene) -> List<Setting> {
   claim suits_equipment(scene, result)
 
   listeners = scene.listeners()
-  aligned = List.filled_by(scene.speakers.size, i => settable(scene, i, align(scene, listeners, i)))
+  textbook = align_all(scene, listeners)
+  aligned = List.filled_by(textbook.size, i => settable(scene, i, textbook[i]))
   problem = Problem { scene, listeners, aligned }
   var best = problem.trial(aligned)
   problem.improve(edit best, pairs(scene), :any_gain)
@@ -158,11 +159,16 @@ fn Problem.trial(self, take settings: List<Setting>) -> Trial {
   Trial { settings, faults, strain }
 }
 
-// How far the delays have strayed from the textbook's, in tenths of a millisecond.
+// How far the settings have strayed from the textbook's. It keeps the search from a large change
+// for a small gain, such as silencing one speaker to let its neighbor do the work.
 fn Problem.drift(self, settings: [Setting]) -> Int {
   var total = 0
-  for i, setting in settings { total += (setting.delay - @aligned[i].delay).abs() }
-  total / 100
+  for i, setting in settings {
+    total += (setting.delay - @aligned[i].delay).abs() / 100
+    total += (setting.trim - @aligned[i].trim).abs()
+  }
+
+  total
 }
 
 // How much would have to change to cure a seat's echoes, where a millisecond counts as a decibel.

@@ -47,8 +47,7 @@ test "a coarse desk gets its own steps, and still cures the hall" {
 
 test "when the desk can't delay enough, the search makes the most of what it has" {
   scene = long_hall(Desk { longest_delay: 14_000 })
-  listeners = scene.listeners()
-  textbook = [0, 1, 2, 3].map(i => settable(scene, i, align(scene, listeners, i)))
+  textbook = align_all(scene, scene.listeners()).map(setting => scene.desk.nearest(setting))
   expect seats_not_clear(scene, textbook) >= 50
   expect seats_not_clear(scene, tune(scene)) == 0
 }

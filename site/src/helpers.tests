@@ -1,0 +1,49 @@
+// What the page tests share.
+import json
+import test_tabs { BrowserTab, css, open_tab }
+import ./rules/hall { Pew, Place, Pulpit, Room, Speaker }
+import ./rules/plan { Plan }
+
+// A hall that's simple enough to work out by hand. Everything stands on one line, both speakers are
+// at ear height, and sound covers a meter in 2.9136 ms.
+//
+//     pulpit and Main at 0 m      Fill at 20 m      a chair, Back, at 30 m
+//
+// The chair hears the voice after 87.4 ms at 38.5 dB, Main after 87.4 ms at 64.0 dB, and Fill after
+// 29.1 ms at 64.0 dB. So Main is an echo there, unless Fill is delayed.
+pub fn corridor() -> Plan {
+  var plan = Plan("Corridor", Room { depth: 4000, width: 1000 })
+  plan.put_pulpit(Pulpit { place: Place { x: 0, y: 500 } })
+  _ = plan.add_speaker(Speaker {
+    id: 0,
+    name: "Main",
+    place: Place { x: 0, y: 500 },
+    height: 120,
+    strength: 935,
+  })
+
+  _ = plan.add_speaker(Speaker {
+    id: 0,
+    name: "Fill",
+    place: Place { x: 2000, y: 500 },
+    height: 120,
+  })
+
+  _ = plan.add_pew(Pew { id: 0, name: "Back", place: Place { x: 3000, y: 500 }, seats: 1 })
+  plan
+}
+
+pub fn open_plan(plan: Plan) -> BrowserTab {
+  tab = open_tab("/")
+  tab.store(:local, "plan", json.encode(plan))
+  tab.reload()
+  tab
+}
+
+pub fn headline(tab: BrowserTab) -> Text { tab.texts(css(".summary h2")).join("|") }
+pub fn delays(tab: BrowserTab) -> List<Text> { tab.texts(css("#desk td.delay")) }
+pub fn levels(tab: BrowserTab) -> List<Text> { tab.texts(css("#desk td.level")) }
+
+pub fn marks(tab: BrowserTab, verdict: Str) -> Int {
+  tab.count(css("#plan .seat[data-verdict={verdict}]"))
+}

@@ -1,0 +1,29 @@
+// The proposed settings, with a switch for each speaker.
+import ../state/session
+import ../state/store
+import ./desk_table { DeskTable, SpeakerNumber }
+
+pub view DeskPanel() {
+  <section id="desk" aria-label="Sound desk">
+    <h2>"Sound desk for {session.service.name}"</h2>
+    <DeskTable
+      channels={session.proposed_channels}
+      desk={store.plan.desk}
+      label="Proposed settings"
+    >
+      view speaker(row) {
+        <div class="channel">
+          <input
+            type="checkbox"
+            role="switch"
+            aria-label="{row.name} is on"
+            checked={row.is_on}
+            on.change={session.change_service(service => service.set_speaker(row.id, checked))}
+          />
+          <SpeakerNumber number={row.number} is_on={row.is_on}/>
+          {row.name}
+        </div>
+      }
+    </DeskTable>
+  </section>
+}
