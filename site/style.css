@@ -13,6 +13,7 @@
   --wood-edge: light-dark(#bd9f72, #7c6646);
   --pulpit: light-dark(#7a4a21, #d9a56b);
   --speaker: light-dark(#3b46a8, #9aa5ff);
+  --selected: light-dark(#f2b01e, #ffd666);
 
   --clear: light-dark(#2b8a72, #4cbfa0);
   --echo: light-dark(#d92d20, #ff6b5e);
@@ -35,12 +36,13 @@ h2 { font-family: var(--font-heading) }
 
 .app > header h1 { display: flex; align-items: center; gap: 0.5rem; margin: 0; font-size: 1.2rem }
 .app > header h1 svg { color: var(--pulpit) }
+.actions { display: flex; align-items: center; gap: 0.25rem; margin-inline-start: auto }
 .app > header [role=tablist] { border: 0; box-shadow: none }
 
 .workspace { display: grid; grid-template: minmax(0, 1fr) / minmax(0, 1fr) 25rem; height: 100%; padding: 0; margin: 0 }
 .hall { display: flex; flex-direction: column; gap: 0.5rem; min-width: 0; padding: 0.9rem 1.25rem; background: var(--paper) }
 .plan-frame { flex: 1; min-height: 0 }
-#plan { user-select: none }
+#plan { user-select: none; touch-action: none }
 
 aside { overflow-y: auto; border-left: 1px solid var(--border) }
 aside > section { display: grid; grid-template-columns: minmax(0, 1fr); gap: 0.6rem; padding: 1rem; border-bottom: 1px solid var(--border) }

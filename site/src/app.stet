@@ -1,17 +1,26 @@
 // The page's frame. The rules are in rules/, and what the page remembers is in state/.
 import icons { Icon }
+import widgets/shortcuts
 import widgets/tabs
+import widgets/tooltips
 import ./drawing/hall_plan { HallPlan }
+import ./panels/commands { HistoryButtons }
 import ./panels/desk_panel { DeskPanel }
 import ./panels/services { ServiceTabs }
 import ./panels/summary { Legend, Summary }
 import ./state/session
 
 view Page() {
-  <div class="app">
+  var keys = shortcuts.Listener()
+
+  <div
+    class="app"
+    on.keydown={if @keys.press(event, commands.commands) is some(action) { commands.run(action) }}
+  >
     <header>
       <h1><Icon name={icons.church}/>"Speaker Delay Planner"</h1>
       <ServiceTabs/>
+      <div class="actions"><HistoryButtons/></div>
     </header>
     <main>
       <tabs.Panel id="services" class="workspace">
@@ -23,5 +32,6 @@ view Page() {
         <aside><DeskPanel/></aside>
       </tabs.Panel>
     </main>
+    <tooltips.Tooltips/>
   </div>
 }

@@ -47,3 +47,13 @@ pub fn levels(tab: BrowserTab) -> List<Text> { tab.texts(css("#desk td.level")) 
 pub fn marks(tab: BrowserTab, verdict: Str) -> Int {
   tab.count(css("#plan .seat[data-verdict={verdict}]"))
 }
+
+// Everything that's saved, as the page would read it after a reload.
+pub fn saved(tab: BrowserTab) -> Plan {
+  json.try_decode<Plan>(tab.stored(:local, "plan") else "") else panic("no plan is saved")
+}
+
+// Moves the pointer to a spot in the hall, given in meters.
+pub fn point_to(tab: BrowserTab, x: F64, y: F64) {
+  tab.point_at(css("#plan"), 100.0 * x, 100.0 * y)
+}

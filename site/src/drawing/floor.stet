@@ -17,7 +17,7 @@ pub view Floor(room: Room) {
     <path class="grid" d="M {meter} 0 V {meter} H 0"/>
   </pattern>
   <rect class="floor" width={room.depth} height={room.width} stroke-width={14.0 * @scale}/>
-  <rect fill="url(#meters)" width={room.depth} height={room.width}/>
+  <rect id="floor" fill="url(#meters)" width={room.depth} height={room.width}/>
   <g class="ruler" font-size={34.0 * @scale} aria-hidden="true">
     for step in 0..=room.depth / @ruler_step {
       <text x={step * @ruler_step} y={-42.0 * @scale}>"{step * @ruler_step / meter} m"</text>

@@ -1,8 +1,10 @@
 // The plan of the hall, as it is for the service that's showing.
 import extra/zoomable { Zoomable }
+import ../state/gestures
 import ../state/session
 import ../state/store
 import ./floor { Floor }
+import ./handles { Movable, SpeakerHandles }
 import ./pews { PewShape }
 import ./shapes { symbol_scale, view_box }
 import ./sources { Beam, BeamFade, PulpitShape, SpeakerShape }
@@ -12,26 +14,46 @@ pub view HallPlan() {
   live scale = symbol_scale(@room)
 
   <Zoomable label="Hall plan" fills={true} most={5.0}>
-    <svg id="plan" viewBox={view_box(@room)} role="group" aria-label="The hall from above">
+    <svg
+      id="plan"
+      viewBox={view_box(@room)}
+      role="group"
+      aria-label="The hall from above"
+      on.pointermove={gestures.follow(event)}
+      on.pointerup={gestures.release(event)}
+      on.pointercancel={gestures.cancel()}
+    >
       <BeamFade/>
       <clipPath id="walls"><rect width={@room.depth} height={@room.width}/></clipPath>
       <Floor room={@room}/>
       <g clip-path="url(#walls)">
         for speaker in session.scene.speakers { <Beam speaker={speaker}/> }
       </g>
-      for pew in store.plan.pews {
-        <PewShape pew={pew} seats={session.seats.seats_of(pew.id)} aria-label="Pew {pew.name}"/>
-      }
-      <PulpitShape pulpit={store.plan.pulpit} scale={@scale} aria-label="Pulpit"/>
-      for i, speaker in store.plan.speakers {
-        <SpeakerShape
-          place={speaker.place}
-          number={i + 1}
-          is_on={session.service.uses_speaker(speaker.id)}
-          scale={@scale}
-          aria-label="Speaker {speaker.name}"
-        />
+      <Pieces scale={@scale}/>
+      if session.selection is some(:speaker(id)) and store.plan.speaker(id) is some(speaker) {
+        <SpeakerHandles speaker={speaker} scale={@scale}/>
       }
     </svg>
   </Zoomable>
+}
+
+view Pieces(scale: F64) {
+  for pew in store.plan.pews {
+    <Movable piece={:pew(pew.id)} label="Pew {pew.name}">
+      <PewShape pew={pew} seats={session.seats.seats_of(pew.id)}/>
+    </Movable>
+  }
+  <Movable piece={:pulpit} label="Pulpit">
+    <PulpitShape pulpit={store.plan.pulpit} scale={scale}/>
+  </Movable>
+  for channel in session.proposed_channels key channel.speaker.id {
+    <Movable piece={:speaker(channel.speaker.id)} label="Speaker {channel.speaker.name}">
+      <SpeakerShape
+        place={channel.speaker.place}
+        number={channel.number}
+        is_on={channel.setting is not none}
+        scale={scale}
+      />
+    </Movable>
+  }
 }

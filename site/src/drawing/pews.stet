@@ -5,10 +5,10 @@ import ../rules/survey { SeatReport }
 import ./shapes { placement }
 
 // `seats` is empty if the pew isn't in use.
-pub view PewShape(pew: Pew, seats: [SeatReport], ...g) {
+pub view PewShape(pew: Pew, seats: [SeatReport]) {
   live half_length = F64(pew.length()) / 2.0
 
-  <g class="pew" class.unused={seats.is_empty()} transform={placement(pew.place)} ...>
+  <g class="pew" class.unused={seats.is_empty()} transform={placement(pew.place)}>
     <rect
       class="bench"
       x={-pew_depth / 2}

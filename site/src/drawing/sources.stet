@@ -20,16 +20,16 @@ pub view Beam(speaker: Speaker) {
   />
 }
 
-pub view PulpitShape(pulpit: Pulpit, scale: F64, ...g) {
-  <g class="pulpit" transform="{placement(pulpit.place)} scale({scale})" ...>
+pub view PulpitShape(pulpit: Pulpit, scale: F64) {
+  <g class="pulpit" transform="{placement(pulpit.place)} scale({scale})">
     <path class="body" d="M -42 -62 H 16 L 48 -34 V 34 L 16 62 H -42 Z"/>
     <path class="cross" transform="rotate({-pulpit.place.angle})" d="M 0 -30 V 32 M -20 -10 H 20"/>
   </g>
 }
 
 // `number` is the speaker's row in the table of settings.
-pub view SpeakerShape(place: Place, number: Int, is_on: Bool, scale: F64, ...g) {
-  <g class="speaker" class.off={not is_on} transform="{placement(place)} scale({scale})" ...>
+pub view SpeakerShape(place: Place, number: Int, is_on: Bool, scale: F64) {
+  <g class="speaker" class.off={not is_on} transform="{placement(place)} scale({scale})">
     <path class="body" d="M -34 -30 H 14 L 50 -50 V 50 L 14 30 H -34 Z"/>
     <text class="digit" transform="rotate({-place.angle})">"{number}"</text>
   </g>

@@ -1,0 +1,44 @@
+// The commands that have keys, and the buttons for the two that are used most.
+import icons { Icon }
+import widgets/shortcuts { Command }
+import ../state/gestures
+import ../state/session
+import ../state/store
+
+pub type Action = undo | redo | put_down
+
+pub const commands: List<Command<Action>> = [
+  Command { id: :undo, label: "Undo", keys: "mod+z" },
+  Command { id: :redo, label: "Redo", keys: "mod+shift+z" },
+  Command { id: :put_down, label: "Cancel a drag, or deselect", keys: "escape" },
+]
+
+pub fn run(action: Action) {
+  was_dragging = gestures.cancel()
+  match action {
+    :undo => if not was_dragging { store.undo() }
+    :redo => store.redo()
+    :put_down => if not was_dragging { session.select(none) }
+  }
+}
+
+pub view HistoryButtons() {
+  <button
+    class="ghost icon"
+    aria-label="Undo"
+    data-tip="Undo"
+    disabled={not store.can_undo}
+    on.click={run(:undo)}
+  >
+    <Icon name={icons.undo_2}/>
+  </button>
+  <button
+    class="ghost icon"
+    aria-label="Redo"
+    data-tip="Redo"
+    disabled={not store.can_redo}
+    on.click={run(:redo)}
+  >
+    <Icon name={icons.redo_2}/>
+  </button>
+}

@@ -1,0 +1,106 @@
+// What the pointer and the keys do to the pieces on the plan.
+import page
+import ../rules/edits {
+  Edit, Piece, aimed_at, apply, dragged, grid, place_of, shifted, spread_through, turn_step, turned,
+}
+import ../rules/hall { Point }
+import ../rules/units { meter }
+import ./session
+import ./store
+
+// The part of a piece that's held.
+pub type Grip = body | aim | edge
+
+type Drag {
+  pointer: Int,
+  piece: Piece,
+  grip: Grip,
+  from: Point,
+  pressed_at: Point,
+  has_moved: Bool = false,
+}
+
+// A press that strays by fewer pixels than this is a click, and moves nothing.
+const slack = 4.0
+
+var drag: Drag? = none
+
+fn on_screen(event: PointerEvent) -> Point { Point { x: event.client_x, y: event.client_y } }
+
+// The floor is measured each time, since the plan may have been zoomed or scrolled.
+fn in_hall(event: PointerEvent) -> Point? {
+  floor = try page.rect("#floor")
+  if floor.width <= 0.0 { return none }
+
+  scale = F64(store.saved.room.depth) / floor.width
+  Point { x: (event.client_x - floor.x) * scale, y: (event.client_y - floor.y) * scale }
+}
+
+pub fn grab(event: PointerEvent, piece: Piece, grip: Grip) {
+  // Otherwise the frame round the plan would take this as the start of a pan.
+  event.stop_propagation()
+  if event.button != 0 or (@drag is some(held) and held.pointer != event.id) { return }
+
+  session.select(piece)
+  @drag = Drag {
+    pointer: event.id,
+    piece,
+    grip,
+    from: in_hall(event) else return,
+    pressed_at: on_screen(event),
+  }
+}
+
+pub fn follow(event: PointerEvent) {
+  held = @drag else return
+  if held.pointer != event.id { return }
+  if not held.has_moved and held.pressed_at.distance_to(on_screen(event)) < slack { return }
+
+  store.show_preview(edit_for(held, in_hall(event) else return))
+  @drag = Drag { ..held, has_moved: true }
+}
+
+fn edit_for(held: Drag, pointer: Point) -> Edit? {
+  place = try place_of(store.saved, held.piece)
+  match (held.grip, held.piece) {
+    (:body, piece) => :move(piece, dragged(place, held.from, pointer))
+    (:aim, piece) => :move(piece, aimed_at(place, pointer))
+    (:edge, :speaker(id)) => :spread(id, spread_through(place, pointer))
+    (:edge, _) => none
+  }
+}
+
+pub fn release(event: PointerEvent) {
+  if @drag?.pointer != event.id { return }
+
+  @drag = none
+  store.keep_preview()
+}
+
+// Puts back whatever is being dragged. It returns false if nothing is.
+pub fn cancel() -> ignorable Bool {
+  store.show_preview(none)
+  replace(edit @drag, none) is not none
+}
+
+// The arrows move a piece, by a meter if Shift is held, and the brackets turn it.
+pub fn nudge(event: KeyEvent, piece: Piece) {
+  if event.ctrl or event.meta or event.alt { return }
+
+  from = place_of(store.saved, piece) else return
+  step = if event.shift { meter } else { grid }
+  to = match event.key {
+    "ArrowLeft" => shifted(from, -step, 0)
+    "ArrowRight" => shifted(from, step, 0)
+    "ArrowUp" => shifted(from, 0, -step)
+    "ArrowDown" => shifted(from, 0, step)
+    "[" => turned(from, -turn_step)
+    "]" => turned(from, turn_step)
+    else => return
+  }
+
+  event.prevent_default()
+  event.stop_propagation()
+  session.select(piece)
+  store.change(plan => apply(edit plan, :move(piece, to)))
+}
