@@ -48,3 +48,10 @@ aside { overflow-y: auto; border-left: 1px solid var(--border) }
 aside > section { display: grid; grid-template-columns: minmax(0, 1fr); gap: 0.6rem; padding: 1rem; border-bottom: 1px solid var(--border) }
 aside h2 { margin: 0; font-size: 1.15rem; overflow-wrap: anywhere }
 .channel { display: flex; align-items: center; gap: 0.5rem }
+.channel button { overflow-wrap: anywhere; text-align: start }
+.channel button:hover, .channel button[aria-pressed=true] { text-decoration: underline 2px var(--selected); text-underline-offset: 4px }
+aside > section > header { display: flex; align-items: center; justify-content: space-between; gap: 0.5rem }
+
+.fields { display: grid; grid-template-columns: repeat(2, minmax(0, 1fr)); gap: 0.7rem 1rem }
+.fields > .whole-row { grid-column: 1 / -1 }
+.fields > .beside-field { align-self: start; margin-top: 1.9rem }

@@ -6,6 +6,7 @@ import widgets/tooltips
 import ./drawing/hall_plan { HallPlan }
 import ./panels/commands { HistoryButtons }
 import ./panels/desk_panel { DeskPanel }
+import ./panels/inspector { Inspector }
 import ./panels/services { ServiceTabs }
 import ./panels/summary { Legend, Summary }
 import ./state/session
@@ -29,7 +30,10 @@ view Page() {
           <div class="plan-frame"><HallPlan/></div>
           <Legend seats={session.seats}/>
         </section>
-        <aside><DeskPanel/></aside>
+        <aside>
+          <DeskPanel/>
+          if session.selection is some(piece) { <Inspector piece={piece}/> }
+        </aside>
       </tabs.Panel>
     </main>
     <tooltips.Tooltips/>

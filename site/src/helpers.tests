@@ -57,3 +57,9 @@ pub fn saved(tab: BrowserTab) -> Plan {
 pub fn point_to(tab: BrowserTab, x: F64, y: F64) {
   tab.point_at(css("#plan"), 100.0 * x, 100.0 * y)
 }
+
+// Types into a field, and leaves it.
+pub fn enter(tab: BrowserTab, label: Str, text: Str) {
+  tab.type(label, text)
+  tab.press("tab")
+}

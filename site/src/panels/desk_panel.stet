@@ -21,7 +21,13 @@ pub view DeskPanel() {
             on.change={session.change_service(service => service.set_speaker(row.id, checked))}
           />
           <SpeakerNumber number={row.number} is_on={row.is_on}/>
-          {row.name}
+          <button
+            class="plain"
+            aria-pressed={session.selection == :speaker(row.id)}
+            on.click={session.select(:speaker(row.id))}
+          >
+            {row.name}
+          </button>
         </div>
       }
     </DeskTable>

@@ -1,0 +1,78 @@
+// Fields that pass on only values which the plan can hold.
+import unicode
+import ../rules/hall { Name, max_name_letters }
+import ../rules/units { decimal_text, read_decimal }
+
+// The number is a count of small units, of which `places` digits are shown after the point. An
+// entry that's out of range is turned down with a reason, and the field goes back to what it was.
+pub view NumberField(
+  label: Str,
+  unit: Str,
+  number: Int,
+  low: Int,
+  high: Int,
+  places: Int = 0,
+  hint: Str = "",
+  on.change: Int,
+) {
+  var is_refused = false
+
+  fn enter(text: Str) {
+    entered = read_decimal(text.replace(",", "."), places)
+    @is_refused = true
+    if entered is some(units) and low <= units <= high {
+      @is_refused = false
+      on.change(units)
+    }
+  }
+
+  <label>
+    {label}
+    <span class="input">
+      <input
+        aria-label={label}
+        inputmode={if low < 0 { "text" } else { "decimal" }}
+        value={decimal_text(number, places)}
+        on.change={enter(value)}
+      />
+      {unit}
+    </span>
+    if @is_refused {
+      <small class="danger" role="alert">
+        "Enter {decimal_text(low, places)} to {decimal_text(high, places)}, in steps of {decimal_text(1, places)}."
+      </small>
+    } else if not hint.is_empty() {
+      <small>{hint}</small>
+    }
+  </label>
+}
+
+// A blank entry leaves the name as it was.
+pub view NameField(label: Str, name: Str, on.change: Name) {
+  <label>
+    {label}
+    <input
+      maxlength={max_name_letters}
+      value={name}
+      on.change={if Name.of(unicode.trim(value)) is some(entered) { on.change(entered) }}
+    />
+  </label>
+}
+
+// `on.slide` comes while the thumb moves, and `on.release` when it's let go.
+pub view DegreeSlider(label: Str, degrees: Int, low: Int, high: Int, on.slide: Int, on.release) {
+  <label class="slider">
+    <span>"{label} " <output>"{degrees}°"</output></span>
+    <input
+      type="range"
+      aria-label={label}
+      min={low}
+      max={high}
+      step="5"
+      value={degrees}
+      on.input={on.slide(value)}
+      on.change={on.release()}
+      on.pointerup={on.release()}
+    />
+  </label>
+}
