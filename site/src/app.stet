@@ -2,6 +2,7 @@
 import icons { Icon }
 import widgets/shortcuts
 import widgets/tabs
+import widgets/toasts
 import widgets/tooltips
 import ./drawing/hall_plan { HallPlan }
 import ./panels/commands { HistoryButtons }
@@ -9,6 +10,7 @@ import ./panels/desk_panel { DeskPanel }
 import ./panels/inspector { Inspector }
 import ./panels/services { ServiceTabs }
 import ./panels/summary { Legend, Summary }
+import ./panels/toolbar { Toolbar }
 import ./state/session
 
 view Page() {
@@ -27,6 +29,7 @@ view Page() {
       <tabs.Panel id="services" class="workspace">
         <section class="hall">
           <Summary/>
+          <Toolbar/>
           <div class="plan-frame"><HallPlan/></div>
           <Legend seats={session.seats}/>
         </section>
@@ -36,6 +39,7 @@ view Page() {
         </aside>
       </tabs.Panel>
     </main>
+    <toasts.ToastList/>
     <tooltips.Tooltips/>
   </div>
 }

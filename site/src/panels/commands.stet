@@ -2,14 +2,16 @@
 import icons { Icon }
 import widgets/shortcuts { Command }
 import ../state/gestures
+import ../state/pieces
 import ../state/session
 import ../state/store
 
-pub type Action = undo | redo | put_down
+pub type Action = undo | redo | remove | put_down
 
 pub const commands: List<Command<Action>> = [
   Command { id: :undo, label: "Undo", keys: "mod+z" },
   Command { id: :redo, label: "Redo", keys: "mod+shift+z" },
+  Command { id: :remove, label: "Remove the selected speaker or pew", keys: "delete" },
   Command { id: :put_down, label: "Cancel a drag, or deselect", keys: "escape" },
 ]
 
@@ -18,6 +20,7 @@ pub fn run(action: Action) {
   match action {
     :undo => if not was_dragging { store.undo() }
     :redo => store.redo()
+    :remove => pieces.remove_selected()
     :put_down => if not was_dragging { session.select(none) }
   }
 }

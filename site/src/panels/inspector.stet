@@ -2,6 +2,7 @@
 import icons { Icon }
 import ../rules/edits { Piece, apply }
 import ../rules/hall { Pew, Place, Pulpit, Speaker }
+import ../state/pieces
 import ../state/session
 import ../state/store
 import ./inputs { DegreeSlider, NameField, NumberField }
@@ -93,6 +94,12 @@ view SpeakerDetails(speaker: Speaker) {
       />
       "Can be delayed"
     </label>
+    <div class="row whole-row">
+      <button data-tip="Add its twin on the other side" on.click={pieces.mirror_speaker(speaker)}>
+        <Icon name={icons.flip_vertical_2}/>"Mirror"
+      </button>
+      <RemoveButton/>
+    </div>
   </Details>
 }
 
@@ -118,6 +125,7 @@ view PewDetails(pew: Pew) {
       />
       "In use at {session.service.name}"
     </label>
+    <div class="row whole-row"><RemoveButton/></div>
   </Details>
 }
 
@@ -150,4 +158,10 @@ view PlaceFields(piece: Piece, place: Place, angle_label: Str) {
     on.slide={store.show_preview(:move(piece, Place { ..place, angle: value }))}
     on.release={store.keep_preview()}
   />
+}
+
+view RemoveButton() {
+  <button class="ghost end" on.click={pieces.remove_selected()}>
+    <Icon name={icons.trash_2}/>"Remove"
+  </button>
 }

@@ -24,13 +24,15 @@ fn edited(take plan: Plan, change: Edit) -> Plan {
 }
 
 // Every change to the plan comes through here, and is one step to undo.
-pub fn change(make_change: fn(edit Plan)) {
+pub fn change<R: Owned>(make_change: fn(edit Plan) -> R) -> R {
   var changed = copy @saved
-  make_change(edit changed)
-  if changed == @saved { return }
+  outcome = make_change(edit changed)
+  if changed != @saved {
+    @history.record(@saved)
+    @slot.set(changed)
+  }
 
-  @history.record(@saved)
-  @slot.set(changed)
+  outcome
 }
 
 pub fn show_preview(next: Edit?) { @preview = next }

@@ -1,0 +1,80 @@
+// Adds pieces to a plan, each with a name and a place of its own, and takes them away again.
+// An addition returns the new piece, or none if the plan has as many as it can hold.
+import ./edits { Piece, shifted }
+import ./hall { Name, Pew, Place, Reach, Speaker, wrap_angle }
+import ./plan { Plan }
+import ./units { meter }
+
+pub fn add_speaker(edit plan: Plan) -> Piece? {
+  middle = Place { x: plan.room.depth / 2, y: plan.room.width / 2 }
+  name = unused_name("Speaker ", plan.speakers.map(speaker => speaker.name))
+  :speaker(try plan.add_speaker(Speaker { id: 0, name, place: free_place(plan, middle, Reach {}) }))
+}
+
+// The new speaker is the mirror image of this one, across the middle of the hall.
+pub fn mirror_speaker(edit plan: Plan, speaker: Speaker) -> Piece? {
+  Place { x, y, angle } = speaker.place
+  opposite = Place { x, y: plan.room.width - y, angle: wrap_angle(-angle) }
+  name = mirrored_name(speaker.name, plan.speakers.map(other => other.name))
+  :speaker(try plan.add_speaker(Speaker {
+    ..speaker,
+    name,
+    place: free_place(plan, opposite, Reach {}),
+  }))
+}
+
+// The new pew is like `model`, or else the latest one, and goes in the first gap behind it.
+pub fn add_pew(edit plan: Plan, model: Pew? = none) -> Piece? {
+  first = Pew { id: 0, name: "1", place: Place { x: 5 * meter, y: plan.room.width / 2 } }
+  like = copy (model else plan.pews.last() else first)
+  name = unused_name("", plan.pews.map(pew => pew.name))
+  :pew(try plan.add_pew(Pew { ..like, name, place: free_place(plan, like.place, like.reach()) }))
+}
+
+// The pulpit stays.
+pub fn remove(edit plan: Plan, piece: Piece) {
+  match piece {
+    :pulpit => {}
+    :speaker(id) => plan.remove_speaker(id)
+    :pew(id) => plan.remove_pew(id)
+  }
+}
+
+// Looks toward the back of the hall a meter at a time, and then toward the front, so that a new
+// piece doesn't hide an old one.
+fn free_place(plan: Plan, wanted: Place, reach: Reach) -> Place {
+  taken = [plan.pulpit.place] + plan.speakers.map(it => it.place) + plan.pews.map(it => it.place)
+  for direction in [1, -1] {
+    for steps in 0..=plan.room.depth / meter {
+      moved = shifted(wanted, direction * steps * meter, 0)
+      place = plan.room.fit(moved.x, moved.y, moved.angle, reach)
+      if taken.all(other => other.point().distance_to(place.point()) >= 80.0) { return place }
+    }
+  }
+
+  wanted
+}
+
+// The prefix and a number, counting on from the number of names that there are.
+pub fn unused_name(prefix: Str, taken: [Name]) -> Name {
+  var number = taken.size + 1
+  while taken.has("{prefix}{number}") { number += 1 }
+  "{prefix}{number}"
+}
+
+fn mirrored_name(name: Str, taken: [Name]) -> Name {
+  swapped = name.split(' ').list().map(word => other_side(word)).join(" ")
+  if Name.of(swapped) is some(fitting) and not taken.has(fitting) { return fitting }
+
+  unused_name("Speaker ", taken)
+}
+
+fn other_side(word: Str) -> Text {
+  match word {
+    "left" => "right"
+    "right" => "left"
+    "Left" => "Right"
+    "Right" => "Left"
+    else => word
+  }
+}

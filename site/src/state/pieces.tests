@@ -1,0 +1,74 @@
+import test_tabs { css }
+import ../helpers { corridor, delays, enter, open_plan, saved }
+import ../rules/hall { Place }
+
+with test_tabs
+
+test "new speakers get names and places of their own" {
+  tab = open_plan(corridor())
+  tab.click("Add speaker")
+  tab.click("Add speaker")
+  expect saved(tab).speakers[2..].map(it => "{it.name} at {it.place.x}")
+    == ["Speaker 3 at 2100", "Speaker 4 at 2200"]
+  expect tab.value("Name") == "Speaker 4" and delays(tab).size == 4
+}
+
+test "new pews line up behind the selected one" {
+  tab = open_plan(corridor())
+  tab.press_in("Pew Back", "enter")
+  enter(tab, "From the front wall", "38.5")
+  tab.click("Add pew")
+  tab.click("Add pew")
+
+  // The second has no room behind, and goes in front.
+  expect saved(tab).pews.map(pew => (pew.place.x, pew.seats)) == [(3850, 1), (3950, 1), (3750, 1)]
+}
+
+test "a mirrored speaker stands opposite, and is named for its side" {
+  tab = open_plan(corridor())
+  tab.click("Fill")
+  enter(tab, "Name", "Bright left")
+  enter(tab, "From the left wall", "1")
+  enter(tab, "Direction", "30")
+  tab.click("Mirror")
+  twin = saved(tab).speakers[2]
+  expect twin.name == "Bright right" and twin.place == Place { x: 2000, y: 900, angle: -30 }
+
+  tab.click("Mirror")
+  expect saved(tab).speakers[3].name == "Speaker 4"
+}
+
+test "Delete removes the selected piece, but not the pulpit, and not from a text field" {
+  tab = open_plan(corridor())
+  tab.press_in("Pulpit", "enter")
+  tab.press("delete")
+  tab.click("Fill")
+  tab.press_in("Name", "delete")
+  expect saved(tab) == corridor()
+
+  tab.press_in("Speaker Fill", "delete")
+  expect saved(tab).speakers.map(it => it.name) == ["Main"] and tab.count(css("#details")) == 0
+
+  tab.click("Undo")
+  expect saved(tab) == corridor()
+}
+
+test "an emptied hall says what it needs" {
+  tab = open_plan(corridor())
+  for label in ["Speaker Main", "Speaker Fill", "Pew Back"] {
+    tab.press_in(label, "enter")
+    tab.click("Remove")
+  }
+
+  expect tab.is_visible("There are no speakers yet.")
+  expect tab.is_visible("Add some pews, or choose the ones that this service fills.")
+
+  tab.click("Add pew")
+  expect tab.count(css("#plan .seat")) == 6
+}
+
+test "the seventeenth speaker is turned down, with the reason" {
+  tab = open_plan(corridor())
+  for _ in 0..15 { tab.click("Add speaker") }
+  expect saved(tab).speakers.size == 16 and tab.is_visible("A plan can have up to 16 speakers.")
+}
