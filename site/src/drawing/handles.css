@@ -1,5 +1,6 @@
 .piece, .knob { cursor: grab; outline: none }
 .piece:active, .knob:active { cursor: grabbing }
+.piece.fillable { cursor: cell }
 
 .piece[aria-pressed=true] :global(.body), .piece:focus-visible :global(.body) { stroke: var(--selected); stroke-width: 22 }
 .piece[aria-pressed=true] :global(.bench), .piece:focus-visible :global(.bench) { stroke: var(--selected); stroke-width: 10 }

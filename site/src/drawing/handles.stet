@@ -10,6 +10,7 @@ import ./shapes { placement, wedge }
 pub view Movable(piece: Piece, label: Str, children: view()) {
   <g
     class="piece"
+    class.fillable={gestures.tool == :fill and piece is :pew(_)}
     role="button"
     tabindex="0"
     aria-label={label}
@@ -18,8 +19,8 @@ pub view Movable(piece: Piece, label: Str, children: view()) {
     on.pointermove={}
     on.dblclick={event.stop_propagation()}
     on.keydown={gestures.nudge(event, piece)}
-    on.keydown.enter={session.select(piece)}
-    on.keydown.space.prevent={session.select(piece)}
+    on.keydown.enter={gestures.activate(piece)}
+    on.keydown.space.prevent={gestures.activate(piece)}
   >
     children()
   </g>

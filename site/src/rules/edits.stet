@@ -4,7 +4,11 @@ import ./plan { Plan }
 import ./units { Centimeters }
 
 pub type Piece = pulpit | speaker(Int) | pew(Int)
-pub type Edit = move(Piece, Place) | spread(Int, Spread)
+
+pub type Edit =
+  | move(Piece, Place)
+  | spread(Int, Spread)
+  | fill(service: Int, pews: List<Int>, is_used: Bool)
 
 pub const grid: Centimeters = 10
 pub const turn_step = 5
@@ -25,6 +29,11 @@ pub fn apply(edit plan: Plan, change: Edit) {
       plan.put_speaker(Speaker { ..(plan.speaker(id) else return), place })
     :move(:pew(id), place) => plan.put_pew(Pew { ..(plan.pew(id) else return), place })
     :spread(id, spread) => plan.put_speaker(Speaker { ..(plan.speaker(id) else return), spread })
+    :fill(id, pews, is_used) => {
+      var service = plan.service(id) else return
+      for pew in pews { service.set_pew(pew, is_used) }
+      plan.put_service(service)
+    }
   }
 }
 

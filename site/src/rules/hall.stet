@@ -78,11 +78,6 @@ pub fn Pew.seat_offset(self, seat: Int) -> F64 { F64((2 * seat + 1 - @seats) * s
 
 pub fn Pew.seat_point(self, seat: Int) -> Point { @place.point_at(0.0, @seat_offset(seat)) }
 
-pub fn Pew.covers(self, point: Point) -> Bool {
-  own = @place.offset_of(point)
-  own.x.abs() * 2.0 <= F64(pew_depth) and own.y.abs() * 2.0 <= F64(@length())
-}
-
 // How far a thing reaches from its middle, along the hall and across it.
 pub data Reach { x: Centimeters = 0, y: Centimeters = 0 }
 
@@ -93,6 +88,16 @@ pub fn Pew.reach(self) -> Reach {
     x: whole(half_depth * cos.abs() + half_length * sin.abs()),
     y: whole(half_depth * sin.abs() + half_length * cos.abs()),
   }
+}
+
+// Whether the pew reaches into the box that has these two points as opposite corners.
+pub fn Pew.touches(self, a: Point, b: Point) -> Bool {
+  reach = @reach()
+  overlaps(@place.x, reach.x, a.x, b.x) and overlaps(@place.y, reach.y, a.y, b.y)
+}
+
+fn overlaps(middle: Centimeters, reach: Centimeters, a: F64, b: F64) -> Bool {
+  min(a, b) <= F64(middle + reach) and F64(middle - reach) <= max(a, b)
 }
 
 // The nearest place to (x, y) where a thing of this reach is within the walls.

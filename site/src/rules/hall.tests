@@ -15,13 +15,6 @@ test "seats are spread evenly along a pew, and turn with it" {
   expect rounded(turned.seat_point(0)) == (555, 400)
 }
 
-test "a pew covers its own seats, and not the aisle" {
-  pew = pew_turned(each(0, 30, 90, -135))
-  expect pew.covers(pew.seat_point(0)) and pew.covers(pew.seat_point(3))
-  expect not pew.covers(pew.seat_point(4))
-  expect not pew.covers(pew.place.point_at(40.0, 0.0))
-}
-
 test "a bearing is measured from the way that a place is turned" {
   place = Place { x: 100, y: 100, angle: 170 }
   expect whole(place.bearing_of(Point { x: 0.0, y: 100.0 })) == 10

@@ -11,6 +11,11 @@ import ./store
 // The part of a piece that's held.
 pub type Grip = body | aim | edge
 
+// With `fill`, the pews stay where they are, and a press or a sweep chooses which are in use.
+pub type Tool = arrange | fill
+
+pub var tool = Tool.arrange
+
 type Drag {
   pointer: Int,
   piece: Piece,
@@ -24,6 +29,24 @@ type Drag {
 const slack = 4.0
 
 var drag: Drag? = none
+
+pub fn pick_tool(tool: Tool) {
+  cancel()
+  @tool = tool
+}
+
+// Enter or Space on a piece does what a click would.
+pub fn activate(piece: Piece) {
+  if pew_to_fill(piece) is some(id) {
+    session.change_service(service => service.set_pew(id, not service.uses_pew(id)))
+  } else {
+    session.select(piece)
+  }
+}
+
+fn pew_to_fill(piece: Piece) -> Int? {
+  if @tool == :fill and piece is :pew(id) { id } else { none }
+}
 
 fn on_screen(event: PointerEvent) -> Point { Point { x: event.client_x, y: event.client_y } }
 
@@ -41,13 +64,12 @@ pub fn grab(event: PointerEvent, piece: Piece, grip: Grip) {
   event.stop_propagation()
   if event.button != 0 or (@drag is some(held) and held.pointer != event.id) { return }
 
-  session.select(piece)
-  @drag = Drag {
-    pointer: event.id,
-    piece,
-    grip,
-    from: in_hall(event) else return,
-    pressed_at: on_screen(event),
+  from = in_hall(event) else return
+  @drag = Drag { pointer: event.id, piece, grip, from, pressed_at: on_screen(event) }
+  if pew_to_fill(piece) is some(id) {
+    store.show_preview(sweep(id, [id]))
+  } else {
+    session.select(piece)
   }
 }
 
@@ -61,6 +83,13 @@ pub fn follow(event: PointerEvent) {
 }
 
 fn edit_for(held: Drag, pointer: Point) -> Edit? {
+  if pew_to_fill(held.piece) is some(id) {
+    return sweep(
+      id,
+      store.saved.pews.filter(pew => pew.touches(held.from, pointer)).map(pew => pew.id),
+    )
+  }
+
   place = try place_of(store.saved, held.piece)
   match (held.grip, held.piece) {
     (:body, piece) => :move(piece, dragged(place, held.from, pointer))
@@ -68,6 +97,12 @@ fn edit_for(held: Drag, pointer: Point) -> Edit? {
     (:edge, :speaker(id)) => :spread(id, spread_through(place, pointer))
     (:edge, _) => none
   }
+}
+
+// A sweep fills its pews if the one that it began on was empty, and otherwise empties them.
+fn sweep(first: Int, pews: [Int]) -> Edit {
+  service = session.saved_service
+  :fill(service: service.id, pews: pews, is_used: not service.uses_pew(first))
 }
 
 pub fn release(event: PointerEvent) {
@@ -85,7 +120,7 @@ pub fn cancel() -> ignorable Bool {
 
 // The arrows move a piece, by a meter if Shift is held, and the brackets turn it.
 pub fn nudge(event: KeyEvent, piece: Piece) {
-  if event.ctrl or event.meta or event.alt { return }
+  if event.ctrl or event.meta or event.alt or pew_to_fill(piece) is not none { return }
 
   from = place_of(store.saved, piece) else return
   step = if event.shift { meter } else { grid }

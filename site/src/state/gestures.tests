@@ -1,7 +1,8 @@
 import json
-import test_tabs { BrowserTab, css }
-import ../helpers { corridor, delays, marks, open_plan, point_to, saved }
+import test_tabs { BrowserTab, css, open_tab }
+import ../helpers { corridor, delays, headline, marks, open_plan, point_to, saved }
 import ../rules/hall { Place }
+import ../rules/layouts
 
 with test_tabs
 
@@ -107,4 +108,36 @@ test "a change in another tab during a drag is kept, and can't be undone from he
 
   tab.click("Undo")
   expect saved(tab) == theirs and tab.is_disabled("Undo")
+}
+
+test "a sweep fills the pews that it crosses, for this service alone" {
+  tab = open_tab("/")
+  tab.click("Dawn prayer")
+  tab.click("Choose pews")
+
+  // This goes from pew 8B up and forward to 4A, of which rows 4 and 5 are in use already.
+  point_to(tab, 13.0, 9.0)
+  tab.pointer_down()
+  point_to(tab, 9.0, 4.0)
+  tab.pointer_up()
+  expect tab.count(css("#plan .seat")) == 8 * 14
+  expect saved(tab).pews == layouts.example().pews
+
+  tab.click("Sunday worship")
+  tab.click("Pew 23A")
+  expect headline(tab) == "One voice at all 315 seats"
+
+  tab.click("Dawn prayer")
+  expect tab.count(css("#plan .seat")) == 8 * 14
+}
+
+test "the keys fill and empty a pew, and don't move it" {
+  tab = open_plan(corridor())
+  tab.click("Choose pews")
+  tab.press_in("Pew Back", "enter")
+  expect headline(tab) == "No seats are in use"
+
+  tab.press("right")
+  tab.press("space")
+  expect saved(tab) == corridor()
 }

@@ -20,11 +20,12 @@ pub live selection = if @chosen_piece is some(piece) and place_of(store.saved, p
 }
 
 pub live service = service_in(store.plan, @chosen_service)
+pub live saved_service = service_in(store.saved, @chosen_service)
 pub live scene = scene_of(store.plan, @service)
 
 // The search is too slow to run at every move of the pointer. So the settings stay as they are
 // during a drag, which never switches a speaker, and are worked out again when it ends.
-live proposal = propose(store.saved, service_in(store.saved, @chosen_service))
+live proposal = propose(store.saved, @saved_service)
 pub live proposed_channels = channels(store.plan, @service, @proposal)
 
 pub live delayed_seats = survey(@scene, @proposal)
@@ -39,7 +40,7 @@ pub fn show_service(id: Int) { @chosen_service = id }
 pub fn show_delays(has_delays: Bool) { @has_delays = has_delays }
 
 pub fn change_service(make_change: fn(edit Service)) {
-  var changed = service_in(store.saved, @chosen_service)
+  var changed = copy @saved_service
   make_change(edit changed)
   store.change(plan => plan.put_service(changed))
 }
