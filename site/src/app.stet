@@ -8,9 +8,11 @@ import ./drawing/hall_plan { HallPlan }
 import ./panels/commands { HistoryButtons }
 import ./panels/desk_panel { DeskPanel }
 import ./panels/inspector { Inspector }
+import ./panels/seat_panel { SeatPanel }
 import ./panels/services { ServiceTabs }
 import ./panels/summary { Legend, Summary }
 import ./panels/toolbar { Toolbar }
+import ./state/listening
 import ./state/session
 
 view Page() {
@@ -32,6 +34,7 @@ view Page() {
           <Toolbar/>
           <div class="plan-frame"><HallPlan/></div>
           <Legend seats={session.seats}/>
+          if listening.heard is some(hearing) { <SeatPanel hearing={hearing}/> }
         </section>
         <aside>
           <DeskPanel/>

@@ -1,11 +1,13 @@
 // The plan of the hall, as it is for the service that's showing.
 import extra/zoomable { Zoomable }
 import ../state/gestures
+import ../state/listening
 import ../state/session
 import ../state/store
 import ./floor { Floor }
 import ./handles { Movable, SpeakerHandles }
 import ./pews { PewShape }
+import ./rays { Rays }
 import ./shapes { symbol_scale, view_box }
 import ./sources { Beam, BeamFade, PulpitShape, SpeakerShape }
 
@@ -43,6 +45,7 @@ view Pieces(scale: F64) {
       <PewShape pew={pew} seats={session.seats.seats_of(pew.id)}/>
     </Movable>
   }
+  if listening.heard is some(hearing) { <Rays hearing={hearing} scale={scale}/> }
   <Movable piece={:pulpit} label="Pulpit">
     <PulpitShape pulpit={store.plan.pulpit} scale={scale}/>
   </Movable>

@@ -3,7 +3,7 @@ import ../rules/edits { Piece }
 import ../rules/hall { Speaker }
 import ../state/gestures { Grip }
 import ../state/session
-import ./shapes { placement, wedge }
+import ./shapes { arc, placement }
 
 // The plan's <svg> follows the drag. The empty on.pointermove keeps the pointer's events coming
 // when it leaves the piece.
@@ -34,7 +34,7 @@ pub view SpeakerHandles(speaker: Speaker, scale: F64) {
   <g transform={placement(speaker.place)} aria-hidden="true">
     <path
       class="outline"
-      d="{wedge(speaker.spread, @reach)} M {60.0 * scale} 0 H {1.5 * @reach}"
+      d="{arc(speaker.spread, @reach)} M {60.0 * scale} 0 H {1.5 * @reach}"
       stroke-width={5.0 * scale}
     />
     <Knob speaker={speaker.id} grip={:aim} angle={0.0} distance={1.5 * @reach} scale={scale}/>

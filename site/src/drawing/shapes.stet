@@ -15,9 +15,9 @@ pub fn view_box(room: Room) -> Text {
 // Each thing is drawn at the origin, at an angle of 0. This transform puts it in its place.
 pub fn placement(place: Place) -> Text { "translate({place.x} {place.y}) rotate({place.angle})" }
 
-// A slice of a circle that opens along the x axis.
-pub fn wedge(spread: Spread, radius: F64) -> Text {
+// Part of a circle round the origin, with the x axis through its middle.
+pub fn arc(spread: Spread, radius: F64) -> Text {
   half = (F64(spread) / 2.0).to_radians()
   (x, y) = ((radius * half.cos()).round(), (radius * half.sin()).round())
-  "M 0 0 L {x} {-y} A {radius} {radius} 0 0 1 {x} {y} Z"
+  "M {x} {-y} A {radius} {radius} 0 0 1 {x} {y}"
 }

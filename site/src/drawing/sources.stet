@@ -1,8 +1,8 @@
 // The pulpit, the loudspeakers and their beams.
 import ../rules/hall { Place, Pulpit, Speaker }
-import ./shapes { placement, wedge }
+import ./shapes { arc, placement }
 
-pub const beam_length = 900.0
+const beam_length = 900.0
 
 pub view BeamFade() {
   <radialGradient id="beam" gradientUnits="userSpaceOnUse" cx="0" cy="0" r={beam_length}>
@@ -16,7 +16,7 @@ pub view Beam(speaker: Speaker) {
     class="beam"
     fill="url(#beam)"
     transform={placement(speaker.place)}
-    d={wedge(speaker.spread, beam_length)}
+    d="{arc(speaker.spread, beam_length)} L 0 0 Z"
   />
 }
 

@@ -35,7 +35,7 @@ pub view NumberField(
         value={decimal_text(number, places)}
         on.change={enter(value)}
       />
-      {unit}
+      <span class="unit">{unit}</span>
     </span>
     if @is_refused {
       <small class="danger" role="alert">

@@ -78,6 +78,10 @@ pub fn Pew.seat_offset(self, seat: Int) -> F64 { F64((2 * seat + 1 - @seats) * s
 
 pub fn Pew.seat_point(self, seat: Int) -> Point { @place.point_at(0.0, @seat_offset(seat)) }
 
+pub fn Pew.seat_nearest(self, point: Point) -> Int {
+  whole(@place.offset_of(point).y / F64(seat_width) + F64(@seats - 1) / 2.0).clamp(0, @seats - 1)
+}
+
 // How far a thing reaches from its middle, along the hall and across it.
 pub data Reach { x: Centimeters = 0, y: Centimeters = 0 }
 

@@ -15,6 +15,12 @@ test "seats are spread evenly along a pew, and turn with it" {
   expect rounded(turned.seat_point(0)) == (555, 400)
 }
 
+test "each seat is the nearest to itself, and an end seat to what's beyond it" {
+  pew = pew_turned(each(0, 30, 90, -135))
+  expect [-3, 0, 1, 2, 3, 9].map(seat => pew.seat_nearest(pew.seat_point(seat)))
+    == [0, 0, 1, 2, 3, 3]
+}
+
 test "a bearing is measured from the way that a place is turned" {
   place = Place { x: 100, y: 100, angle: 170 }
   expect whole(place.bearing_of(Point { x: 0.0, y: 100.0 })) == 10

@@ -1,6 +1,9 @@
-// The sentences that sum up a service, on the screen and on paper.
+// The sentences that sum up a service or a seat, on the screen and on paper.
+import ./hall { Pew }
+import ./hearing { Hearing }
 import ./scene { Verdict }
 import ./survey { Survey }
+import ./units { Level, Microseconds, decimal_text }
 
 pub table verdict_name(verdict: Verdict) -> Str {
   :clear => "Clear"
@@ -36,4 +39,24 @@ pub fn gain(delayed: Survey, undelayed: Survey) -> Text {
   if before == after { return "Delays don't bring that number down." }
 
   "The delays bring the seats with an echo from {before} down to {after}."
+}
+
+pub fn seat_name(pew: Pew, seat: Int) -> Text { "Pew {pew.name}, seat {seat + 1}" }
+pub fn time_text(time: Microseconds) -> Text { "{decimal_text((time + 50) / 100, 1, least: 1)} ms" }
+pub fn level_text(level: Level) -> Text { "{decimal_text(level, 1, least: 1)} dB" }
+
+// Why a seat has its verdict. The loudest sound is always noticed, so there's at least one that is.
+pub fn explanation(hearing: Hearing, target: Level) -> Text {
+  noticed =
+    hearing.sounds.filter(sound => sound.role != :drowned).sorted_by(sound => sound.arrival.time)
+  (first, last) = (noticed[0], noticed[noticed.size - 1])
+  span = time_text(last.arrival.time - first.arrival.time)
+  level = level_text(hearing.level)
+  match hearing.verdict {
+    :echo => "An echo. {last.name} arrives {span} after {first.name}, and is loud enough to notice."
+    :quiet | :loud => "{verdict_name(hearing.verdict)}. There's no echo, but it's {level} here, and {level_text(target)} is wanted."
+    :clear if noticed.size == 1 =>
+      "One voice, at {level}. Only {first.name} is loud enough to notice."
+    :clear => "One voice, at {level}. The {noticed.size} sources that are loud enough to notice arrive within {span}."
+  }
 }

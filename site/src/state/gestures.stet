@@ -4,7 +4,9 @@ import ../rules/edits {
   Edit, Piece, aimed_at, apply, dragged, grid, place_of, shifted, spread_through, turn_step, turned,
 }
 import ../rules/hall { Point }
+import ../rules/hearing { SeatId }
 import ../rules/units { meter }
+import ./listening
 import ./session
 import ./store
 
@@ -40,7 +42,7 @@ pub fn activate(piece: Piece) {
   if pew_to_fill(piece) is some(id) {
     session.change_service(service => service.set_pew(id, not service.uses_pew(id)))
   } else {
-    session.select(piece)
+    choose(piece)
   }
 }
 
@@ -66,10 +68,16 @@ pub fn grab(event: PointerEvent, piece: Piece, grip: Grip) {
 
   from = in_hall(event) else return
   @drag = Drag { pointer: event.id, piece, grip, from, pressed_at: on_screen(event) }
-  if pew_to_fill(piece) is some(id) {
-    store.show_preview(sweep(id, [id]))
-  } else {
-    session.select(piece)
+  if pew_to_fill(piece) is some(id) { return store.show_preview(sweep(id, [id])) }
+
+  choose(piece, near: from)
+}
+
+// Choosing a pew chooses one of its seats too.
+fn choose(piece: Piece, near: Point? = none) {
+  session.select(piece)
+  if piece is :pew(id) and store.saved.pew(id) is some(pew) {
+    listening.sit_at(SeatId { pew: id, seat: near.map(point => pew.seat_nearest(point)) else 0 })
   }
 }
 

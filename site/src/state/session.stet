@@ -30,6 +30,7 @@ pub live proposed_channels = channels(store.plan, @service, @proposal)
 
 pub live delayed_seats = survey(@scene, @proposal)
 pub live undelayed_seats = survey(@scene, without_delays(@proposal))
+pub live settings = if @has_delays { @proposal } else { without_delays(@proposal) }
 pub live seats = if @has_delays { @delayed_seats } else { @undelayed_seats }
 
 // The first service stands in for one that has been removed.

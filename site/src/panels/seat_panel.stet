@@ -1,0 +1,32 @@
+// What one seat hears, under the plan.
+import icons { Icon }
+import ../rules/hearing { Hearing }
+import ../rules/wording { explanation, seat_name }
+import ../state/listening
+import ../state/session
+import ./arrival_chart { ArrivalChart }
+
+pub view SeatPanel(hearing: Hearing) {
+  <section id="seat" aria-label="What one seat hears">
+    <div class="about">
+      <header>
+        <h3>{seat_name(hearing.pew, hearing.seat)}</h3>
+        <button class="ghost icon small" aria-label="Previous seat" on.click={listening.step(-1)}>
+          <Icon name={icons.chevron_left}/>
+        </button>
+        <button class="ghost icon small" aria-label="Next seat" on.click={listening.step(1)}>
+          <Icon name={icons.chevron_right}/>
+        </button>
+      </header>
+      <p>{explanation(hearing, session.scene.target)}</p>
+      <div class="row">
+        if session.seats.count(:clear) < session.seats.seat_count() {
+          <button class="small" on.click={listening.step(1, only_marked: true)}>
+            "Next marked seat"
+          </button>
+        }
+      </div>
+    </div>
+    <div class="chart"><ArrivalChart hearing={hearing}/></div>
+  </section>
+}

@@ -1,0 +1,84 @@
+import test_tabs { BrowserTab, css, open_tab }
+import ../helpers { corridor, open_plan, point_to }
+
+with test_tabs
+
+fn title(tab: BrowserTab) -> Text { tab.texts(css("#seat h3")).join("|") }
+fn words(tab: BrowserTab) -> Text { tab.texts(css("#seat p")).join("|") }
+
+fn stems(tab: BrowserTab, role: Str) -> List<Text> {
+  tab.texts(css(".stem[data-heard={role}]")).sorted()
+}
+
+fn middle_of(tab: BrowserTab, target: Str) -> (F64, F64) {
+  box = tab.bounding_box(target)
+  (box.x + box.width / 2.0, box.y + box.height / 2.0)
+}
+
+test "a seat's sounds are named as voice, echo or too faint" {
+  tab = open_plan(corridor())
+  expect title(tab) == "Pew Back, seat 1"
+  expect words(tab)
+    == "One voice, at 68.0 dB. The 2 sources that are loud enough to notice arrive within 0.2 ms."
+  expect stems(tab, "voice") == ["1", "2"] and stems(tab, "drowned") == ["P"]
+  expect tab.count(css(".rays line")) == 2 and tab.count(css(".rays [data-heard=echo]")) == 0
+
+  tab.click("Without delays")
+  expect words(tab) == "An echo. Main arrives 58.3 ms after Fill, and is loud enough to notice."
+  expect stems(tab, "voice") == ["2"] and stems(tab, "echo") == ["1"]
+  expect tab.attribute(css(".stem[data-heard=echo]"), "data-tip") == "Main: 87.4 ms, 65.0 dB"
+  expect tab.attribute(css(".rays [data-heard=echo]"), "x1") == "0"
+}
+
+test "a speaker keeps its number in the chart when an earlier one is off" {
+  tab = open_plan(corridor())
+  tab.click("Main is on")
+  expect stems(tab, "voice") == ["2"]
+  expect words(tab) == "One voice, at 68.0 dB. Only Fill is loud enough to notice."
+
+  tab.click("Fill is on")
+  expect words(tab) == "Too quiet. There's no echo, but it's 38.5 dB here, and 68.0 dB is wanted."
+}
+
+test "the chart puts a sound where its scales say" {
+  tab = open_plan(corridor())
+  tab.click("Without delays")
+  test_tabs.wait(1s)
+  (x, y) = middle_of(tab, css(".stem[data-heard=echo] circle"))
+  (at_80, at_100) =
+    (middle_of(tab, css(".time", text: "80")).0, middle_of(tab, css(".time", text: "100")).0)
+  expect (80.0 + 20.0 * (x - at_80) / (at_100 - at_80)).is_near(87.4, 0.3)
+
+  (at_60, at_70) =
+    (middle_of(tab, css(".level", text: "60 dB")).1, middle_of(tab, css(".level", text: "70 dB")).1)
+  expect (60.0 + 10.0 * (y - at_60) / (at_70 - at_60)).is_near(65.0, 0.3)
+
+  // The zone of echoes begins 30 ms after Fill, and goes down to 10 dB under the loudest.
+  zone = tab.bounding_box(css(".zone.echoes"))
+  expect (80.0 + 20.0 * (zone.x - at_80) / (at_100 - at_80)).is_near(59.1, 0.3)
+  expect (60.0 + 10.0 * (zone.y + zone.height - at_60) / (at_70 - at_60)).is_near(55.0, 0.3)
+}
+
+test "a click chooses a seat, unless its pew is empty" {
+  tab = open_tab("/")
+  tab.click("Dawn prayer")
+  for (x, y) in [(7.0, 2.9), (20.0, 2.9)] {
+    point_to(tab, x, y)
+    tab.pointer_down()
+    tab.pointer_up()
+    expect title(tab) == "Pew 2A, seat 2"
+  }
+}
+
+test "the buttons step through the seats, and go round at the end" {
+  tab = open_tab("/")
+  for _ in 0..4 { tab.click("Next seat") }
+  expect title(tab) == "Pew 1A, seat 1"
+
+  tab.click("Previous seat")
+  expect title(tab) == "Pew 23B, seat 7" and not tab.is_visible("Next marked seat")
+
+  tab.click("Without delays")
+  tab.click("Next marked seat")
+  expect title(tab) == "Pew 7A, seat 1" and words(tab).starts_with("An echo.")
+}
