@@ -36,6 +36,7 @@ h2 { font-family: var(--font-heading) }
 
 .app > header h1 { display: flex; align-items: center; gap: 0.5rem; margin: 0; font-size: 1.2rem }
 .app > header h1 svg { color: var(--pulpit) }
+.services { display: flex; align-items: center; gap: 0.5rem; min-width: 0 }
 .actions { display: flex; align-items: center; gap: 0.25rem; margin-inline-start: auto }
 .app > header [role=tablist] { border: 0; box-shadow: none }
 

@@ -10,6 +10,7 @@ import ./panels/desk_panel { DeskPanel }
 import ./panels/inspector { Inspector }
 import ./panels/seat_panel { SeatPanel }
 import ./panels/services { ServiceTabs }
+import ./panels/setup { Setup }
 import ./panels/summary { Legend, Summary }
 import ./panels/toolbar { Toolbar }
 import ./state/listening
@@ -24,7 +25,7 @@ view Page() {
   >
     <header>
       <h1><Icon name={icons.church}/>"Speaker Delay Planner"</h1>
-      <ServiceTabs/>
+      <div class="services"><ServiceTabs/></div>
       <div class="actions"><HistoryButtons/></div>
     </header>
     <main>
@@ -38,7 +39,7 @@ view Page() {
         </section>
         <aside>
           <DeskPanel/>
-          if session.selection is some(piece) { <Inspector piece={piece}/> }
+          if session.selection is some(piece) { <Inspector piece={piece}/> } else { <Setup/> }
         </aside>
       </tabs.Panel>
     </main>

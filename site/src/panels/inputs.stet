@@ -48,10 +48,11 @@ pub view NumberField(
 }
 
 // A blank entry leaves the name as it was.
-pub view NameField(label: Str, name: Str, on.change: Name) {
+pub view NameField(label: Str, name: Str, on.change: Name, ...input) {
   <label>
     {label}
     <input
+      ...
       maxlength={max_name_letters}
       value={name}
       on.change={if Name.of(unicode.trim(value)) is some(entered) { on.change(entered) }}

@@ -165,7 +165,7 @@ fn Problem.drift(self, settings: [Setting]) -> Int {
   var total = 0
   for i, setting in settings {
     total += (setting.delay - @aligned[i].delay).abs() / 100
-    total += (setting.trim - @aligned[i].trim).abs()
+    total += 2 * (setting.trim - @aligned[i].trim).abs()
   }
 
   total
