@@ -23,7 +23,8 @@
 
 h2 { font-family: var(--font-heading) }
 
-.app { display: grid; grid-template: auto minmax(0, 1fr) / minmax(0, 1fr); height: 100dvh }
+.app { display: grid; grid-template: auto minmax(0, 1fr) / minmax(0, 1fr) }
+@media screen { .app { height: 100dvh } }
 
 .app > header {
   display: flex;

@@ -11,10 +11,12 @@ import ./panels/inspector { Inspector }
 import ./panels/seat_panel { SeatPanel }
 import ./panels/services { ServiceTabs }
 import ./panels/setup { Setup }
+import ./panels/sheet { SheetDialog }
 import ./panels/summary { Legend, Summary }
 import ./panels/toolbar { Toolbar }
 import ./state/listening
 import ./state/session
+import ./state/store
 
 view Page() {
   var keys = shortcuts.Listener()
@@ -26,7 +28,12 @@ view Page() {
     <header>
       <h1><Icon name={icons.church}/>"Speaker Delay Planner"</h1>
       <div class="services"><ServiceTabs/></div>
-      <div class="actions"><HistoryButtons/></div>
+      <div class="actions">
+        <HistoryButtons/>
+        <button class="primary" on.click={commands.run(:print)}>
+          <Icon name={icons.printer}/>"Print settings"
+        </button>
+      </div>
     </header>
     <main>
       <tabs.Panel id="services" class="workspace">
@@ -43,6 +50,10 @@ view Page() {
         </aside>
       </tabs.Panel>
     </main>
+    match commands.overlay {
+      some(:sheets) => <SheetDialog plan={store.saved} on.close={commands.close_overlay()}/>
+      none => {}
+    }
     <toasts.ToastList/>
     <tooltips.Tooltips/>
   </div>

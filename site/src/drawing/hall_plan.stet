@@ -4,7 +4,7 @@ import ../state/gestures
 import ../state/listening
 import ../state/session
 import ../state/store
-import ./floor { Floor }
+import ./floor { Grid, Walls }
 import ./handles { Movable, SpeakerHandles }
 import ./pews { PewShape }
 import ./rays { Rays }
@@ -27,7 +27,8 @@ pub view HallPlan() {
     >
       <BeamFade/>
       <clipPath id="walls"><rect width={@room.depth} height={@room.width}/></clipPath>
-      <Floor room={@room}/>
+      <Walls room={@room}/>
+      <Grid room={@room}/>
       <g clip-path="url(#walls)">
         for speaker in session.scene.speakers { <Beam speaker={speaker}/> }
       </g>
@@ -51,12 +52,7 @@ view Pieces(scale: F64) {
   </Movable>
   for channel in session.proposed_channels key channel.speaker.id {
     <Movable piece={:speaker(channel.speaker.id)} label="Speaker {channel.speaker.name}">
-      <SpeakerShape
-        place={channel.speaker.place}
-        number={channel.number}
-        is_on={channel.setting is not none}
-        scale={scale}
-      />
+      <SpeakerShape channel={channel} scale={scale}/>
     </Movable>
   }
 }

@@ -1,5 +1,6 @@
 // The pulpit, the loudspeakers and their beams.
-import ../rules/hall { Place, Pulpit, Speaker }
+import ../rules/channels { Channel }
+import ../rules/hall { Pulpit, Speaker }
 import ./shapes { arc, placement }
 
 const beam_length = 900.0
@@ -27,10 +28,15 @@ pub view PulpitShape(pulpit: Pulpit, scale: F64) {
   </g>
 }
 
-// `number` is the speaker's row in the table of settings.
-pub view SpeakerShape(place: Place, number: Int, is_on: Bool, scale: F64) {
-  <g class="speaker" class.off={not is_on} transform="{placement(place)} scale({scale})">
+pub view SpeakerShape(channel: Channel, scale: F64) {
+  live place = channel.speaker.place
+
+  <g
+    class="speaker"
+    class.off={channel.setting is none}
+    transform="{placement(@place)} scale({scale})"
+  >
     <path class="body" d="M -34 -30 H 14 L 50 -50 V 50 L 14 30 H -34 Z"/>
-    <text class="digit" transform="rotate({-place.angle})">"{number}"</text>
+    <text class="digit" transform="rotate({-@place.angle})">"{channel.number}"</text>
   </g>
 }

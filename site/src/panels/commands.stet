@@ -6,13 +6,21 @@ import ../state/pieces
 import ../state/session
 import ../state/store
 
-pub type Action = undo | redo | remove | put_down
+pub type Action = undo | redo | remove | put_down | print
+
+pub type Overlay = sheets
+
+// The dialog that's open, if any.
+pub var overlay: Overlay? = none
+
+pub fn close_overlay() { @overlay = none }
 
 pub const commands: List<Command<Action>> = [
   Command { id: :undo, label: "Undo", keys: "mod+z" },
   Command { id: :redo, label: "Redo", keys: "mod+shift+z" },
   Command { id: :remove, label: "Remove the selected speaker or pew", keys: "delete" },
   Command { id: :put_down, label: "Cancel a drag, or deselect", keys: "escape" },
+  Command { id: :print, label: "Print the settings", keys: "mod+p" },
 ]
 
 pub fn run(action: Action) {
@@ -20,6 +28,7 @@ pub fn run(action: Action) {
   match action {
     :undo => if not was_dragging { store.undo() }
     :redo => store.redo()
+    :print => @overlay = :sheets
     :remove => pieces.remove_selected()
     :put_down => if not was_dragging { session.select(none) }
   }

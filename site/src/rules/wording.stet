@@ -1,7 +1,7 @@
 // The sentences that sum up a service or a seat, on the screen and on paper.
 import ./hall { Pew }
 import ./hearing { Hearing }
-import ./scene { Verdict }
+import ./scene { Scene, Verdict }
 import ./survey { Survey }
 import ./units { Level, Microseconds, decimal_text }
 
@@ -59,4 +59,28 @@ pub fn explanation(hearing: Hearing, target: Level) -> Text {
       "One voice, at {level}. Only {first.name} is loud enough to notice."
     :clear => "One voice, at {level}. The {noticed.size} sources that are loud enough to notice arrive within {span}."
   }
+}
+
+// Lists the seats that have this verdict, as in "pew 3A (1, 2), pew 4A (1)".
+pub fn marked_seats(seats: Survey, verdict: Verdict) -> Text {
+  var parts = List<Text>()
+  for report in seats.pews {
+    var numbers = List<Text>()
+    for seat, found in report.seats {
+      if found.verdict == verdict { numbers.push("{seat + 1}") }
+    }
+
+    if not numbers.is_empty() { parts.push("pew {report.pew.name} ({numbers.join(", ")})") }
+  }
+
+  parts.join(", ")
+}
+
+// What a printed proposal takes for granted.
+pub fn conditions(scene: Scene) -> Text {
+  (gap, margin) = (decimal_text(scene.rule.gap, 3), decimal_text(scene.rule.margin, 1))
+  "Planned for {level_text(scene.target)} at {scene.air} °C. "
+    + "An echo is a sound over {gap} ms late and within {margin} dB of the loudest. "
+    + "Seats are numbered from the preacher's left. "
+    + "Reflections from the walls aren't counted, so walk the hall and listen before you rely on this."
 }

@@ -1,0 +1,55 @@
+import test_tabs { BrowserTab, css, open_tab, role }
+import ../helpers { corridor, delays, levels, open_plan }
+import ../rules/hall { Pew, Speaker }
+
+with test_tabs
+
+fn on_sheet(tab: BrowserTab, number: Int, selector: Str) -> List<Text> {
+  tab.texts(css(".sheet:nth-of-type({number}) {selector}"))
+}
+
+test "each service has a sheet, with the settings that the page shows for it" {
+  tab = open_tab("/")
+  sunday = (delays(tab), levels(tab))
+  tab.click("Dawn prayer")
+  dawn = (delays(tab), levels(tab))
+  tab.click("Without delays")
+  tab.click("Print settings")
+
+  expect tab.texts(css(".sheet h2")) == ["Sunday worship", "Dawn prayer"]
+  expect tab.texts(css(".sheet h3")) == ["One voice at all 322 seats", "One voice at all 70 seats"]
+  expect (on_sheet(tab, 1, "td.delay"), on_sheet(tab, 1, "td.level")) == sunday
+  expect (on_sheet(tab, 2, "td.delay"), on_sheet(tab, 2, "td.level")) == dawn
+  expect dawn.1[2..] == ["Off", "Off", "Off", "Off"]
+    and on_sheet(tab, 2, ".speaker.off") == ["3", "4", "5", "6"]
+}
+
+test "a sheet names the seats that still have an echo, and what it takes for granted" {
+  // With no delays, and both speakers so weak that neither can be spared, the echo has no cure.
+  var plan = corridor()
+  plan.desk.longest_delay = 0
+  plan.put_pew(Pew { ..plan.pews[0], seats: 3 })
+  for speaker in copy plan.speakers {
+    plan.put_speaker(Speaker { ..speaker, strength: speaker.strength - 140 })
+  }
+
+  tab = open_plan(plan)
+  tab.click("Print settings")
+  expect on_sheet(tab, 1, ".marked") == ["Echo: pew Back (1, 2, 3)"]
+  expect tab.count(css(".sheet .still-plan [data-verdict=echo]")) == 3
+  expect on_sheet(tab, 1, ".conditions")[0].starts_with(
+    "Planned for 68.0 dB at 20 °C. An echo is a sound over 30 ms late and within 10 dB of the loudest."
+  )
+}
+
+test "paper gets the sheets, and not the buttons or the page behind" {
+  // The simulated browser doesn't apply the rule that prints a dialog in place of the page.
+  test_tabs.browser_only()
+  tab = open_tab("/")
+  tab.press("ctrl+p")
+  expect tab.is_visible(role(:button, "Print")) and tab.is_visible(css("#desk"))
+
+  tab.set_printing(true)
+  expect tab.count(css(".sheet")) == 2
+  expect not tab.is_visible(role(:button, "Print")) and not tab.is_visible(css("#desk"))
+}
