@@ -59,3 +59,7 @@ aside > section > header { display: flex; align-items: center; justify-content: 
 .fields { display: grid; grid-template-columns: repeat(2, minmax(0, 1fr)); gap: 0.7rem 1rem }
 .fields > .whole-row { grid-column: 1 / -1 }
 .fields > .beside-field { align-self: start; margin-top: 1.9rem }
+
+@media print {
+  .app:has(> .sheets) > :is(header, main) { display: none }
+}

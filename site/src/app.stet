@@ -8,6 +8,8 @@ import ./drawing/hall_plan { HallPlan }
 import ./panels/commands { HistoryButtons }
 import ./panels/desk_panel { DeskPanel }
 import ./panels/inspector { Inspector }
+import ./panels/new_hall { NewHallDialog }
+import ./panels/plan_menu { PlanMenu, StorageWarning }
 import ./panels/seat_panel { SeatPanel }
 import ./panels/services { ServiceTabs }
 import ./panels/setup { Setup }
@@ -30,6 +32,7 @@ view Page() {
       <div class="services"><ServiceTabs/></div>
       <div class="actions">
         <HistoryButtons/>
+        <PlanMenu/>
         <button class="primary" on.click={commands.run(:print)}>
           <Icon name={icons.printer}/>"Print settings"
         </button>
@@ -38,6 +41,7 @@ view Page() {
     <main>
       <tabs.Panel id="services" class="workspace">
         <section class="hall">
+          <StorageWarning/>
           <Summary/>
           <Toolbar/>
           <div class="plan-frame"><HallPlan/></div>
@@ -52,6 +56,7 @@ view Page() {
     </main>
     match commands.overlay {
       some(:sheets) => <SheetDialog plan={store.saved} on.close={commands.close_overlay()}/>
+      some(:new_hall) => <NewHallDialog on.close={commands.close_overlay()}/>
       none => {}
     }
     <toasts.ToastList/>

@@ -6,9 +6,9 @@ import ../state/pieces
 import ../state/session
 import ../state/store
 
-pub type Action = undo | redo | remove | put_down | print
+pub type Action = undo | redo | remove | put_down | print | new_hall
 
-pub type Overlay = sheets
+pub type Overlay = sheets | new_hall
 
 // The dialog that's open, if any.
 pub var overlay: Overlay? = none
@@ -29,6 +29,7 @@ pub fn run(action: Action) {
     :undo => if not was_dragging { store.undo() }
     :redo => store.redo()
     :print => @overlay = :sheets
+    :new_hall => @overlay = :new_hall
     :remove => pieces.remove_selected()
     :put_down => if not was_dragging { session.select(none) }
   }

@@ -43,13 +43,12 @@ test "a sheet names the seats that still have an echo, and what it takes for gra
 }
 
 test "paper gets the sheets, and not the buttons or the page behind" {
-  // The simulated browser doesn't apply the rule that prints a dialog in place of the page.
-  test_tabs.browser_only()
   tab = open_tab("/")
   tab.press("ctrl+p")
   expect tab.is_visible(role(:button, "Print")) and tab.is_visible(css("#desk"))
 
   tab.set_printing(true)
-  expect tab.count(css(".sheet")) == 2
+  tab.resize(700, 1000)
+  expect tab.count(css(".sheet")) == 2 and not tab.overflows_horizontally(css("html"))
   expect not tab.is_visible(role(:button, "Print")) and not tab.is_visible(css("#desk"))
 }

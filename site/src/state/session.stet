@@ -1,4 +1,5 @@
 // What's being looked at, and all that follows from that and the plan.
+import widgets/toasts
 import ../rules/channels { channels }
 import ../rules/edits { Piece, place_of }
 import ../rules/plan { Plan, Service }
@@ -44,4 +45,11 @@ pub fn change_service(make_change: fn(edit Service)) {
   var changed = copy @saved_service
   make_change(edit changed)
   store.change(plan => plan.put_service(changed))
+}
+
+// Replaces the whole plan. That needs no warning, since it's one step to undo.
+pub fn start_over(next: Plan) {
+  (@chosen_service, @chosen_piece) = (0, none)
+  store.change(plan => plan = copy next)
+  toasts.show("This is now {next.name}. Undo brings back the plan that you had.")
 }

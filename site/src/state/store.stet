@@ -11,10 +11,13 @@ var history = undo.History<Plan>.new(max_steps: 200)
 var preview: Edit? = none
 
 // Undo would erase what another tab has just done, so the history starts over.
-live slot = storage.slot("plan", layouts.example(), on.outside_change: @history.clear())
+live slot =
+  storage.slot("plan", layouts.example(), shows_notice: false, on.outside_change: @history.clear())
 
 pub live saved = @slot.value
 pub live plan = if @preview is some(edit_in_hand) { edited(@saved, edit_in_hand) } else { @saved }
+pub live is_unreadable = @slot.is_unreadable
+pub live has_failed = @slot.has_failed
 pub live can_undo = @history.can_undo()
 pub live can_redo = @history.can_redo()
 

@@ -1,0 +1,99 @@
+import test_tabs { BrowserTab, css, open_tab, role }
+import ../helpers { corridor, delays, headline, open_plan, saved }
+import ../rules/hall
+
+with test_tabs
+
+fn pick(tab: BrowserTab, item: Str) {
+  tab.click("Plan")
+  tab.click(item)
+}
+
+fn open(tab: BrowserTab, contents: [u8]) {
+  tab.add_file("plan.json", "application/json", contents)
+  tab.type("Plan file", "plan.json")
+}
+
+test "a saved file opens on another computer, and opening can be undone" {
+  tab = open_plan(corridor())
+  pick(tab, "Save as a file")
+  file = tab.downloads()[0]
+  expect file.name == "Corridor speakers.json"
+
+  other = open_tab("/", browser: "vestry")
+  open(other, file.body)
+  expect saved(other) == corridor() and delays(other) == ["10.0 ms", "68.5 ms"]
+
+  other.click("Undo")
+  expect saved(other) == layouts.example()
+
+  open(other, file.body)
+  expect saved(other) == corridor()
+}
+
+test "a file that isn't a sound plan changes nothing" {
+  tab = open_plan(corridor())
+  good = json.encode(layouts.example())
+  open(
+    tab,
+    each("", "\{}", good.replace(`"id":2,`, `"id":1,`), good.replace(`"seats":7`, `"seats":0`)),
+  )
+  expect tab.is_visible("That file isn't a plan that this page saved, so nothing was changed.")
+  expect saved(tab) == corridor()
+}
+
+test "a new hall is laid out from its measurements" {
+  tab = open_tab("/")
+  tab.click("Front left")
+  pick(tab, "Start a new hall…")
+  tab.type("Name of the church", "은혜교회")
+  tab.type("Front to back, in m", "15.5")
+  tab.type("Rows", "8")
+  tab.type("Pews in a row", "3")
+  tab.type("Seats in a pew", "4")
+  tab.click("Lay it out")
+  expect saved(tab).name == "은혜교회" and saved(tab).room == hall.Room { depth: 1550, width: 1200 }
+  expect headline(tab) == "One voice at all 96 seats" and tab.count(css("#details")) == 0
+
+  pick(tab, "Load the example")
+  expect saved(tab) == layouts.example()
+}
+
+test "a new hall that's half filled in, or doesn't fit, is turned down with the reason" {
+  tab = open_plan(corridor())
+  pick(tab, "Start a new hall…")
+  tab.type("Name of the church", "Grace")
+  (label, entry, reason) = each(
+    ("Name of the church", " ", "Give the church a name."),
+    ("Side to side, in m", "", "Each side of the hall has to be from 8 to 80 m."),
+    ("Pews in a row", "5", "A row can have 1 to 4 pews."),
+    (
+      "Rows",
+      "19",
+      "That many rows don't fit. They begin 6 m from the front wall, and are 1 m apart.",
+    ),
+  )
+
+  tab.type(label, entry)
+  tab.click("Lay it out")
+  expect tab.texts(role(:alert)) == [reason]
+
+  tab.click("Cancel")
+  expect saved(tab) == corridor()
+}
+
+test "when the browser can't save, the page says so and keeps working" {
+  tab = open_plan(corridor())
+  tab.set_storage_full(true)
+  tab.click("Main is on")
+  expect tab.texts(role(:alert))[0].starts_with("This browser couldn't save your changes.")
+  expect delays(tab) == ["–", "68.5 ms"]
+}
+
+test "a damaged save is reported" {
+  tab = open_tab("/")
+  tab.store(:local, "plan", "damaged")
+  tab.reload()
+  expect tab.texts(role(:alert))[0]
+    .starts_with("The plan that this browser had saved couldn't be read")
+}
