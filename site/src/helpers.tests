@@ -33,6 +33,19 @@ pub fn corridor() -> Plan {
   plan
 }
 
+// The desk has no delays, and both speakers are so weak that neither can be spared. So the three
+// seats at the back hear Main as an echo.
+pub fn incurable_corridor() -> Plan {
+  var plan = corridor()
+  plan.desk.longest_delay = 0
+  plan.put_pew(Pew { ..plan.pews[0], seats: 3 })
+  for speaker in copy plan.speakers {
+    plan.put_speaker(Speaker { ..speaker, strength: speaker.strength - 140 })
+  }
+
+  plan
+}
+
 pub fn open_plan(plan: Plan) -> BrowserTab {
   tab = open_tab("/")
   tab.store(:local, "plan", json.encode(plan))

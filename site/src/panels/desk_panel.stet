@@ -1,4 +1,5 @@
 // The proposed settings, with a switch for each speaker.
+import icons { Icon }
 import ../state/session
 import ../state/store
 import ./desk_table { DeskTable, SpeakerNumber }
@@ -31,5 +32,10 @@ pub view DeskPanel() {
         </div>
       }
     </DeskTable>
+    if not session.notes.is_empty() {
+      <ul class="advice" aria-label="Advice">
+        for i, note in session.notes key i { <li><Icon name={icons.lightbulb}/>{note}</li> }
+      </ul>
+    }
   </section>
 }

@@ -1,6 +1,5 @@
 import test_tabs { BrowserTab, css, open_tab, role }
-import ../helpers { corridor, delays, levels, open_plan }
-import ../rules/hall { Pew, Speaker }
+import ../helpers { delays, incurable_corridor, levels, open_plan }
 
 with test_tabs
 
@@ -25,15 +24,7 @@ test "each service has a sheet, with the settings that the page shows for it" {
 }
 
 test "a sheet names the seats that still have an echo, and what it takes for granted" {
-  // With no delays, and both speakers so weak that neither can be spared, the echo has no cure.
-  var plan = corridor()
-  plan.desk.longest_delay = 0
-  plan.put_pew(Pew { ..plan.pews[0], seats: 3 })
-  for speaker in copy plan.speakers {
-    plan.put_speaker(Speaker { ..speaker, strength: speaker.strength - 140 })
-  }
-
-  tab = open_plan(plan)
+  tab = open_plan(incurable_corridor())
   tab.click("Print settings")
   expect on_sheet(tab, 1, ".marked") == ["Echo: pew Back (1, 2, 3)"]
   expect tab.count(css(".sheet .still-plan [data-verdict=echo]")) == 3

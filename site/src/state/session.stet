@@ -1,5 +1,6 @@
 // What's being looked at, and all that follows from that and the plan.
 import widgets/toasts
+import ../rules/advice { advice }
 import ../rules/channels { channels }
 import ../rules/edits { Piece, place_of }
 import ../rules/plan { Plan, Service }
@@ -27,6 +28,7 @@ pub live scene = scene_of(store.plan, @service)
 // The search is too slow to run at every move of the pointer. So the settings stay as they are
 // during a drag, which never switches a speaker, and are worked out again when it ends.
 live proposal = propose(store.saved, @saved_service)
+pub live notes = advice(scene_of(store.saved, @saved_service), @proposal)
 pub live proposed_channels = channels(store.plan, @service, @proposal)
 
 pub live delayed_seats = survey(@scene, @proposal)

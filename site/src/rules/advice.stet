@@ -1,0 +1,78 @@
+// Says what a volunteer could change when the desk alone can't make every seat clear.
+import ./alignment { align_all }
+import ./desk { Setting, highest_trim }
+import ./scene { Scene }
+
+// How one source's sound is taken at the seats in use.
+type Effect { noticed: Int = 0, echoes: Int = 0 }
+
+// The pulpit's comes first, and then the speakers'.
+fn effects(scene: Scene, settings: [Setting]) -> List<Effect> {
+  var found = List.filled(settings.size + 1, Effect {})
+  for listener in scene.listeners() {
+    arrivals = listener.arrivals(settings)
+    blend = scene.rule.blend(arrivals)
+    for i, sound in arrivals {
+      role = blend.role_of(sound)
+      if role != :drowned { found[i].noticed += 1 }
+      if role == :echo { found[i].echoes += 1 }
+    }
+  }
+
+  found
+}
+
+pub fn advice(scene: Scene, settings: [Setting]) -> List<Text> {
+  if scene.pews.is_empty() { return [] }
+
+  found = effects(scene, settings)
+  textbook = align_all(scene, scene.listeners())
+  var notes = List<Text>()
+  if worst_echo(scene, found) is some(note) { notes.push(note) }
+  for i in 0..settings.size {
+    if about_speaker(scene, i, found[i + 1], settings[i], textbook[i]) is some(note) {
+      notes.push(note)
+    }
+  }
+
+  notes
+}
+
+fn worst_echo(scene: Scene, found: [Effect]) -> Text? {
+  most = found.map(effect => effect.echoes).max() else 0
+  if most == 0 { return none }
+
+  worst = try found.find_where(effect => effect.echoes == most)
+  seats = most.with_noun("seat", "seats")
+  if worst == 0 {
+    return "The preacher's own voice is the echo at {seats}, because a speaker gets there too early."
+  }
+
+  "{scene.speakers[worst - 1].name} is the echo at {seats}. Try aiming it away from them, or narrowing its spread."
+}
+
+fn about_speaker(
+  scene: Scene,
+  i: Size,
+  effect: Effect,
+  setting: Setting,
+  textbook: Setting,
+) -> Text? {
+  name = scene.speakers[i].name
+  if effect.noticed == 0 {
+    return "{name} isn't noticed at any seat in use, so it could be switched off."
+  }
+
+  // A speaker that's a little early does no harm, so only a shortfall that could make an echo
+  // counts.
+  longest = if scene.speakers[i].has_delay { scene.desk.longest_delay } else { 0 }
+  if textbook.delay - longest > scene.rule.gap {
+    return "{name} would need about {(textbook.delay + 500) / 1000} ms, which is more delay than it can be given."
+  }
+
+  if setting.trim + scene.desk.level_step > highest_trim {
+    return "{name} is turned all the way up. A speaker closer to its seats would help."
+  }
+
+  none
+}
