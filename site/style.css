@@ -44,6 +44,7 @@ h2 { font-family: var(--font-heading) }
 .workspace { display: grid; grid-template: minmax(0, 1fr) / minmax(0, 1fr) 25rem; height: 100%; padding: 0; margin: 0 }
 .hall { display: flex; flex-direction: column; gap: 0.5rem; min-width: 0; padding: 0.9rem 1.25rem; background: var(--paper) }
 .toolbar { display: flex; flex-wrap: wrap; align-items: center; gap: 0.5rem }
+.toolbar > .end { margin-inline-start: auto }
 .toolbar p { flex: 1 1 14rem; margin: 0 }
 .plan-frame { flex: 1; min-height: 0 }
 #plan { user-select: none; touch-action: none }

@@ -10,6 +10,7 @@ import ./pews { PewShape }
 import ./rays { Rays }
 import ./shapes { symbol_scale, view_box }
 import ./sources { Beam, BeamFade, PulpitShape, SpeakerShape }
+import ./waves { Waves }
 
 pub view HallPlan() {
   live room = store.plan.room
@@ -33,6 +34,7 @@ pub view HallPlan() {
         for speaker in session.scene.speakers { <Beam speaker={speaker}/> }
       </g>
       <Pieces scale={@scale}/>
+      <g clip-path="url(#walls)"><Waves scale={@scale}/></g>
       if session.selection is some(:speaker(id)) and store.plan.speaker(id) is some(speaker) {
         <SpeakerHandles speaker={speaker} scale={@scale}/>
       }

@@ -3,6 +3,7 @@ import icons { Icon }
 import ../rules/hearing { Hearing }
 import ../rules/wording { explanation, seat_name }
 import ../state/listening
+import ../state/playback
 import ../state/session
 import ./arrival_chart { ArrivalChart }
 
@@ -20,6 +21,14 @@ pub view SeatPanel(hearing: Hearing) {
       </header>
       <p>{explanation(hearing, session.scene.target)}</p>
       <div class="row">
+        <button
+          class="small"
+          data-tip="Hear a clap as it reaches this seat"
+          disabled={playback.listen.running}
+          on.click={playback.listen(hearing)}
+        >
+          <Icon name={icons.headphones}/>"Listen here"
+        </button>
         if session.seats.count(:clear) < session.seats.seat_count() {
           <button class="small" on.click={listening.step(1, only_marked: true)}>
             "Next marked seat"

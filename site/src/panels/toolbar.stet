@@ -1,7 +1,9 @@
 // The buttons above the plan.
 import icons { Icon }
+import ../rules/units { millisecond }
 import ../state/gestures
 import ../state/pieces
+import ../state/playback
 import ../state/session
 
 pub view Toolbar() {
@@ -27,5 +29,21 @@ pub view Toolbar() {
         "Click a pew, or drag across several, to fill or empty them for {session.service.name}."
       </p>
     }
+    <ClapButton/>
+  </div>
+}
+
+view ClapButton() {
+  <div class="row end">
+    if playback.elapsed is some(elapsed) {
+      <span class="stopwatch number muted">"{elapsed / millisecond} ms"</span>
+    }
+    <button
+      data-tip="See its sound cross the hall, {playback.slowdown} times slower"
+      disabled={session.scene.pews.is_empty()}
+      on.click={playback.watch()}
+    >
+      <Icon name={icons.play}/>"Watch a clap"
+    </button>
   </div>
 }
