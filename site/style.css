@@ -24,7 +24,6 @@
 h2 { font-family: var(--font-heading) }
 
 .app { display: grid; grid-template: auto minmax(0, 1fr) / minmax(0, 1fr) }
-@media screen { .app { height: 100dvh } }
 
 .app > header {
   display: flex;
@@ -41,15 +40,17 @@ h2 { font-family: var(--font-heading) }
 .actions { display: flex; align-items: center; gap: 0.25rem; margin-inline-start: auto }
 .app > header [role=tablist] { border: 0; box-shadow: none }
 
-.workspace { display: grid; grid-template: minmax(0, 1fr) / minmax(0, 1fr) 25rem; height: 100%; padding: 0; margin: 0 }
+.workspace { margin: 0; padding: 0 }
 .hall { display: flex; flex-direction: column; gap: 0.5rem; min-width: 0; padding: 0.9rem 1.25rem; background: var(--paper) }
 .toolbar { display: flex; flex-wrap: wrap; align-items: center; gap: 0.5rem }
 .toolbar > .end { margin-inline-start: auto }
 .toolbar p { flex: 1 1 14rem; margin: 0 }
-.plan-frame { flex: 1; min-height: 0 }
-#plan { user-select: none; touch-action: none }
 
-aside { overflow-y: auto; border-left: 1px solid var(--border) }
+/* The zoom buttons move down beside the legend, where they cover no seats. */
+.plan-frame :has(> [aria-label="Zoom in"]) { inset: auto 0 -2.4rem auto }
+.hall > .legend { align-content: center; min-height: 2rem; margin-inline-end: 7.5rem }
+#plan { display: block; width: 100%; height: 100%; user-select: none; touch-action: none }
+
 aside > section { display: grid; grid-template-columns: minmax(0, 1fr); gap: 0.6rem; padding: 1rem; border-bottom: 1px solid var(--border) }
 aside h2 { margin: 0; font-size: 1.15rem; overflow-wrap: anywhere }
 .channel { display: flex; align-items: center; gap: 0.5rem }
@@ -57,9 +58,37 @@ aside h2 { margin: 0; font-size: 1.15rem; overflow-wrap: anywhere }
 .channel button:hover, .channel button[aria-pressed=true] { text-decoration: underline 2px var(--selected); text-underline-offset: 4px }
 aside > section > header { display: flex; align-items: center; justify-content: space-between; gap: 0.5rem }
 
+.arrivals { --popover-width: 28rem }
+
 .fields { display: grid; grid-template-columns: repeat(2, minmax(0, 1fr)); gap: 0.7rem 1rem }
 .fields > .whole-row { grid-column: 1 / -1 }
 .fields > .beside-field { align-self: start; margin-top: 1.9rem }
+
+/* In a large window everything is in view at once, and only the side panel scrolls. */
+@media screen and (min-width: 961px) {
+  .app { height: 100dvh }
+  .workspace { display: grid; grid-template: minmax(0, 1fr) / minmax(0, 1fr) clamp(22rem, 28vw, 26rem); height: 100% }
+  .hall { overflow-y: auto }
+  .plan-frame { flex: 1 0 0; min-height: 20rem }
+  aside { overflow-y: auto; border-left: 1px solid var(--border) }
+
+  /* The details stay in view under a long table of speakers. */
+  #details { position: sticky; bottom: 0; z-index: 3; max-height: 75%; overflow-y: auto; margin-top: -1px; border-top: 1px solid var(--border); background: var(--background) }
+}
+
+@media print, (max-width: 960px) {
+  .plan-frame { height: min(70dvh, 20vw + 11rem) }
+  aside { display: flex; flex-direction: column }
+  #details { order: -1 }
+}
+
+@media screen and (max-width: 640px) {
+  .app > header { column-gap: 0.25rem }
+  .app > header h1 { font-size: 1rem }
+  .app > header h1 svg { display: none }
+  .services { order: 1; width: 100% }
+  .hall { padding-inline: 0.6rem }
+}
 
 @media print {
   .app:has(> .sheets) > :is(header, main) { display: none }

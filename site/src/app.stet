@@ -7,6 +7,7 @@ import widgets/tooltips
 import ./drawing/hall_plan { HallPlan }
 import ./panels/commands { HistoryButtons }
 import ./panels/desk_panel { DeskPanel }
+import ./panels/help { HelpDialog, Hints }
 import ./panels/inspector { Inspector }
 import ./panels/new_hall { NewHallDialog }
 import ./panels/plan_menu { PlanMenu, StorageWarning }
@@ -27,39 +28,56 @@ view Page() {
     class="app"
     on.keydown={if @keys.press(event, commands.commands) is some(action) { commands.run(action) }}
   >
-    <header>
-      <h1><Icon name={icons.church}/>"Speaker Delay Planner"</h1>
-      <div class="services"><ServiceTabs/></div>
-      <div class="actions">
-        <HistoryButtons/>
-        <PlanMenu/>
-        <button class="primary" on.click={commands.run(:print)}>
-          <Icon name={icons.printer}/>"Print settings"
-        </button>
-      </div>
-    </header>
-    <main>
-      <tabs.Panel id="services" class="workspace">
-        <section class="hall">
-          <StorageWarning/>
-          <Summary/>
-          <Toolbar/>
-          <div class="plan-frame"><HallPlan/></div>
-          <Legend seats={session.seats}/>
-          if listening.heard is some(hearing) { <SeatPanel hearing={hearing}/> }
-        </section>
-        <aside>
-          <DeskPanel/>
-          if session.selection is some(piece) { <Inspector piece={piece}/> } else { <Setup/> }
-        </aside>
-      </tabs.Panel>
-    </main>
-    match commands.overlay {
-      some(:sheets) => <SheetDialog plan={store.saved} on.close={commands.close_overlay()}/>
-      some(:new_hall) => <NewHallDialog on.close={commands.close_overlay()}/>
-      none => {}
-    }
+    <TopBar/>
+    <main><tabs.Panel id="services" class="workspace"><Hall/><SidePanel/></tabs.Panel></main>
+    <Dialogs/>
     <toasts.ToastList/>
     <tooltips.Tooltips/>
   </div>
+}
+
+view TopBar() {
+  <header>
+    <h1><Icon name={icons.church}/><span>"Speaker Delay Planner"</span></h1>
+    <div class="services"><ServiceTabs/></div>
+    <div class="actions">
+      <HistoryButtons/>
+      <PlanMenu/>
+      <button class="primary" aria-label="Print settings" on.click={commands.run(:print)}>
+        <Icon name={icons.printer}/><span class="wide-only">"Print settings"</span>
+      </button>
+    </div>
+  </header>
+}
+
+view Hall() {
+  <section class="hall">
+    <StorageWarning/>
+    <Summary/>
+    <Toolbar/>
+    <div class="plan-frame"><HallPlan/></div>
+    <Legend seats={session.seats}/>
+    if listening.heard is some(hearing) { <SeatPanel hearing={hearing}/> }
+  </section>
+}
+
+view SidePanel() {
+  <aside>
+    <DeskPanel/>
+    if session.selection is some(piece) {
+      <Inspector piece={piece}/>
+    } else {
+      <Setup/>
+      <Hints/>
+    }
+  </aside>
+}
+
+view Dialogs() {
+  match commands.overlay {
+    some(:sheets) => <SheetDialog plan={store.saved} on.close={commands.close_overlay()}/>
+    some(:new_hall) => <NewHallDialog on.close={commands.close_overlay()}/>
+    some(:help) => <HelpDialog on.close={commands.close_overlay()}/>
+    none => {}
+  }
 }

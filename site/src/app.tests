@@ -54,3 +54,27 @@ test "a switch belongs to one service, and outlasts a reload" {
   tab.click("Dawn prayer")
   expect tab.is_checked("Front left is on") and not tab.is_checked("Rear left is on")
 }
+
+test "the help opens from its link and from its key, and keeps keys from the plan behind it" {
+  tab = open_plan(corridor())
+  tab.click("how it works")
+  tab.click("Close")
+  tab.press_in("Speaker Fill", "enter")
+  tab.press("?")
+  tab.press("backspace")
+  expect tab.count(css("dialog.help")) == 1 and delays(tab).size == 2
+
+  tab.click("Close")
+  tab.press("backspace")
+  expect delays(tab).size == 1
+}
+
+test "the page fits a phone" {
+  tab = open_tab("/")
+  tab.resize(360, 740)
+  expect not tab.overflows_horizontally(css("html"))
+
+  tab.click("Front left")
+  expect not tab.overflows_horizontally(css("html"))
+    and tab.bounding_box(css("#floor")).width > 300.0
+}

@@ -6,9 +6,9 @@ import ../state/pieces
 import ../state/session
 import ../state/store
 
-pub type Action = undo | redo | remove | put_down | print | new_hall
+pub type Action = undo | redo | remove | put_down | print | new_hall | help
 
-pub type Overlay = sheets | new_hall
+pub type Overlay = sheets | new_hall | help
 
 // The dialog that's open, if any.
 pub var overlay: Overlay? = none
@@ -19,8 +19,10 @@ pub const commands: List<Command<Action>> = [
   Command { id: :undo, label: "Undo", keys: "mod+z" },
   Command { id: :redo, label: "Redo", keys: "mod+shift+z" },
   Command { id: :remove, label: "Remove the selected speaker or pew", keys: "delete" },
+  Command { id: :remove, label: "The same, on a Mac", keys: "backspace" },
   Command { id: :put_down, label: "Cancel a drag, or deselect", keys: "escape" },
   Command { id: :print, label: "Print the settings", keys: "mod+p" },
+  Command { id: :help, label: "How it works", keys: "?" },
 ]
 
 pub fn run(action: Action) {
@@ -30,6 +32,7 @@ pub fn run(action: Action) {
     :redo => store.redo()
     :print => @overlay = :sheets
     :new_hall => @overlay = :new_hall
+    :help => @overlay = :help
     :remove => pieces.remove_selected()
     :put_down => if not was_dragging { session.select(none) }
   }

@@ -1,11 +1,13 @@
 // What one seat hears, under the plan.
 import icons { Icon }
+import widgets/menus
 import ../rules/hearing { Hearing }
 import ../rules/wording { explanation, seat_name }
 import ../state/listening
 import ../state/playback
 import ../state/session
 import ./arrival_chart { ArrivalChart }
+import ./arrival_table { ArrivalTable }
 
 pub view SeatPanel(hearing: Hearing) {
   <section id="seat" aria-label="What one seat hears">
@@ -29,6 +31,10 @@ pub view SeatPanel(hearing: Hearing) {
         >
           <Icon name={icons.headphones}/>"Listen here"
         </button>
+        <menus.Popover class="small" popup_label="Arrivals at this seat" popup_class="arrivals">
+          view label() { "Figures" }
+          <ArrivalTable hearing={hearing}/>
+        </menus.Popover>
         if session.seats.count(:clear) < session.seats.seat_count() {
           <button class="small" on.click={listening.step(1, only_marked: true)}>
             "Next marked seat"

@@ -82,3 +82,14 @@ test "the buttons step through the seats, and go round at the end" {
   tab.click("Next marked seat")
   expect title(tab) == "Pew 7A, seat 1" and words(tab).starts_with("An echo.")
 }
+
+test "the figures list every source in the order that it arrives" {
+  tab = open_plan(corridor())
+  tab.click("Without delays")
+  tab.click("Figures")
+  expect tab.texts(css(".arrivals td")).chunks(4).map(row => row.join(" | ")) == [
+    "Fill | 29.1 ms | 65.0 dB | Voice",
+    "Main | 87.4 ms | 65.0 dB | Echo",
+    "Pulpit | 87.4 ms | 38.5 dB | Too faint",
+  ]
+}
