@@ -13,7 +13,7 @@
   --wood-edge: light-dark(#bd9f72, #7c6646);
   --pulpit: light-dark(#7a4a21, #d9a56b);
   --speaker: light-dark(#3b46a8, #9aa5ff);
-  --selected: light-dark(#f2b01e, #ffd666);
+  --picked: light-dark(#f2b01e, #ffd666);
 
   --clear: light-dark(#2b8a72, #4cbfa0);
   --echo: light-dark(#d92d20, #ff6b5e);
@@ -55,7 +55,7 @@ aside > section { display: grid; grid-template-columns: minmax(0, 1fr); gap: 0.6
 aside h2 { margin: 0; font-size: 1.15rem; overflow-wrap: anywhere }
 .channel { display: flex; align-items: center; gap: 0.5rem }
 .channel button { overflow-wrap: anywhere; text-align: start }
-.channel button:hover, .channel button[aria-pressed=true] { text-decoration: underline 2px var(--selected); text-underline-offset: 4px }
+.channel button:hover, .channel button[aria-pressed=true] { text-decoration: underline 2px var(--picked); text-underline-offset: 4px }
 aside > section > header { display: flex; align-items: center; justify-content: space-between; gap: 0.5rem }
 
 .arrivals { --popover-width: 28rem }

@@ -1,5 +1,5 @@
 import test_tabs { css, open_tab }
-import ./helpers { corridor, delays, headline, levels, marks, open_plan }
+import ./helpers { corridor, delays, headline, largest_plan, levels, marks, open_plan }
 
 with test_tabs
 
@@ -77,4 +77,17 @@ test "the page fits a phone" {
   tab.click("Front left")
   expect not tab.overflows_horizontally(css("html"))
     and tab.bounding_box(css("#floor")).width > 300.0
+}
+
+test "the largest plan is drawn and counted in full" {
+  set_time_limit(120s)
+  tab = open_plan(largest_plan())
+  counts = ["clear", "echo", "quiet", "loud"].map(verdict => marks(tab, verdict))
+  expect counts.sum() == 1800 and delays(tab).size == 16
+  expect tab.texts(css(".legend b")) == counts.map(count => "{count}")
+}
+
+test "random clicks and keys break nothing" {
+  set_time_limit(120s)
+  open_plan(corridor()).run_random_steps(80)
 }

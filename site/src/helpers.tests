@@ -2,6 +2,7 @@
 import json
 import test_tabs { BrowserTab, css, open_tab }
 import ./rules/hall { Pew, Place, Pulpit, Room, Speaker }
+import ./rules/layouts { Seating, lay_out }
 import ./rules/plan { Plan }
 
 // A hall that's simple enough to work out by hand. Everything stands on one line, both speakers are
@@ -75,4 +76,19 @@ pub fn point_to(tab: BrowserTab, x: F64, y: F64) {
 pub fn enter(tab: BrowserTab, label: Str, text: Str) {
   tab.type(label, text)
   tab.press("tab")
+}
+
+// As many seats and speakers as a plan can have, with the speakers scattered and aimed anyhow.
+pub fn largest_plan() -> Plan {
+  var plan = lay_out(
+    "Largest",
+    Room { depth: 6000, width: 2400 },
+    Seating { rows: 50, blocks: 3, seats: 12 },
+  )
+  for i in 0..14 {
+    place = Place { x: 500 + i * 370, y: i * 1100 % 2400, angle: i * 40 % 160 - 80 }
+    _ = plan.add_speaker(Speaker { id: 0, name: "Speaker {i + 3}", place })
+  }
+
+  plan
 }

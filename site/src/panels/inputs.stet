@@ -17,6 +17,12 @@ pub view NumberField(
 ) {
   var is_refused = false
 
+  task forget_refusal {
+    restart on number
+
+    @is_refused = false
+  }
+
   fn enter(text: Str) {
     entered = read_decimal(text.replace(",", "."), places)
     @is_refused = true

@@ -88,3 +88,12 @@ test "the pulpit's voice can be changed, and Escape closes the details" {
   tab.press("escape")
   expect tab.count(css("#details")) == 0
 }
+
+test "a refusal goes once the number has been changed another way" {
+  tab = inspect("Speaker Fill")
+  enter(tab, "From the front wall", "99")
+  expect tab.count(role(:alert)) == 1
+
+  tab.press_in("Speaker Fill", "right")
+  expect tab.count(role(:alert)) == 0 and tab.value("From the front wall") == "20.1"
+}

@@ -58,7 +58,7 @@ fn free_place(plan: Plan, wanted: Place, reach: Reach) -> Place {
 // The prefix and a number, counting on from the number of names that there are.
 pub fn unused_name(prefix: Str, taken: [Name]) -> Name {
   var number = taken.size + 1
-  while taken.has("{prefix}{number}") { number += 1 }
+  while taken.any(name => name[..] == "{prefix}{number}") { number += 1 }
   "{prefix}{number}"
 }
 

@@ -8,6 +8,7 @@ import ./tuning { tune }
 pub fn scene_of(plan: Plan, service: Service) -> Scene {
   claim result.speakers == plan.speakers.filter(speaker => not service.speakers_off.has(speaker.id))
   claim result.pews == plan.pews.filter(pew => not service.pews_empty.has(pew.id))
+  claim result.rule == plan.rule and result.desk == plan.desk
 
   Scene {
     pulpit: plan.pulpit,

@@ -1,6 +1,13 @@
-import ./hall { Place }
+import ./advice { advice }
+import ./clap { taps }
+import ./desk { Desk }
+import ./echo { EchoRule }
+import ./hall { Place, Pulpit, Room }
+import ./hearing { hear }
 import ./layouts { example }
+import ./survey { survey }
 import ./tuning { without_delays }
+import ./wording { explanation }
 
 const church = example()
 const sunday = church.services[0]
@@ -28,4 +35,40 @@ test "moving what a service uses does change its settings" {
   var plan = church
   plan.put_speaker(Speaker { ..plan.speakers[0], place: Place { x: 500, y: 100 } })
   expect propose(plan, dawn) != propose(church, dawn)
+}
+
+type AnyHall {
+  room: Room,
+  pulpit: Pulpit,
+  speakers: List<Speaker>,
+  pews: List<Pew>,
+  desk: Desk,
+  rule: EchoRule,
+}
+
+fn AnyHall.plan(self) -> Plan {
+  var plan = Plan("Any", @room)
+  (plan.desk, plan.rule) = (@desk, @rule)
+  plan.put_pulpit(@pulpit)
+  for speaker in @speakers { _ = plan.add_speaker(speaker) }
+  for pew in @pews { _ = plan.add_pew(pew) }
+  plan
+}
+
+// The claims say nothing of a call that panics, so this looks for one.
+test "any hall can be tuned, and a seat's own account agrees with its mark" (
+  hall: AnyHall,
+  service: Service,
+) {
+  set_time_limit(120s)
+  plan = hall.plan()
+  (scene, settings) = (scene_of(plan, service), propose(plan, service))
+  expect advice(scene, settings).size <= settings.size + 1
+  for report in survey(scene, settings).pews {
+    hearing = hear(plan, scene, settings, report.pew, 0)
+    has_echo = report.seats[0].verdict == :echo
+    expect hearing.sounds.any(sound => sound.role == :echo) == has_echo
+    expect explanation(hearing, service.target).starts_with("An echo.") == has_echo
+    expect taps(hearing).all(tap => 0.0 < tap.gain <= 1.0)
+  }
 }

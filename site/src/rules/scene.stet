@@ -47,6 +47,10 @@ pub fn Scene.sources(self) -> List<Source> { [voice_of(@pulpit)] + @speakers.map
 pub fn Listener.arrivals(self, settings: [Setting]) -> List<Arrival> {
   require settings.size == @speakers.size
   claim result.size == settings.size + 1 and result[0] == @voice
+  claim every i, sound in @speakers {
+    result[i + 1].time == sound.time + settings[i].delay
+      and result[i + 1].level == sound.level + settings[i].trim
+  }
 
   var heard: List<Arrival> = [@voice]
   for i, sound in @speakers {

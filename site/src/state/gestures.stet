@@ -64,13 +64,19 @@ fn in_hall(event: PointerEvent) -> Point? {
 pub fn grab(event: PointerEvent, piece: Piece, grip: Grip) {
   // Otherwise the frame round the plan would take this as the start of a pan.
   event.stop_propagation()
-  if event.button != 0 or (@drag is some(held) and held.pointer != event.id) { return }
+  if event.button != 0 or is_held_by_another(event.id) { return }
 
   from = in_hall(event) else return
   @drag = Drag { pointer: event.id, piece, grip, from, pressed_at: on_screen(event) }
   if pew_to_fill(piece) is some(id) { return store.show_preview(sweep(id, [id])) }
 
   choose(piece, near: from)
+}
+
+// A piece that another tab removes from under a finger never hears it lift, so that hold doesn't
+// count.
+fn is_held_by_another(pointer: Int) -> Bool {
+  @drag is some(held) and held.pointer != pointer and place_of(store.saved, held.piece) is not none
 }
 
 // Choosing a pew chooses one of its seats too.

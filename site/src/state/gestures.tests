@@ -141,3 +141,14 @@ test "the keys fill and empty a pew, and don't move it" {
   tab.press("space")
   expect saved(tab) == corridor()
 }
+
+test "a second finger doesn't take over a drag" {
+  tab = open_plan(corridor())
+  tab.finger_down(css("#plan"), 2000.0, 500.0)
+  tab.finger_down(css("#plan"), 3000.0, 500.0, finger: 2)
+  tab.finger_move(css("#plan"), 3500.0, 500.0, finger: 2)
+  tab.finger_up(finger: 2)
+  tab.finger_move(css("#plan"), 1500.0, 500.0)
+  tab.finger_up()
+  expect saved(tab).speakers[1].place.x == 1500 and saved(tab).pews == corridor().pews
+}

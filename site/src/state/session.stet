@@ -52,6 +52,8 @@ pub fn change_service(make_change: fn(edit Service)) {
 // Replaces the whole plan. That needs no warning, since it's one step to undo.
 pub fn start_over(next: Plan) {
   (@chosen_service, @chosen_piece) = (0, none)
+  if next == store.saved { return }
+
   store.change(plan => plan = copy next)
   toasts.show("This is now {next.name}. Undo brings back the plan that you had.")
 }
