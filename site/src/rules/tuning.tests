@@ -77,3 +77,11 @@ test "the search counts the same echoes as the rule" (scene: Scene, seat: Place)
   arrivals = scene.listener_at(seat.point()).arrivals(List.filled(scene.speakers.size, Setting {}))
   expect (echo_severity(scene.rule.blend(arrivals), arrivals) > 0) == scene.rule.has_echo(arrivals)
 }
+
+test "one speaker of a pair is moved alone when that clears seats" {
+  // The left rear speaker points back at the front pews, so what suits its twin doesn't suit it.
+  var scene = long_hall(Desk { longest_delay: 10_000 })
+  scene.speakers[2].place.angle = 180
+  settings = tune(scene)
+  expect seats_not_clear(scene, settings) == 0
+}

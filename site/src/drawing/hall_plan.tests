@@ -1,0 +1,44 @@
+import test_tabs { BrowserTab, css, open_tab }
+import ../helpers { corridor, open_plan }
+import ../rules/hall { Place, Speaker, whole }
+
+with test_tabs
+
+// Where the first match is drawn in a hall of this depth: its left, top, right and bottom edges, in
+// tenths of a meter.
+fn edges(tab: BrowserTab, selector: Str, depth: F64) -> List<Int> {
+  (floor, box) = (tab.bounding_box(css("#floor")), tab.bounding_boxes(css(selector))[0])
+  (x, y) = (box.x - floor.x, box.y - floor.y)
+  [x, y, x + box.width, y + box.height].map(pixels => whole(pixels * 10.0 * depth / floor.width))
+}
+
+test "a beam is drawn the way that its speaker points, and as wide as its spread" {
+  var plan = corridor()
+  plan.remove_speaker(1)
+  plan.put_speaker(Speaker {
+    ..plan.speakers[0],
+    place: Place { x: 2000, y: 50, angle: 90 },
+    spread: 60,
+  })
+
+  // It's 9 m long, so at 60° it's 9 m across.
+  expect edges(open_plan(plan), ".beam", 40.0) == [155, 5, 245, 95]
+}
+
+test "a mark, its ring and its rays are drawn at the seat that they're about" {
+  tab = open_tab("/")
+  tab.click("Without delays")
+  tab.press_in("Pew 7A", "enter")
+  expect tab.texts(css("#seat h3")) == ["Pew 7A, seat 1"]
+
+  // That seat is 12 m from the front and 2.33 m from the left, and its mark is half a meter across.
+  expect edges(tab, "#plan [data-verdict=echo]", 30.0) == [117, 21, 122, 26]
+  expect ["cx", "cy"].map(name => tab.attribute(css(".rays circle"), name) else "")
+    == ["1200", "233"]
+
+  // Front left stands at 2 m and 2.16 m.
+  ends = ["x1", "y1", "x2", "y2"].map(
+    name => tab.attribute(css(".rays line:first-of-type"), name) else ""
+  )
+  expect ends == ["200", "216", "1200", "233"]
+}
