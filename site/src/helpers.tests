@@ -2,8 +2,8 @@
 import json
 import test_tabs { BrowserTab, css, open_tab }
 import ./rules/hall { Pew, Place, Pulpit, Room, Speaker }
-import ./rules/layouts { Seating, lay_out }
-import ./rules/plan { Plan }
+import ./rules/layouts { Seating, example, lay_out }
+import ./rules/plan { Plan, Service }
 
 // A hall that's simple enough to work out by hand. Everything stands on one line, both speakers are
 // at ear height, and sound covers a meter in 2.9136 ms.
@@ -43,6 +43,18 @@ pub fn incurable_corridor() -> Plan {
   for speaker in copy plan.speakers {
     plan.put_speaker(Speaker { ..speaker, strength: speaker.strength - 140 })
   }
+
+  plan
+}
+
+// The example church, with all six speakers on at dawn prayer, and this many rows in use.
+pub fn dawn_with_all_on(rows: Int = 5) -> Plan {
+  var plan = example()
+  plan.put_service(Service {
+    ..plan.services[1],
+    speakers_off: Set(),
+    pews_empty: Set.of(plan.pews[2 * rows..].map(pew => pew.id)),
+  })
 
   plan
 }

@@ -1,9 +1,25 @@
 import test_tabs { BrowserTab, css, open_tab }
-import ../helpers { corridor, incurable_corridor, open_plan }
+import ../helpers {
+  corridor, dawn_with_all_on, delays, headline, incurable_corridor, levels, open_plan,
+}
+import ../rules/hall { Place, Speaker }
 
 with test_tabs
 
 fn notes(tab: BrowserTab) -> List<Text> { tab.texts(css("#desk .advice li")) }
+
+fn settings(tab: BrowserTab) -> List<Text> {
+  (times, trims) = (delays(tab), levels(tab))
+  List.filled_by(times.size, i => "{times[i]} {trims[i]}")
+}
+
+fn on_both_sides(pairs: [Str]) -> List<Text> {
+  List.filled_by(2 * pairs.size, i => "{pairs[i / 2]}")
+}
+
+fn unnoticed(names: [Str]) -> List<Text> {
+  names.map(name => "{name} isn't noticed at any seat in use, so it could be switched off.")
+}
 
 test "a hall that's clear needs no advice, even while it's shown without delays" {
   tab = open_plan(corridor())
@@ -34,4 +50,51 @@ test "a speaker that's too weak for its seats is pointed out" {
   plan.remove_speaker(1)
   expect notes(open_plan(plan))
     == ["Fill is turned all the way up. A speaker closer to its seats would help."]
+}
+
+test "speakers that face empty pews are turned right down and named, but stay switched on" {
+  tab = open_tab("/")
+  tab.click("Dawn prayer")
+  names = ["Middle left", "Middle right", "Rear left", "Rear right"]
+  for name in names { tab.click("{name} is on") }
+
+  expect settings(tab) == on_both_sides(["10.0 ms −8.5 dB", "0.0 ms −40.0 dB", "0.0 ms −40.0 dB"])
+  expect notes(tab) == unnoticed(names)
+  expect headline(tab) == "One voice at all 70 seats"
+  expect names.all(name => tab.is_checked("{name} is on"))
+}
+
+test "right down is the lowest level that the desk's steps allow" {
+  var plan = dawn_with_all_on()
+  plan.desk.level_step = 30
+  tab = open_plan(plan)
+  tab.click("Dawn prayer")
+  expect settings(tab) == on_both_sides(["10.0 ms −9.0 dB", "0.0 ms −39.0 dB", "0.0 ms −39.0 dB"])
+  expect headline(tab) == "One voice at all 70 seats"
+}
+
+test "with thirteen rows in use, only the rear pair is turned down" {
+  tab = open_plan(dawn_with_all_on(rows: 13))
+  tab.click("Dawn prayer")
+  expect settings(tab) == on_both_sides(["10.0 ms −8.0 dB", "34.5 ms −7.0 dB", "0.0 ms −40.0 dB"])
+  expect notes(tab) == unnoticed(["Rear left", "Rear right"])
+  expect headline(tab) == "One voice at all 182 seats"
+}
+
+test "nothing is turned down where each speaker that's on faces someone" {
+  tab = open_tab("/")
+  expect settings(tab) == on_both_sides(["10.0 ms −2.0 dB", "34.5 ms −1.0 dB", "57.0 ms −1.0 dB"])
+
+  tab.click("Dawn prayer")
+  expect settings(tab) == on_both_sides(["10.0 ms −8.5 dB", "– Off", "– Off"])
+}
+
+test "a speaker that faces nobody stays up if a seat would be too quiet without it" {
+  var plan = corridor()
+  plan.remove_speaker(1)
+  place = Place { x: 2000, y: 500, angle: 50 }
+  plan.put_speaker(Speaker { ..plan.speakers[0], place, strength: 900 })
+  tab = open_plan(plan)
+  expect settings(tab) == ["68.5 ms +5.5 dB"] and notes(tab) == []
+  expect headline(tab) == "One voice at the only seat"
 }

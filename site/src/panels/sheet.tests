@@ -1,5 +1,5 @@
 import test_tabs { BrowserTab, css, open_tab, role }
-import ../helpers { delays, incurable_corridor, levels, open_plan }
+import ../helpers { dawn_with_all_on, delays, incurable_corridor, levels, open_plan }
 
 with test_tabs
 
@@ -21,6 +21,16 @@ test "each service has a sheet, with the settings that the page shows for it" {
   expect (on_sheet(tab, 2, "td.delay"), on_sheet(tab, 2, "td.level")) == dawn
   expect dawn.1[2..] == ["Off", "Off", "Off", "Off"]
     and on_sheet(tab, 2, ".speaker.off") == ["3", "4", "5", "6"]
+}
+
+test "speakers that face empty pews are turned right down on the sheet too" {
+  tab = open_plan(dawn_with_all_on())
+  tab.click("Print settings")
+  expect on_sheet(tab, 2, "td.delay")
+    == ["10.0 ms", "10.0 ms", "0.0 ms", "0.0 ms", "0.0 ms", "0.0 ms"]
+  expect on_sheet(tab, 2, "td.level")
+    == ["−8.5 dB", "−8.5 dB", "−40.0 dB", "−40.0 dB", "−40.0 dB", "−40.0 dB"]
+  expect on_sheet(tab, 2, "h3") == ["One voice at all 70 seats"]
 }
 
 test "a sheet names the seats that still have an echo, and what it takes for granted" {
