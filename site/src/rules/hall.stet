@@ -71,6 +71,16 @@ fn Place.sin_and_cos(self) -> (F64, F64) {
   (radians.sin(), radians.cos())
 }
 
+// Sines are rounded, so a seat that's exactly on a line or a spot can come out this far from it, in
+// degrees or in centimeters.
+const rounding = 0.000_000_001
+
+// Whether the seat is within the speaker's spread, which takes in its edges and the spot below it.
+pub fn Speaker.faces(self, seat: Point) -> Bool {
+  @place.point().distance_to(seat) <= rounding
+    or @place.bearing_of(seat).abs() <= F64(@spread) / 2.0 + rounding
+}
+
 pub fn Pew.length(self) -> Centimeters { @seats * seat_width }
 
 // How far a seat is from the middle of its pew. Seat 0 is at the preacher's left.

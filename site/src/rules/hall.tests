@@ -32,3 +32,31 @@ test "a pew is stopped by a wall with all of its seats inside" {
   expect room.fit(-50, 5000, 0, pew_turned(0).reach()) == Place { x: 28, y: 890 }
   expect room.fit(-50, 5000, 90, pew_turned(90).reach()) == Place { x: 110, y: 972, angle: 90 }
 }
+
+fn speaker_at(place: Place, spread: Spread) -> Speaker {
+  Speaker { id: 0, name: "Speaker", place, spread }
+}
+
+test "a seat on either edge of a spread is within it, and one half a degree further out isn't" {
+  // These lie at 0°, 45°, 90° and so on from the speaker.
+  around = [(1, 0), (1, 1), (0, 1), (-1, 1), (-1, 0), (-1, -1), (0, -1), (1, -1)]
+  for i, (x, y) in around {
+    seat = Point { x: F64(1000 + 700 * x), y: F64(1000 + 700 * y) }
+    for half in 16..=90 {
+      for side in [-1, 1] {
+        place = Place { x: 1000, y: 1000, angle: wrap_angle(45 * i + side * half) }
+        expect speaker_at(place, 2 * half).faces(seat)
+        expect not speaker_at(place, 2 * half - 1).faces(seat)
+      }
+    }
+  }
+}
+
+test "a seat straight below a speaker is within its spread, however either is turned" (
+  angle: Angle,
+) {
+  speaker = speaker_at(Place { x: 30, y: 775, angle }, 30)
+  turned = Pew { id: 0, name: "Pew", place: Place { x: 30, y: 500, angle: 180 }, seats: 11 }
+  expect speaker.faces(speaker.place.point()) and speaker.faces(turned.seat_point(0))
+  expect not speaker.faces(speaker.place.point_at(-0.5, 0.0))
+}

@@ -40,6 +40,20 @@ pub fn Scene.listeners(self) -> List<Listener> {
   @pews.flat_map(pew => List.filled_by(pew.seats, seat => @listener_at(pew.seat_point(seat))))
 }
 
+pub fn Scene.faces_nobody(self, speaker: Speaker) -> Bool {
+  claim result == every pew in @pews {
+    every seat in 0..pew.seats { not speaker.faces(pew.seat_point(seat)) }
+  }
+
+  for pew in @pews {
+    for seat in 0..pew.seats {
+      if speaker.faces(pew.seat_point(seat)) { return false }
+    }
+  }
+
+  true
+}
+
 // The pulpit and then the speakers, which is the order of a listener's arrivals too.
 pub fn Scene.sources(self) -> List<Source> { [voice_of(@pulpit)] + @speakers.map(source_of) }
 

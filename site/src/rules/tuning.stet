@@ -23,6 +23,11 @@ pub fn tune(scene: Scene) -> List<Setting> {
   claim suits_equipment(scene, result)
   claim echo_count(scene, result) <= echo_count(scene, without_delays(result))
 
+  balance(scene)
+}
+
+// The best settings that the search finds with every speaker in play, wherever it points.
+fn balance(scene: Scene) -> List<Setting> {
   found = search(scene)
   undelayed = without_delays(found)
   if echo_count(scene, found) <= echo_count(scene, undelayed) { found } else { undelayed }

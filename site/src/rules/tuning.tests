@@ -1,3 +1,4 @@
+import random
 import ./desk { Desk }
 import ./hall { Pew, Place, Pulpit, Speaker }
 
@@ -84,4 +85,59 @@ test "one speaker of a pair is moved alone when that clears seats" {
   scene.speakers[2].place.angle = 180
   settings = tune(scene)
   expect seats_not_clear(scene, settings) == 0
+}
+
+// A few speakers and pews, placed and aimed anyhow, but close enough to matter to each other.
+fn scattered_hall(seed: Int) -> Scene {
+  var rng = random.new(seed)
+  Scene {
+    pulpit: Pulpit { place: anywhere(edit rng) },
+    speakers: List.filled_by(rng.between(1, 4), id => Speaker {
+      id,
+      name: "Speaker {id}",
+      place: anywhere(edit rng),
+      spread: rng.between(30, 180),
+      strength: rng.between(750, 1100),
+      has_delay: rng.chance(0.9),
+    }),
+    pews: List.filled_by(rng.between(0, 4), id => Pew {
+      id,
+      name: "Pew",
+      place: anywhere(edit rng),
+      seats: rng.between(1, 4),
+    }),
+    target: rng.between(500, 750),
+    desk: Desk { level_step: rng.between(1, 30) },
+  }
+}
+
+fn anywhere(edit rng: random.Rng) -> Place {
+  Place { x: rng.between(0, 3000), y: rng.between(0, 1000), angle: rng.between(-180, 180) }
+}
+
+// README.md's rule, put plainly: switch off the speakers that face nobody, tune the rest, and bring
+// them back right down, unless that marks more seats.
+fn by_the_rule(scene: Scene) -> List<Setting> {
+  facing = scene.speakers.filter(it => not scene.faces_nobody(it))
+  var lowered = balance(Scene { ..scene, speakers: facing })
+  for i, it in scene.speakers {
+    if scene.faces_nobody(it) {
+      lowered.insert(i, Setting { trim: 400 % scene.desk.level_step - 400 })
+    }
+  }
+
+  balanced = balance(scene)
+  if seats_not_clear(scene, lowered) > seats_not_clear(scene, balanced) {
+    balanced
+  } else {
+    lowered
+  }
+}
+
+test "in any hall, speakers that face nobody are turned right down unless that marks more seats" (
+  seed: u32,
+) {
+  set_time_limit(120s)
+  scene = scattered_hall(seed)
+  expect tune(scene) == by_the_rule(scene)
 }
