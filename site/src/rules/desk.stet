@@ -40,6 +40,14 @@ pub fn Desk.nearest(self, wanted: Setting) -> Setting {
   Setting { delay: nearest_step(wanted.delay, @delay_step, @longest_delay), trim }
 }
 
+// No delay, and the lowest level that the desk's steps allow.
+pub fn Desk.right_down(self) -> Setting {
+  claim can_be_set(self, result)
+  claim result.delay == 0 and result.trim - @level_step < lowest_trim
+
+  @nearest(Setting { trim: lowest_trim })
+}
+
 // The multiple of `step` from 0 to `limit` that's closest to `wanted`. The limit needn't be a
 // multiple itself.
 fn nearest_step(wanted: Int, step: Int, limit: Int) -> Int {

@@ -54,6 +54,31 @@ pub fn Scene.faces_nobody(self, speaker: Speaker) -> Bool {
   true
 }
 
+// The same service, with the speakers that face nobody switched off.
+pub fn Scene.facing_only(self) -> Scene {
+  Scene { ..self, speakers: @speakers.filter(speaker => not @faces_nobody(speaker)) }
+}
+
+// Where speaker `i`, which faces someone, comes among the speakers of `facing_only`.
+pub fn Scene.facing_index(self, i: Size) -> Size {
+  proved require i < @speakers.size and not @faces_nobody(@speakers[i])
+  claim result < @facing_only().speakers.size and @facing_only().speakers[result] == @speakers[i]
+
+  proof position_in_filter(@speakers, i, speaker => not @faces_nobody(speaker))
+  @speakers[..i].count(speaker => not @faces_nobody(speaker))
+}
+
+proof fn position_in_filter<T: Exact>(items: [T], i: Size, keep: fn(T) -> Bool) {
+  require i < items.size and keep(items[i])
+  claim items[..i].count(keep) < items.filter(keep).size
+  claim identical(items.filter(keep)[items[..i].count(keep)], items[i])
+
+  filter_join(items[..i], items[i..], keep)
+  filter_join([items[i]], items[i + 1..], keep)
+  prove identical(items[i..], [items[i]] + items[i + 1..])
+  prove identical(items, items[..i] + items[i..])
+}
+
 // The pulpit and then the speakers, which is the order of a listener's arrivals too.
 pub fn Scene.sources(self) -> List<Source> { [voice_of(@pulpit)] + @speakers.map(source_of) }
 

@@ -22,15 +22,77 @@ pub spec fn suits_equipment(scene: Scene, settings: [Setting]) -> Bool {
 pub fn tune(scene: Scene) -> List<Setting> {
   claim suits_equipment(scene, result)
   claim echo_count(scene, result) <= echo_count(scene, without_delays(result))
+  claim marked_count(scene, result) <= marked_count(scene, balance(scene))
+  claim if not has_idle_speaker(scene) or marks_more(scene, turn_down(scene), balance(scene)) {
+    result == balance(scene)
+  } else if delays_do_no_harm(scene, turn_down(scene)) {
+    result == turn_down(scene)
+  }
 
-  balance(scene)
+  // A speaker is only ever left playing to nobody for the sake of some seat.
+  claim is_turned_down(scene, result)
+    or marks_more(scene, turn_down(scene), result)
+    or marks_more(scene, drop_harmful_delays(scene, turn_down(scene)), result)
+
+  balanced = balance(scene)
+  if not has_idle_speaker(scene) { return balanced }
+
+  lowered = turn_down(scene)
+  if marks_more(scene, lowered, balanced) { return balanced }
+
+  // A strong speaker can be heard even when it's right down, and the others' delays were chosen
+  // without it.
+  checked = drop_harmful_delays(scene, lowered)
+  if marks_more(scene, checked, balanced) { balanced } else { checked }
+}
+
+fn has_idle_speaker(scene: Scene) -> Bool {
+  scene.speakers.any(speaker => scene.faces_nobody(speaker))
 }
 
 // The best settings that the search finds with every speaker in play, wherever it points.
 fn balance(scene: Scene) -> List<Setting> {
-  found = search(scene)
-  undelayed = without_delays(found)
-  if echo_count(scene, found) <= echo_count(scene, undelayed) { found } else { undelayed }
+  claim suits_equipment(scene, result) and delays_do_no_harm(scene, result)
+
+  drop_harmful_delays(scene, search(scene))
+}
+
+// Turns the speakers that face nobody right down, and sets the others as if those were off.
+fn turn_down(scene: Scene) -> List<Setting> {
+  claim suits_equipment(scene, result) and is_turned_down(scene, result)
+  claim every i, speaker in scene.speakers {
+    scene.faces_nobody(speaker) or result[i] == balance(scene.facing_only())[scene.facing_index(i)]
+  }
+
+  others = balance(scene.facing_only())
+  List.filled_by(scene.speakers.size, i => {
+    if scene.faces_nobody(scene.speakers[i]) { return scene.desk.right_down() }
+    others[scene.facing_index(i)]
+  })
+}
+
+// Whether every speaker that faces nobody is right down.
+pub fn is_turned_down(scene: Scene, settings: [Setting]) -> Bool {
+  require settings.size == scene.speakers.size
+  claim result == every i, speaker in scene.speakers {
+    not scene.faces_nobody(speaker) or settings[i] == scene.desk.right_down()
+  }
+
+  for i, speaker in scene.speakers {
+    if scene.faces_nobody(speaker) and settings[i] != scene.desk.right_down() { return false }
+  }
+
+  true
+}
+
+fn drop_harmful_delays(scene: Scene, take settings: List<Setting>) -> List<Setting> {
+  claim delays_do_no_harm(scene, result)
+
+  if delays_do_no_harm(scene, settings) { settings } else { without_delays(settings) }
+}
+
+fn delays_do_no_harm(scene: Scene, settings: [Setting]) -> Bool {
+  echo_count(scene, settings) <= echo_count(scene, without_delays(settings))
 }
 
 pub fn without_delays(settings: [Setting]) -> List<Setting> {
@@ -39,6 +101,14 @@ pub fn without_delays(settings: [Setting]) -> List<Setting> {
 
 fn echo_count(scene: Scene, settings: [Setting]) -> Int {
   scene.listeners().count(listener => scene.rule.has_echo(listener.arrivals(settings)))
+}
+
+fn marked_count(scene: Scene, settings: [Setting]) -> Int {
+  scene.listeners().count(listener => scene.verdict(listener.arrivals(settings)) != :clear)
+}
+
+fn marks_more(scene: Scene, settings: [Setting], other: [Setting]) -> Bool {
+  marked_count(scene, settings) > marked_count(scene, other)
 }
 
 fn search(scene: Scene) -> List<Setting> {

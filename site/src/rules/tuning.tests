@@ -116,7 +116,7 @@ fn anywhere(edit rng: random.Rng) -> Place {
 }
 
 // README.md's rule, put plainly: switch off the speakers that face nobody, tune the rest, and bring
-// them back right down, unless that marks more seats.
+// them back right down, unless that marks more seats. Delays that add echoes are never kept.
 fn by_the_rule(scene: Scene) -> List<Setting> {
   facing = scene.speakers.filter(it => not scene.faces_nobody(it))
   var lowered = balance(Scene { ..scene, speakers: facing })
@@ -127,11 +127,12 @@ fn by_the_rule(scene: Scene) -> List<Setting> {
   }
 
   balanced = balance(scene)
-  if seats_not_clear(scene, lowered) > seats_not_clear(scene, balanced) {
-    balanced
-  } else {
-    lowered
-  }
+  allowed = seats_not_clear(scene, balanced)
+  if seats_not_clear(scene, lowered) > allowed { return balanced }
+
+  undelayed = without_delays(lowered)
+  if echo_count(scene, lowered) <= echo_count(scene, undelayed) { return lowered }
+  if seats_not_clear(scene, undelayed) <= allowed { undelayed } else { balanced }
 }
 
 test "in any hall, speakers that face nobody are turned right down unless that marks more seats" (
@@ -140,4 +141,54 @@ test "in any hall, speakers that face nobody are turned right down unless that m
   set_time_limit(120s)
   scene = scattered_hall(seed)
   expect tune(scene) == by_the_rule(scene)
+}
+
+fn chair(x: Int, y: Int) -> Pew {
+  Pew { id: 0, name: "Chair", place: Place { x, y }, seats: 1 }
+}
+
+test "speakers that face nobody stay up together, though the chair needs only one of them" {
+  var scene = Scene {
+    pulpit: Pulpit { place: Place { x: 0, y: 500 } },
+    speakers: List.filled(2, Speaker { ..speaker(2000, 500, strength: 900), height: 120 }),
+    pews: [chair(3000, 500)],
+  }
+
+  (scene.speakers[0].place.angle, scene.speakers[1].place.angle) = (50, -50)
+
+  // Either would need +5.5 dB alone.
+  expect tune(scene) == List.filled(2, Setting { delay: 68_500, trim: 25 })
+}
+
+test "delays are dropped if they'd echo a speaker that's heard even when it's right down" {
+  // The second speaker points just past the far chair.
+  scene = Scene {
+    pulpit: Pulpit { place: Place { x: 783, y: 735, angle: 99 } },
+    speakers: [
+      Speaker {
+        id: 1,
+        name: "A",
+        place: Place { x: 1641, y: 452, angle: 12 },
+        spread: 159,
+        strength: 1071,
+      },
+      Speaker {
+        id: 2,
+        name: "B",
+        place: Place { x: 2501, y: 567, angle: 83 },
+        spread: 170,
+        strength: 947,
+      },
+    ],
+    pews: [
+      Pew { id: 1, name: "Pew", place: Place { x: 1852, y: 335, angle: -72 }, seats: 4 },
+      chair(2748, 524),
+    ],
+    target: 500,
+    desk: Desk { level_step: 9 },
+  }
+
+  expect echo_count(scene, turn_down(scene)) == 1
+  expect tune(scene) == List.filled(2, Setting { trim: -396 })
+  expect seats_not_clear(scene, tune(scene)) == 0
 }
