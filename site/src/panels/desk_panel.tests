@@ -2,7 +2,8 @@ import test_tabs { BrowserTab, css, open_tab }
 import ../helpers {
   corridor, dawn_with_all_on, delays, headline, incurable_corridor, levels, open_plan,
 }
-import ../rules/hall { Place, Speaker }
+import ../rules/hall { Pew, Place, Speaker }
+import ../rules/plan { Service }
 
 with test_tabs
 
@@ -97,4 +98,27 @@ test "a speaker that faces nobody stays up if a seat would be too quiet without 
   tab = open_plan(plan)
   expect settings(tab) == ["68.5 ms +5.5 dB"] and notes(tab) == []
   expect headline(tab) == "One voice at the only seat"
+}
+
+test "a speaker that's turned down is named even if it can still be heard" {
+  // Fill has its back to the chair, a meter away, and reaches it at 110 − 20 − 40 = 50 dB.
+  var plan = corridor()
+  plan.put_pew(Pew { ..plan.pews[0], place: Place { x: 500, y: 500 } })
+  plan.put_service(Service { ..plan.services[0], target: 550 })
+  plan.put_speaker(Speaker { ..plan.speakers[1], place: Place { x: 600, y: 500 }, strength: 1100 })
+  tab = open_plan(plan)
+  expect levels(tab) == ["−30.0 dB", "−40.0 dB"]
+  expect notes(tab)
+    == ["Fill faces no seat in use and is turned right down, so it could be switched off."]
+
+  tab.click("Fill is on")
+  expect levels(tab) == ["−30.0 dB", "Off"] and notes(tab) == []
+}
+
+test "with no seat in use, every speaker faces nobody" {
+  var plan = corridor()
+  plan.remove_pew(1)
+  tab = open_plan(plan)
+  expect settings(tab) == ["0.0 ms −40.0 dB", "0.0 ms −40.0 dB"]
+  expect notes(tab) == unnoticed(["Main", "Fill"])
 }

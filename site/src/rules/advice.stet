@@ -2,6 +2,7 @@
 import ./alignment { align_all }
 import ./desk { Setting, highest_trim }
 import ./scene { Scene }
+import ./tuning { is_turned_down }
 
 // How one source's sound is taken at the seats in use.
 type Effect { noticed: Int = 0, echoes: Int = 0 }
@@ -23,14 +24,12 @@ fn effects(scene: Scene, settings: [Setting]) -> List<Effect> {
 }
 
 pub fn advice(scene: Scene, settings: [Setting]) -> List<Text> {
-  if scene.pews.is_empty() { return [] }
-
   found = effects(scene, settings)
   textbook = align_all(scene, scene.listeners())
   var notes = List<Text>()
   if worst_echo(scene, found) is some(note) { notes.push(note) }
   for i in 0..settings.size {
-    if about_speaker(scene, i, found[i + 1], settings[i], textbook[i]) is some(note) {
+    if about_speaker(scene, i, found[i + 1], settings, textbook[i]) is some(note) {
       notes.push(note)
     }
   }
@@ -55,12 +54,17 @@ fn about_speaker(
   scene: Scene,
   i: Size,
   effect: Effect,
-  setting: Setting,
+  settings: [Setting],
   textbook: Setting,
 ) -> Text? {
   name = scene.speakers[i].name
   if effect.noticed == 0 {
     return "{name} isn't noticed at any seat in use, so it could be switched off."
+  }
+
+  // A strong speaker can be noticed even when it's right down.
+  if scene.faces_nobody(scene.speakers[i]) and is_turned_down(scene, settings) {
+    return "{name} faces no seat in use and is turned right down, so it could be switched off."
   }
 
   // A speaker that's a little early does no harm, so only a shortfall that could make an echo
@@ -70,7 +74,7 @@ fn about_speaker(
     return "{name} would need about {(textbook.delay + 500) / 1000} ms, which is more delay than it can be given."
   }
 
-  if setting.trim + scene.desk.level_step > highest_trim {
+  if settings[i].trim + scene.desk.level_step > highest_trim {
     return "{name} is turned all the way up. A speaker closer to its seats would help."
   }
 

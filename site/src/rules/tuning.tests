@@ -1,4 +1,5 @@
 import random
+import ./advice { advice }
 import ./desk { Desk }
 import ./hall { Pew, Place, Pulpit, Speaker }
 
@@ -141,6 +142,18 @@ test "in any hall, speakers that face nobody are turned right down unless that m
   set_time_limit(120s)
   scene = scattered_hall(seed)
   expect tune(scene) == by_the_rule(scene)
+}
+
+test "in any hall, the advice names each speaker that's turned down for facing nobody" (seed: u32) {
+  set_time_limit(120s)
+  scene = scattered_hall(seed)
+  settings = tune(scene)
+  if not is_turned_down(scene, settings) { return }
+
+  notes = advice(scene, settings).filter(note => note.ends_with("it could be switched off."))
+  for idle in scene.speakers.filter(it => scene.faces_nobody(it)) {
+    expect notes.any(note => note.starts_with(idle.name))
+  }
 }
 
 fn chair(x: Int, y: Int) -> Pew {
