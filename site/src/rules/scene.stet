@@ -75,8 +75,6 @@ proof fn position_in_filter<T: Exact>(items: [T], i: Size, keep: fn(T) -> Bool) 
 
   filter_join(items[..i], items[i..], keep)
   filter_join([items[i]], items[i + 1..], keep)
-  prove identical(items[i..], [items[i]] + items[i + 1..])
-  prove identical(items, items[..i] + items[i..])
 }
 
 // The pulpit and then the speakers, which is the order of a listener's arrivals too.
