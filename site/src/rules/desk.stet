@@ -43,7 +43,7 @@ pub fn Desk.nearest(self, wanted: Setting) -> Setting {
 // No delay, and the lowest level that the desk's steps allow.
 pub fn Desk.right_down(self) -> Setting {
   claim can_be_set(self, result)
-  claim result.delay == 0 and result.trim - @level_step < lowest_trim
+  claim result.delay == 0 and result.trim - @level_step < -40 * decibel
 
   @nearest(Setting { trim: lowest_trim })
 }

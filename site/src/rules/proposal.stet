@@ -3,12 +3,14 @@ import ./desk { Setting }
 import ./hall { Pew, Speaker }
 import ./plan { Plan, Service }
 import ./scene { Scene }
-import ./tuning { tune }
+import ./tuning { adds_no_echo, follows_idle_rule, puts_seats_first, tune }
+import ./units { decibel }
 
 pub fn scene_of(plan: Plan, service: Service) -> Scene {
   claim result.speakers == plan.speakers.filter(speaker => not service.speakers_off.has(speaker.id))
   claim result.pews == plan.pews.filter(pew => not service.pews_empty.has(pew.id))
-  claim result.rule == plan.rule and result.desk == plan.desk
+  claim result.pulpit == plan.pulpit and result.rule == plan.rule and result.desk == plan.desk
+  claim result.air == service.air and result.target == service.target
 
   Scene {
     pulpit: plan.pulpit,
@@ -28,7 +30,17 @@ pub fn propose(plan: Plan, service: Service) -> List<Setting> {
     0 <= setting.delay <= plan.desk.longest_delay and setting.delay % plan.desk.delay_step == 0
   }
 
-  claim every setting in result { setting.trim.abs() % plan.desk.level_step == 0 }
+  claim every setting in result {
+    -40 * decibel <= setting.trim <= 10 * decibel and setting.trim.abs() % plan.desk.level_step == 0
+  }
+
+  claim every i, speaker in plan.speakers.filter(it => service.uses_speaker(it.id)) {
+    speaker.has_delay or result[i].delay == 0
+  }
+
+  claim adds_no_echo(scene_of(plan, service), result)
+  claim follows_idle_rule(scene_of(plan, service), result)
+  claim puts_seats_first(scene_of(plan, service), result)
 
   tune(scene_of(plan, service))
 }

@@ -56,6 +56,9 @@ pub fn Scene.faces_nobody(self, speaker: Speaker) -> Bool {
 
 // The same service, with the speakers that face nobody switched off.
 pub fn Scene.facing_only(self) -> Scene {
+  claim result.speakers == @speakers.filter(speaker => not @faces_nobody(speaker))
+  claim Scene { ..result, speakers: @speakers } == self
+
   Scene { ..self, speakers: @speakers.filter(speaker => not @faces_nobody(speaker)) }
 }
 

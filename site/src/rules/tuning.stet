@@ -18,21 +18,39 @@ pub spec fn suits_equipment(scene: Scene, settings: [Setting]) -> Bool {
   }
 }
 
+pub spec fn adds_no_echo(scene: Scene, settings: [Setting]) -> Bool {
+  echo_count(scene, settings) <= echo_count(scene, without_delays(settings))
+}
+
+// README.md's rule for speakers that face nobody. It makes its own comparisons, so that a slip in
+// one of `tune`'s helpers can't change the rule too.
+pub spec fn follows_idle_rule(scene: Scene, settings: [Setting]) -> Bool {
+  (balanced, lowered) = (balance(scene), turn_down(scene))
+  allowed = marked_count(scene, balanced)
+  all_face_someone = every speaker in scene.speakers { not scene.faces_nobody(speaker) }
+  if all_face_someone or marked_count(scene, lowered) > allowed { return settings == balanced }
+  if adds_no_echo(scene, lowered) { return settings == lowered }
+
+  undelayed = without_delays(lowered)
+  settings == if marked_count(scene, undelayed) > allowed { balanced } else { undelayed }
+}
+
+// Turning speakers down never costs a seat, and one is only ever left playing to nobody for the
+// sake of some seat.
+pub spec fn puts_seats_first(scene: Scene, settings: [Setting]) -> Bool {
+  (marked, lowered) = (marked_count(scene, settings), turn_down(scene))
+  marked <= marked_count(scene, balance(scene))
+    and (is_turned_down(scene, settings)
+      or marked < marked_count(scene, lowered)
+      or marked < marked_count(scene, drop_harmful_delays(scene, lowered)))
+}
+
 // Gives the settings in the order of the scene's speakers.
 pub fn tune(scene: Scene) -> List<Setting> {
   claim suits_equipment(scene, result)
-  claim echo_count(scene, result) <= echo_count(scene, without_delays(result))
-  claim marked_count(scene, result) <= marked_count(scene, balance(scene))
-  claim if not has_idle_speaker(scene) or marks_more(scene, turn_down(scene), balance(scene)) {
-    result == balance(scene)
-  } else if delays_do_no_harm(scene, turn_down(scene)) {
-    result == turn_down(scene)
-  }
-
-  // A speaker is only ever left playing to nobody for the sake of some seat.
-  claim is_turned_down(scene, result)
-    or marks_more(scene, turn_down(scene), result)
-    or marks_more(scene, drop_harmful_delays(scene, turn_down(scene)), result)
+  claim adds_no_echo(scene, result)
+  claim follows_idle_rule(scene, result)
+  claim puts_seats_first(scene, result)
 
   balanced = balance(scene)
   if not has_idle_speaker(scene) { return balanced }
@@ -52,7 +70,7 @@ fn has_idle_speaker(scene: Scene) -> Bool {
 
 // The best settings that the search finds with every speaker in play, wherever it points.
 fn balance(scene: Scene) -> List<Setting> {
-  claim suits_equipment(scene, result) and delays_do_no_harm(scene, result)
+  claim suits_equipment(scene, result) and adds_no_echo(scene, result)
 
   drop_harmful_delays(scene, search(scene))
 }
@@ -86,7 +104,9 @@ pub fn is_turned_down(scene: Scene, settings: [Setting]) -> Bool {
 }
 
 fn drop_harmful_delays(scene: Scene, take settings: List<Setting>) -> List<Setting> {
-  claim delays_do_no_harm(scene, result)
+  claim adds_no_echo(scene, result)
+  claim result
+    == if adds_no_echo(scene, old settings) { old settings } else { without_delays(old settings) }
 
   if delays_do_no_harm(scene, settings) { settings } else { without_delays(settings) }
 }
@@ -96,6 +116,9 @@ fn delays_do_no_harm(scene: Scene, settings: [Setting]) -> Bool {
 }
 
 pub fn without_delays(settings: [Setting]) -> List<Setting> {
+  claim result.size == settings.size
+  claim every i, setting in result { setting.delay == 0 and setting.trim == settings[i].trim }
+
   settings.map(setting => Setting { ..setting, delay: 0 })
 }
 
