@@ -47,6 +47,18 @@ pub fn incurable_corridor() -> Plan {
   plan
 }
 
+// There are no speakers, and a 90 dB voice reaches three chairs. Near hears it at 83.3 dB, Middle at
+// 70.0 dB and Far at 60.5 dB, where 68 dB is wanted.
+pub fn unamplified_hall() -> Plan {
+  var plan = Plan("Unamplified", Room { depth: 4000, width: 1000 })
+  plan.put_pulpit(Pulpit { place: Place { x: 0, y: 500 }, voice: 900 })
+  for (name, x) in [("Near", 200), ("Middle", 1000), ("Far", 3000)] {
+    _ = plan.add_pew(Pew { id: 0, name: "{name}", place: Place { x, y: 500 }, seats: 1 })
+  }
+
+  plan
+}
+
 // The example church, with all six speakers on at dawn prayer, and this many rows in use.
 pub fn dawn_with_all_on(rows: Int = 5) -> Plan {
   var plan = example()

@@ -35,7 +35,7 @@ pub view SeatPanel(hearing: Hearing) {
           view label() { "Figures" }
           <ArrivalTable hearing={hearing}/>
         </menus.Popover>
-        if session.seats.count(:clear) < session.seats.seat_count() {
+        if session.seats.marked_count() > 0 {
           <button class="small" on.click={listening.step(1, only_marked: true)}>
             "Next marked seat"
           </button>

@@ -1,5 +1,5 @@
 import test_tabs { BrowserTab, css, open_tab }
-import ../helpers { corridor, open_plan, point_to }
+import ../helpers { corridor, open_plan, point_to, unamplified_hall }
 
 with test_tabs
 
@@ -81,6 +81,17 @@ test "the buttons step through the seats, and go round at the end" {
   tab.click("Without delays")
   tab.click("Next marked seat")
   expect title(tab) == "Pew 7A, seat 1" and words(tab).starts_with("An echo.")
+}
+
+test "seats that are too quiet or too loud are stepped to, and explained" {
+  tab = open_plan(unamplified_hall())
+  tab.click("Next marked seat")
+  expect title(tab) == "Pew Near, seat 1"
+  expect words(tab) == "Too loud. There's no echo, but it's 83.3 dB here, and 68.0 dB is wanted."
+
+  tab.click("Next marked seat")
+  expect title(tab) == "Pew Far, seat 1"
+  expect words(tab) == "Too quiet. There's no echo, but it's 60.5 dB here, and 68.0 dB is wanted."
 }
 
 test "the figures list every source in the order that it arrives" {

@@ -1,5 +1,7 @@
 import test_tabs { BrowserTab, css, open_tab, role }
-import ../helpers { dawn_with_all_on, delays, incurable_corridor, levels, open_plan }
+import ../helpers {
+  dawn_with_all_on, delays, incurable_corridor, levels, open_plan, unamplified_hall,
+}
 
 with test_tabs
 
@@ -41,6 +43,13 @@ test "a sheet names the seats that still have an echo, and what it takes for gra
   expect on_sheet(tab, 1, ".conditions")[0].starts_with(
     "Planned for 68.0 dB at 20 °C. An echo is a sound over 30 ms late and within 10 dB of the loudest."
   )
+}
+
+test "a sheet names the seats that are too quiet or too loud" {
+  tab = open_plan(unamplified_hall())
+  tab.click("Print settings")
+  expect on_sheet(tab, 1, ".marked") == ["Too quiet: pew Far (1)", "Too loud: pew Near (1)"]
+  expect on_sheet(tab, 1, ".legend li") == ["Clear 1", "Echo 0", "Too quiet 1", "Too loud 1"]
 }
 
 test "paper gets the sheets, and not the buttons or the page behind" {

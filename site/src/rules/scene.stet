@@ -104,12 +104,34 @@ pub fn Listener.arrivals(self, settings: [Setting]) -> List<Arrival> {
 }
 
 pub fn Scene.arrivals_at(self, pew: Pew, seat: Int, settings: [Setting]) -> List<Arrival> {
+  claim result.size == @speakers.size + 1
+  claim result[0] == voice_of(@pulpit).arrival_at(pew.seat_point(seat), @air)
+  claim every i, speaker in @speakers {
+    sound = source_of(speaker).arrival_at(pew.seat_point(seat), @air)
+    result[i + 1].time == sound.time + settings[i].delay
+      and result[i + 1].level == sound.level + settings[i].trim
+  }
+
   @listener_at(pew.seat_point(seat)).arrivals(settings)
+}
+
+// The mark that README.md gives a seat. Its limits are written out, so that they check the
+// constants.
+pub spec fn is_right_verdict(verdict: Verdict, scene: Scene, arrivals: [Arrival]) -> Bool {
+  has_echo = scene.rule.has_echo(arrivals)
+  over_target = combined_level(arrivals) - scene.target
+  match verdict {
+    :echo => has_echo
+    :quiet => not has_echo and over_target < -6 * decibel
+    :loud => not has_echo and over_target > 8 * decibel
+    :clear => not has_echo and -6 * decibel <= over_target <= 8 * decibel
+  }
 }
 
 pub fn Scene.verdict(self, arrivals: [Arrival]) -> Verdict {
   require arrivals.size > 0
   claim (result == :echo) == @rule.has_echo(arrivals)
+  claim is_right_verdict(result, self, arrivals)
 
   if @rule.has_echo(arrivals) { :echo } else { @verdict_on_level(combined_level(arrivals)) }
 }

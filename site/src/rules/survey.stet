@@ -2,7 +2,7 @@
 import ./acoustics { combined_level }
 import ./desk { Setting }
 import ./hall { Pew }
-import ./scene { Scene, Verdict }
+import ./scene { Scene, Verdict, is_right_verdict }
 import ./units { Level }
 
 pub data SeatReport { verdict: Verdict, level: Level }
@@ -18,7 +18,8 @@ pub fn survey(scene: Scene, settings: [Setting]) -> Survey {
 
   claim every report in result.pews {
     every seat, found in report.seats {
-      (found.verdict == :echo) == scene.rule.has_echo(scene.arrivals_at(report.pew, seat, settings))
+      is_right_verdict(found.verdict, scene, scene.arrivals_at(report.pew, seat, settings))
+        and found.level == combined_level(scene.arrivals_at(report.pew, seat, settings))
     }
   }
 
@@ -37,10 +38,28 @@ fn report_pew(scene: Scene, settings: [Setting], pew: Pew) -> PewReport {
 pub fn Survey.seat_count(self) -> Int { @pews.sum(report => report.seats.size) }
 
 pub fn Survey.count(self, verdict: Verdict) -> Int {
+  claim result == @pews.flat_map(report => report.seats).count(seat => seat.verdict == verdict)
+  claim (result > 0) == any report in @pews {
+    any seat in report.seats { seat.verdict == verdict }
+  }
+
   @pews.sum(report => report.seats.count(seat => seat.verdict == verdict))
+}
+
+pub fn Survey.marked_count(self) -> Int {
+  claim result == @pews.sum(report => report.seats.count(seat => seat.verdict != :clear))
+
+  @seat_count() - @count(:clear)
 }
 
 // It's empty for a pew that isn't in use.
 pub fn Survey.seats_of(self, pew: Int) -> List<SeatReport> {
+  claim if every report in @pews { report.pew.id != pew } { result.is_empty() }
+  claim every i, report in @pews {
+    if report.pew.id == pew and every earlier in @pews[..i] { earlier.pew.id != pew } {
+      result == report.seats
+    }
+  }
+
   @pews.first_where(report => report.pew.id == pew)?.seats else []
 }

@@ -5,6 +5,7 @@ import ./alignment { align_all }
 import ./desk { Setting, can_be_set }
 import ./echo { Arrival, Blend }
 import ./scene { Listener, Scene }
+import ./survey { survey }
 import ./units { Level, Microseconds, decibel, millisecond }
 
 // The search takes large strides first, and then finer ones. These are in milliseconds for a delay,
@@ -18,8 +19,13 @@ pub spec fn suits_equipment(scene: Scene, settings: [Setting]) -> Bool {
   }
 }
 
+// The rules below count the marks that the page would draw for these settings.
+spec fn marked_count(scene: Scene, settings: [Setting]) -> Int {
+  survey(scene, settings).marked_count()
+}
+
 pub spec fn adds_no_echo(scene: Scene, settings: [Setting]) -> Bool {
-  echo_count(scene, settings) <= echo_count(scene, without_delays(settings))
+  survey(scene, settings).count(:echo) <= survey(scene, without_delays(settings)).count(:echo)
 }
 
 // README.md's rule for speakers that face nobody. It makes its own comparisons, so that a slip in
@@ -122,16 +128,10 @@ pub fn without_delays(settings: [Setting]) -> List<Setting> {
   settings.map(setting => Setting { ..setting, delay: 0 })
 }
 
-fn echo_count(scene: Scene, settings: [Setting]) -> Int {
-  scene.listeners().count(listener => scene.rule.has_echo(listener.arrivals(settings)))
-}
-
-fn marked_count(scene: Scene, settings: [Setting]) -> Int {
-  scene.listeners().count(listener => scene.verdict(listener.arrivals(settings)) != :clear)
-}
+fn echo_count(scene: Scene, settings: [Setting]) -> Int { survey(scene, settings).count(:echo) }
 
 fn marks_more(scene: Scene, settings: [Setting], other: [Setting]) -> Bool {
-  marked_count(scene, settings) > marked_count(scene, other)
+  survey(scene, settings).marked_count() > survey(scene, other).marked_count()
 }
 
 fn search(scene: Scene) -> List<Setting> {

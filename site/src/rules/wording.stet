@@ -15,7 +15,7 @@ pub table verdict_name(verdict: Verdict) -> Str {
 pub fn headline(seats: Survey) -> Text {
   total = seats.seat_count()
   echoes = seats.count(:echo)
-  off_level = total - echoes - seats.count(:clear)
+  off_level = seats.marked_count() - echoes
   if total == 0 { return "No seats are in use" }
   if echoes > 0 {
     return "An echo at {echoes} of {total.with_noun("seat", "seats")}"

@@ -1,0 +1,40 @@
+import ./hall { Name, Place }
+import ./survey { PewReport, SeatReport }
+
+fn pew_with(name: Name, verdicts: [Verdict]) -> PewReport {
+  PewReport {
+    pew: Pew { id: 0, name, place: Place { x: 0, y: 0 }, seats: verdicts.size },
+    seats: verdicts.map(verdict => SeatReport { verdict, level: 0 }),
+  }
+}
+
+fn one_pew(verdicts: [Verdict]) -> Survey { Survey { pews: [pew_with("1", verdicts)] } }
+
+test "the headline says one voice only when no seat is marked" {
+  expect headline(one_pew([:clear, :clear])) == "One voice at all 2 seats"
+  expect headline(one_pew([:clear, :loud])) == "No echo, but 1 seat is too quiet or too loud"
+  expect headline(one_pew([:quiet, :loud, :clear]))
+    == "No echo, but 2 seats are too quiet or too loud"
+  expect headline(one_pew([:quiet, :echo, :loud])) == "An echo at 1 of 3 seats"
+  expect headline(Survey { pews: [] }) == "No seats are in use"
+}
+
+test "the gain counts echoes, and no other mark" {
+  expect gain(one_pew([:echo, :quiet, :loud]), one_pew([:echo, :echo, :echo]))
+    == "The delays bring the seats with an echo from 3 down to 1."
+  expect gain(one_pew([:clear]), one_pew([:loud]))
+    == "No seat would hear an echo even without delays."
+}
+
+test "each mark has its own list of seats" {
+  seats = Survey {
+    pews: [
+      pew_with("1A", [:loud, :echo, :clear, :echo]),
+      pew_with("2A", [:clear]),
+      pew_with("3A", [:echo, :quiet]),
+    ],
+  }
+
+  expect [Verdict.echo, :quiet, :loud].map(verdict => marked_seats(seats, verdict))
+    == ["pew 1A (2, 4), pew 3A (1)", "pew 3A (2)", "pew 1A (1)"]
+}
