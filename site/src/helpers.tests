@@ -47,8 +47,8 @@ pub fn incurable_corridor() -> Plan {
   plan
 }
 
-// There are no speakers, and a 90 dB voice reaches three chairs. Near hears it at 83.3 dB, Middle at
-// 70.0 dB and Far at 60.5 dB, where 68 dB is wanted.
+// There are no speakers, and a 90 dB voice reaches three chairs. Near hears it at 83.3 dB, Middle
+// at 70.0 dB and Far at 60.5 dB, where 68 dB is wanted.
 pub fn unamplified_hall() -> Plan {
   var plan = Plan("Unamplified", Room { depth: 4000, width: 1000 })
   plan.put_pulpit(Pulpit { place: Place { x: 0, y: 500 }, voice: 900 })

@@ -31,6 +31,14 @@ spec fn is_late(sound: Arrival, arrivals: [Arrival], rule: EchoRule) -> Bool {
   }
 }
 
+pub spec fn is_right_role(role: Role, sound: Arrival, arrivals: [Arrival], rule: EchoRule) -> Bool {
+  match role {
+    :drowned => not is_loud_enough(sound, arrivals, rule)
+    :echo => is_loud_enough(sound, arrivals, rule) and is_late(sound, arrivals, rule)
+    :voice => is_loud_enough(sound, arrivals, rule) and not is_late(sound, arrivals, rule)
+  }
+}
+
 pub fn EchoRule.blend(self, arrivals: [Arrival]) -> Blend {
   require arrivals.size > 0
   claim every sound in arrivals {

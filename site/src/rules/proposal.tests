@@ -5,6 +5,7 @@ import ./echo { EchoRule }
 import ./hall { Place, Pulpit, Room }
 import ./hearing { hear }
 import ./layouts { example }
+import ./scene { Verdict }
 import ./survey { survey }
 import ./tuning { without_delays }
 import ./wording { explanation }
@@ -55,8 +56,15 @@ fn AnyHall.plan(self) -> Plan {
   plan
 }
 
+table opening(verdict: Verdict) -> Str {
+  :clear => "One voice,"
+  :echo  => "An echo."
+  :quiet => "Too quiet."
+  :loud  => "Too loud."
+}
+
 // The claims say nothing of a call that panics, so this looks for one.
-test "any hall can be tuned, and a seat's own account agrees with its mark" (
+test "any hall can be tuned, and each seat's own account agrees with its mark" (
   hall: AnyHall,
   service: Service,
 ) {
@@ -65,10 +73,12 @@ test "any hall can be tuned, and a seat's own account agrees with its mark" (
   (scene, settings) = (scene_of(plan, service), propose(plan, service))
   expect advice(scene, settings).size <= settings.size + 1
   for report in survey(scene, settings).pews {
-    hearing = hear(plan, scene, settings, report.pew, 0)
-    has_echo = report.seats[0].verdict == :echo
-    expect hearing.sounds.any(sound => sound.role == :echo) == has_echo
-    expect explanation(hearing, service.target).starts_with("An echo.") == has_echo
-    expect taps(hearing).all(tap => 0.0 < tap.gain <= 1.0)
+    for seat, mark in report.seats {
+      hearing = hear(plan, scene, settings, report.pew, seat)
+      expect hearing.verdict == mark.verdict and hearing.level == mark.level
+      expect hearing.sounds.any(sound => sound.role == :echo) == (mark.verdict == :echo)
+      expect explanation(hearing, service.target).starts_with(opening(mark.verdict))
+      expect taps(hearing).all(tap => 0.0 < tap.gain <= 1.0)
+    }
   }
 }

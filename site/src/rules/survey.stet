@@ -54,11 +54,10 @@ pub fn Survey.marked_count(self) -> Int {
 
 // It's empty for a pew that isn't in use.
 pub fn Survey.seats_of(self, pew: Int) -> List<SeatReport> {
-  claim if every report in @pews { report.pew.id != pew } { result.is_empty() }
-  claim every i, report in @pews {
-    if report.pew.id == pew and every earlier in @pews[..i] { earlier.pew.id != pew } {
-      result == report.seats
-    }
+  claim if every report in @pews { report.pew.id != pew } {
+    result.is_empty()
+  } else {
+    any report in @pews { report.pew.id == pew and result == report.seats }
   }
 
   @pews.first_where(report => report.pew.id == pew)?.seats else []
