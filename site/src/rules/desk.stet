@@ -1,6 +1,6 @@
 // What the church's equipment can be set to.
 import json { Json }
-import ./units { Level, Microseconds, decibel, decimal_text, millisecond }
+import ./units { Level, Microseconds, decibel, decimal_text, millisecond, reads_as }
 
 pub type DelayStep = Int where 10 <= it <= 20 * millisecond
 pub type LongestDelay = Int where 0 <= it <= 1000 * millisecond
@@ -62,13 +62,34 @@ fn nearest_step(wanted: Int, step: Int, limit: Int) -> Int {
   if above <= limit and above - within <= within - below { above } else { below }
 }
 
+pub spec fn reads_as_delay(text: [u8], delay: Microseconds) -> Bool {
+  text.strip_suffix(" ms") is some(number) and reads_as(number, delay, 3)
+}
+
+pub spec fn reads_as_trim(text: [u8], trim: Level) -> Bool {
+  number = text.strip_suffix(" dB") else return false
+  if trim > 0 {
+    return number.strip_prefix("+") is some(boost) and reads_as(boost, trim, 1)
+  }
+
+  if trim < 0 {
+    return number.strip_prefix("−") is some(cut) and reads_as(cut, -trim, 1)
+  }
+
+  reads_as(number, 0, 1)
+}
+
 // A delay in milliseconds, with as many places as the desk's step has.
 pub fn Desk.delay_text(self, delay: Microseconds) -> Text {
+  claim if delay >= 0 { reads_as_delay(result.bytes, delay) }
+
   places = [1000, 100, 10].count(unit => @delay_step % unit != 0)
   "{decimal_text(delay, 3, least: places)} ms"
 }
 
 pub fn trim_text(trim: Level) -> Text {
+  claim reads_as_trim(result.bytes, trim)
+
   sign = if trim > 0 { "+" } else if trim < 0 { "−" } else { "" }
   "{sign}{decimal_text(trim.abs(), 1, least: 1)} dB"
 }

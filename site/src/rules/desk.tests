@@ -28,3 +28,19 @@ test "a delay is written with as many places as the step" {
 }
 
 expect [35, 0, -5].map(trim_text) == ["+3.5 dB", "0.0 dB", "−0.5 dB"]
+
+test "every step of a desk is written exactly, and with the same number of places" (desk: Desk) {
+  places = desk.delay_text(desk.delay_step).cut('.').1?.size
+  for steps in 0..=200 {
+    text = desk.delay_text(steps * desk.delay_step)
+    expect text.cut('.').1?.size == places
+    expect text.strip_suffix(" ms")?.to_float() == F64(steps * desk.delay_step) / 1000.0
+  }
+}
+
+test "every level on a fader is written with its sign and one place" {
+  for tenths in 1..=400 {
+    number = "{tenths / 10}.{tenths % 10} dB"
+    expect trim_text(tenths) == "+{number}" and trim_text(-tenths) == "−{number}"
+  }
+}
