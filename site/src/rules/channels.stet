@@ -1,25 +1,36 @@
 // Pairs each of the plan's speakers with its setting, for the tables and the labels.
-import ./desk { Setting }
+import fields
+import ./desk { Desk, Setting, can_be_set, reads_as_delay, reads_as_trim, trim_text }
 import ./hall { Speaker }
 import ./plan { Plan, Service }
+import ./proposal { propose, scene_of }
+import ./scene { position_in_filter }
 
 // A speaker keeps its number at every service. It has no setting while it's off.
 pub data Channel { number: Int, speaker: Speaker, setting: Setting? }
+
+spec fn on_before(plan: Plan, service: Service, i: Int) -> Int {
+  plan.speakers[..i].count(earlier => service.uses_speaker(earlier.id))
+}
 
 // `settings` has one for each speaker that's on, as a proposal does.
 pub fn channels(plan: Plan, service: Service, settings: [Setting]) -> List<Channel> {
   require settings.size == plan.speakers.count(speaker => service.uses_speaker(speaker.id))
   claim result.size == plan.speakers.size
   claim every i, channel in result {
-    channel.speaker == plan.speakers[i]
+    channel.number == i + 1
+      and channel.speaker == plan.speakers[i]
       and (channel.setting is not none) == service.uses_speaker(channel.speaker.id)
   }
 
   claim result.filter_map(channel => channel.setting) == settings
+  claim every i, channel in result {
+    if channel.setting is some(setting) { setting == settings[on_before(plan, service, i)] }
+  }
 
   var found = List<Channel>(), used = 0
   for i, speaker in plan.speakers {
-    invariant used == plan.speakers[..i].count(earlier => service.uses_speaker(earlier.id))
+    invariant used == on_before(plan, service, i)
     invariant found.filter_map(channel => channel.setting) == settings[..used]
 
     is_on = service.uses_speaker(speaker.id)
@@ -33,4 +44,63 @@ pub fn channels(plan: Plan, service: Service, settings: [Setting]) -> List<Chann
   }
 
   found
+}
+
+// A channel in the words that a volunteer sets the desk from, on the screen and on paper.
+pub data DeskRow { id: Int, number: Int, name: Text, is_on: Bool, delay: Text, level: Text }
+pub DeskRow is fields.Fields
+
+spec fn DeskRow.reads_as(self, setting: Setting) -> Bool {
+  reads_as_delay(@delay.bytes, setting.delay) and reads_as_trim(@level.bytes, setting.trim)
+}
+
+pub fn desk_rows(channels: [Channel], desk: Desk) -> List<DeskRow> {
+  claim result.size == channels.size
+  claim every i, row in result {
+    Channel { number, speaker, setting } = channels[i]
+    row.id == speaker.id and row.number == number and row.name == speaker.name and match setting {
+      some(set) => row.is_on and (set.delay < 0 or row.reads_as(set))
+      none => not row.is_on and row.delay == "–" and row.level == "Off"
+    }
+  }
+
+  channels.map(channel => DeskRow {
+    id: channel.speaker.id,
+    number: channel.number,
+    name: channel.speaker.name,
+    is_on: channel.setting is not none,
+    delay: channel.setting.map(setting => desk.delay_text(setting.delay)) else "–",
+    level: channel.setting.map(setting => trim_text(setting.trim)) else "Off",
+  })
+}
+
+// A speaker's row gives the setting that was proposed for that speaker, and not for a neighbor. And
+// it can't be read as anything that the equipment lacks.
+pub proof fn a_row_gives_its_speakers_proposal(
+  plan: Plan,
+  service: Service,
+  i: Size,
+  read: Setting,
+) {
+  require i < plan.speakers.size and service.uses_speaker(plan.speakers[i].id)
+
+  spec speaker = plan.speakers[i]
+  spec position = on_before(plan, service, i)
+  claim scene_of(plan, service).speakers[position] == speaker
+  claim if propose(plan, service) returns settings {
+    if desk_rows(channels(plan, service, settings), plan.desk) returns rows {
+      rows[i].name == speaker.name
+        and rows[i].reads_as(settings[position])
+        and if rows[i].reads_as(read) {
+          can_be_set(plan.desk, read) and (speaker.has_delay or read.delay == 0)
+        }
+    }
+  }
+
+  position_in_filter(plan.speakers, i, it => service.uses_speaker(it.id))
+  prove if propose(plan, service) returns settings {
+    if desk_rows(channels(plan, service, settings), plan.desk) returns rows {
+      if rows[i].reads_as(read) { read == settings[position] }
+    }
+  }
 }

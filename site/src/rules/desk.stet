@@ -79,6 +79,11 @@ pub spec fn reads_as_trim(text: [u8], trim: Level) -> Bool {
   reads_as(number, 0, 1)
 }
 
+pub proof fn a_level_has_one_reading(text: [u8], a: Level, b: Level) {
+  about reads_as_trim(text, a), reads_as_trim(text, b)
+  claim if reads_as_trim(text, a) and reads_as_trim(text, b) { a == b }
+}
+
 // A delay in milliseconds, with as many places as the desk's step has.
 pub fn Desk.delay_text(self, delay: Microseconds) -> Text {
   claim if delay >= 0 { reads_as_delay(result.bytes, delay) }

@@ -71,7 +71,7 @@ pub fn Scene.facing_index(self, i: Size) -> Size {
   @speakers[..i].count(speaker => not @faces_nobody(speaker))
 }
 
-proof fn position_in_filter<T: Exact>(items: [T], i: Size, keep: fn(T) -> Bool) {
+pub proof fn position_in_filter<T: Exact>(items: [T], i: Size, keep: fn(T) -> Bool) {
   require i < items.size and keep(items[i])
   claim items[..i].count(keep) < items.filter(keep).size
   claim identical(items.filter(keep)[items[..i].count(keep)], items[i])
