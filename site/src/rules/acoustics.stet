@@ -1,6 +1,6 @@
 // How the direct sound of a source reaches a listener. Reflections are left out.
 import ./echo { Arrival }
-import ./hall { Place, Point, Pulpit, Speaker, Spread, Strength, whole }
+import ./hall { Height, Place, Point, Pulpit, Speaker, Spread, Strength, whole }
 import ./units { Centimeters, Level, decibel, meter }
 
 pub type Celsius = Int where -10 <= it <= 40
@@ -12,13 +12,18 @@ const mouth_height: Centimeters = 2 * meter
 const loss_at_edge = 6.0
 const loss_behind = 20.0
 
-pub data Source { place: Place, height: Centimeters, spread: Spread, strength: Strength }
+pub data Source { place: Place, height: Height, spread: Spread, strength: Strength }
 
 pub fn voice_of(pulpit: Pulpit) -> Source {
+  claim result.place == pulpit.place and result.strength == pulpit.voice
+
   Source { place: pulpit.place, height: mouth_height, spread: 180, strength: pulpit.voice }
 }
 
 pub fn source_of(speaker: Speaker) -> Source {
+  claim result.place == speaker.place and result.strength == speaker.strength
+  claim result.height == speaker.height and result.spread == speaker.spread
+
   Speaker { place, height, spread, strength, .. } = speaker
   Source { place, height, spread, strength }
 }
@@ -45,7 +50,7 @@ pub fn Source.arrival_at(self, seat: Point, air: Celsius) -> Arrival {
 
 fn Source.loss_off_axis(self, seat: Point) -> F64 {
   // A seat that's straight below has no bearing, and is taken to be in the beam.
-  if seat == @place.point() { return 0.0 }
+  if @place.is_over(seat) { return 0.0 }
 
   toward_edge = @place.bearing_of(seat) / (F64(@spread) / 2.0)
   min(loss_at_edge * toward_edge * toward_edge, loss_behind)

@@ -1,6 +1,7 @@
 // The textbook settings, which the search in tuning.stet starts from.
 import ./acoustics { combined_level }
 import ./desk { Setting, highest_trim, lowest_trim }
+import ./hall { Point, Speaker }
 import ./scene { Listener, Scene }
 import ./units { Level, Microseconds, decibel, millisecond }
 
@@ -30,8 +31,7 @@ pub fn align_all(scene: Scene, listeners: [Listener]) -> List<Setting> {
 // that brings those seats to the target. A speaker that has no seat in front of it is turned right
 // down.
 fn align(scene: Scene, listeners: [Listener], speaker: Size) -> Setting {
-  place = scene.speakers[speaker].place
-  in_front = listeners.filter(listener => place.bearing_of(listener.seat).abs() <= 90.0)
+  in_front = listeners.filter(listener => is_in_front(scene.speakers[speaker], listener.seat))
   loudest = in_front.map(listener => listener.speakers[speaker].level).max()
     else return Setting { trim: lowest_trim }
 
@@ -39,4 +39,9 @@ fn align(scene: Scene, listeners: [Listener], speaker: Size) -> Setting {
   lead = served.sum(listener => listener.voice.time - listener.speakers[speaker].time) / served.size
   level = served.sum(listener => listener.speakers[speaker].level) / served.size
   Setting { delay: lead + head_start, trim: scene.target - level }
+}
+
+// A seat that's straight below has no bearing, but the speaker faces it.
+fn is_in_front(speaker: Speaker, seat: Point) -> Bool {
+  speaker.place.bearing_of(seat).abs() <= 90.0 or speaker.faces(seat)
 }

@@ -1,4 +1,4 @@
-import ./hall { Pew, Place, Pulpit, Speaker }
+import ./hall { Pew, Place, Pulpit }
 
 // The pulpit, one speaker and some chairs stand in a line. The speaker is as high as the preacher.
 fn aligned(speaker_x: Int, angle: Int, chairs: [Int]) -> Setting {

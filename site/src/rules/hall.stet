@@ -75,10 +75,11 @@ fn Place.sin_and_cos(self) -> (F64, F64) {
 // degrees or in centimeters.
 const rounding = 0.000_000_001
 
+pub fn Place.is_over(self, seat: Point) -> Bool { @point().distance_to(seat) <= rounding }
+
 // Whether the seat is within the speaker's spread, which takes in its edges and the spot below it.
 pub fn Speaker.faces(self, seat: Point) -> Bool {
-  @place.point().distance_to(seat) <= rounding
-    or @place.bearing_of(seat).abs() <= F64(@spread) / 2.0 + rounding
+  @place.is_over(seat) or @place.bearing_of(seat).abs() <= F64(@spread) / 2.0 + rounding
 }
 
 pub fn Pew.length(self) -> Centimeters { @seats * seat_width }

@@ -60,3 +60,12 @@ test "a seat straight below a speaker is within its spread, however either is tu
   expect speaker.faces(speaker.place.point()) and speaker.faces(turned.seat_point(0))
   expect not speaker.faces(speaker.place.point_at(-0.5, 0.0))
 }
+
+test "any pew's seats are 55 cm apart, across its direction and even about its middle" (pew: Pew) {
+  turn = F64(pew.place.angle).to_radians()
+  for seat in 0..pew.seats {
+    along = 55.0 * (F64(seat) - F64(pew.seats - 1) / 2.0)
+    expect pew.seat_point(seat).x.is_near(F64(pew.place.x) - along * turn.sin(), 0.000_001)
+    expect pew.seat_point(seat).y.is_near(F64(pew.place.y) + along * turn.cos(), 0.000_001)
+  }
+}

@@ -205,3 +205,16 @@ test "delays are dropped if they'd echo a speaker that's heard even when it's ri
   expect tune(scene) == List.filled(2, Setting { trim: -396 })
   expect seats_not_clear(scene, tune(scene)) == 0
 }
+
+test "a speaker that hangs over the only chair gets the same setting however it's aimed" {
+  var scene = Scene {
+    pulpit: Pulpit { place: Place { x: 0, y: 500 } },
+    speakers: [speaker(2000, 500)],
+    pews: [chair(2000, 500)],
+  }
+
+  scene.speakers[0].place.angle = each(0, 90, 180, -90, -135)
+
+  // The voice takes 58.3 ms. The speaker is 1.8 m up, so it takes 5.2 ms and loses 5.1 dB.
+  expect tune(scene) == [Setting { delay: 63_000, trim: -110 }]
+}
