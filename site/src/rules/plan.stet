@@ -28,6 +28,7 @@ pub fn Service.uses_pew(self, id: Int) -> Bool { not @pews_empty.has(id) }
 
 pub fn Service.set_speaker(edit self, id: Int, is_on: Bool) {
   claim @uses_speaker(id) == is_on
+  claim identical(self, Service { ..old self, speakers_off: @speakers_off })
   claim every other: Int {
     other == id or @uses_speaker(other) == old @uses_speaker(other)
   }
@@ -37,6 +38,7 @@ pub fn Service.set_speaker(edit self, id: Int, is_on: Bool) {
 
 pub fn Service.set_pew(edit self, id: Int, is_used: Bool) {
   claim @uses_pew(id) == is_used
+  claim identical(self, Service { ..old self, pews_empty: @pews_empty })
   claim every other: Int { other == id or @uses_pew(other) == old @uses_pew(other) }
 
   if is_used { _ = @pews_empty.swap_remove(id) } else { _ = @pews_empty.add(id) }
@@ -104,20 +106,55 @@ pub fn Plan.service(self, id: Int) -> Service? {
   @services.first_where(service => service.id == id)
 }
 
-// Each `add` gives the thing a new id and returns that, or returns none if the list is full.
+// No switch has moved at any service, except perhaps that of this speaker.
+spec fn same_switches_but_speaker(a: [Service], b: [Service], id: Int) -> Bool {
+  a.size == b.size and every i, service in a {
+    Service { ..service, speakers_off: b[i].speakers_off } == b[i] and every other: Int {
+      other == id or service.uses_speaker(other) == b[i].uses_speaker(other)
+    }
+  }
+}
+
+spec fn same_switches_but_pew(a: [Service], b: [Service], id: Int) -> Bool {
+  a.size == b.size and every i, service in a {
+    Service { ..service, pews_empty: b[i].pews_empty } == b[i] and every other: Int {
+      other == id or service.uses_pew(other) == b[i].uses_pew(other)
+    }
+  }
+}
+
+// Each `add` gives the thing a new id and returns that, or returns none if the list is full. A
+// service may already list that id, if it came from a file or another tab removed a pew in
+// mid-sweep.
 pub fn Plan.add_speaker(edit self, speaker: Speaker) -> Int? {
+  claim (result is none) == (old @speakers.size == max_speakers)
+  claim if result is some(id) {
+    @speakers.last()?.id == id
+      and (every service in @services { service.uses_speaker(id) })
+      and same_switches_but_speaker(@services, old @services, id)
+  }
+
   if @speakers.size >= max_speakers { return none }
 
   id = (@speakers.last()?.id else 0) + 1
   @speakers.push(Speaker { ..speaker, id, place: fitted(speaker.place, @room) })
+  for edit service in @services { service.set_speaker(id, true) }
   id
 }
 
 pub fn Plan.add_pew(edit self, pew: Pew) -> Int? {
+  claim (result is none) == (old @pews.size == max_pews)
+  claim if result is some(id) {
+    @pews.last()?.id == id
+      and (every service in @services { service.uses_pew(id) })
+      and same_switches_but_pew(@services, old @services, id)
+  }
+
   if @pews.size >= max_pews { return none }
 
   id = (@pews.last()?.id else 0) + 1
   @pews.push(Pew { ..pew, id, place: fitted(pew.place, @room, reach: pew.reach()) })
+  for edit service in @services { service.set_pew(id, true) }
   id
 }
 
@@ -135,11 +172,18 @@ pub fn Plan.put_pulpit(edit self, pulpit: Pulpit) {
 }
 
 pub fn Plan.put_speaker(edit self, speaker: Speaker) {
+  claim identical(self, Plan { ..old self, speakers: @speakers })
+  claim @speakers.filter(it => it.id != speaker.id)
+    == (old @speakers).filter(it => it.id != speaker.id)
+
   i = @speakers.find_where(other => other.id == speaker.id) else return
   @speakers[i] = Speaker { ..speaker, place: fitted(speaker.place, @room) }
 }
 
 pub fn Plan.put_pew(edit self, pew: Pew) {
+  claim identical(self, Plan { ..old self, pews: @pews })
+  claim @pews.filter(it => it.id != pew.id) == (old @pews).filter(it => it.id != pew.id)
+
   i = @pews.find_where(other => other.id == pew.id) else return
   @pews[i] = Pew { ..pew, place: fitted(pew.place, @room, reach: pew.reach()) }
 }
@@ -151,11 +195,19 @@ pub fn Plan.put_service(edit self, service: Service) {
 
 // The services forget a thing that's removed, since a later one may be given its id.
 pub fn Plan.remove_speaker(edit self, id: Int) {
+  claim @speakers == (old @speakers).filter(it => it.id != id)
+  claim same_switches_but_speaker(@services, old @services, id)
+  claim identical(self, Plan { ..old self, speakers: @speakers, services: @services })
+
   _ = @speakers.remove(@speakers.find_where(speaker => speaker.id == id) else return)
   for edit service in @services { _ = service.speakers_off.swap_remove(id) }
 }
 
 pub fn Plan.remove_pew(edit self, id: Int) {
+  claim @pews == (old @pews).filter(it => it.id != id)
+  claim same_switches_but_pew(@services, old @services, id)
+  claim identical(self, Plan { ..old self, pews: @pews, services: @services })
+
   _ = @pews.remove(@pews.find_where(pew => pew.id == id) else return)
   for edit service in @services { _ = service.pews_empty.swap_remove(id) }
 }

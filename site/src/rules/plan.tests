@@ -31,6 +31,19 @@ test "a new speaker or pew doesn't inherit the switch of one that was removed" {
   expect plan.services[0].uses_speaker(1) and plan.services[0].uses_pew(1)
 }
 
+// Another tab can remove a pew while it's being swept, and a file can list any id.
+test "a new speaker or pew starts out in use, even if a service listed its id beforehand" {
+  var plan = small_plan()
+  plan.put_service(Service {
+    ..plan.services[0],
+    speakers_off: Set.of([2]),
+    pews_empty: Set.of([2]),
+  })
+
+  expect plan.add_speaker(spare_speaker) == 2 and plan.add_pew(spare_pew) == 2
+  expect plan.services[0].uses_speaker(2) and plan.services[0].uses_pew(2)
+}
+
 test "changing or removing a thing that has gone does nothing" {
   var plan = small_plan()
   plan.put_speaker(Speaker { ..spare_speaker, id: 7 })
