@@ -49,15 +49,14 @@ spec fn share_pulpit_and_rules(a: Plan, b: Plan) -> Bool {
   a.pulpit == b.pulpit and a.desk == b.desk and a.rule == b.rule
 }
 
-// Two plans give a service the same settings if they agree on what it uses, however they differ in
+// Two services get the same settings if they agree on what they use, however their plans differ in
 // the speakers that are off and the pews that are empty.
-pub proof fn only_what_is_used_matters(a: Plan, b: Plan, service: Service) {
-  require share_pulpit_and_rules(a, b)
-  require a.speakers.filter(it => service.uses_speaker(it.id))
-    == b.speakers.filter(it => service.uses_speaker(it.id))
-  require a.pews.filter(it => service.uses_pew(it.id))
-    == b.pews.filter(it => service.uses_pew(it.id))
-  claim propose(a, service) == propose(b, service)
+pub proof fn only_what_is_used_matters(a: Plan, at_a: Service, b: Plan, at_b: Service) {
+  require share_pulpit_and_rules(a, b) and at_a.air == at_b.air and at_a.target == at_b.target
+  require a.speakers.filter(it => at_a.uses_speaker(it.id))
+    == b.speakers.filter(it => at_b.uses_speaker(it.id))
+  require a.pews.filter(it => at_a.uses_pew(it.id)) == b.pews.filter(it => at_b.uses_pew(it.id))
+  claim propose(a, at_a) == propose(b, at_b)
 }
 
 // The same rule from a volunteer's side. A speaker that's off might as well be taken off the wall.
@@ -67,7 +66,7 @@ pub proof fn an_off_speaker_might_as_well_be_gone(a: Plan, b: Plan, service: Ser
   require b.pews == a.pews and share_pulpit_and_rules(a, b)
   claim propose(a, service) == propose(b, service)
 
-  only_what_is_used_matters(a, b, service)
+  only_what_is_used_matters(a, service, b, service)
 }
 
 // Likewise, a pew that's empty might as well be carried out.
@@ -77,5 +76,32 @@ pub proof fn an_empty_pew_might_as_well_be_gone(a: Plan, b: Plan, service: Servi
   require b.speakers == a.speakers and share_pulpit_and_rules(a, b)
   claim propose(a, service) == propose(b, service)
 
-  only_what_is_used_matters(a, b, service)
+  only_what_is_used_matters(a, service, b, service)
+}
+
+spec fn with_speaker(plan: Plan, speaker: Speaker) -> Plan {
+  var changed = plan
+  changed.put_speaker(speaker)
+  changed
+}
+
+// The page changes a piece by its `put`, so one that's unused can be moved or aimed freely.
+pub proof fn an_off_speaker_can_be_changed(plan: Plan, service: Service, speaker: Speaker) {
+  require not service.uses_speaker(speaker.id)
+  claim propose(with_speaker(plan, speaker), service) == propose(plan, service)
+
+  only_what_is_used_matters(with_speaker(plan, speaker), service, plan, service)
+}
+
+spec fn with_pew(plan: Plan, pew: Pew) -> Plan {
+  var changed = plan
+  changed.put_pew(pew)
+  changed
+}
+
+pub proof fn an_empty_pew_can_be_changed(plan: Plan, service: Service, pew: Pew) {
+  require not service.uses_pew(pew.id)
+  claim propose(with_pew(plan, pew), service) == propose(plan, service)
+
+  only_what_is_used_matters(with_pew(plan, pew), service, plan, service)
 }
