@@ -1,7 +1,10 @@
 // What the page tests share.
 import json
+import random
 import test_tabs { BrowserTab, css, open_tab }
-import ./rules/hall { Pew, Place, Pulpit, Room, Speaker }
+import ./rules/desk { Desk }
+import ./rules/echo { EchoRule }
+import ./rules/hall { Name, Pew, Place, Pulpit, Room, Speaker }
 import ./rules/layouts { Seating, example, lay_out }
 import ./rules/plan { Plan, Service }
 
@@ -115,4 +118,54 @@ pub fn largest_plan() -> Plan {
   }
 
   plan
+}
+
+// A small hall that's laid out anyhow, with two services that each leave some of it out.
+pub fn drawn_plan(seed: Int) -> Plan {
+  var rng = random.new(seed)
+  var plan = Plan("Drawn", Room { depth: 4000, width: 1200 })
+  plan.desk = Desk {
+    delay_step: rng.between(10, 5000),
+    longest_delay: rng.between(0, 100_000),
+    level_step: rng.between(1, 30),
+  }
+
+  plan.rule = EchoRule { gap: rng.between(10_000, 40_000), margin: rng.between(30, 200) }
+  plan.put_pulpit(Pulpit { place: anywhere(edit rng), voice: rng.between(600, 1000) })
+  for i in 0..4 {
+    _ = plan.add_speaker(Speaker {
+      id: 0,
+      name: "Horn {i}",
+      place: anywhere(edit rng),
+      spread: rng.between(30, 180),
+      strength: rng.between(700, 1000),
+      has_delay: rng.chance(0.7),
+    })
+
+    _ = plan.add_pew(Pew {
+      id: 0,
+      name: "P{i}",
+      place: anywhere(edit rng),
+      seats: rng.between(1, 4),
+    })
+  }
+
+  plan.put_service(drawn_service(edit rng, "Morning"))
+  _ = plan.add_service(drawn_service(edit rng, "Evening"))
+  plan
+}
+
+fn drawn_service(edit rng: random.Rng, name: Name) -> Service {
+  Service {
+    id: 1,
+    name,
+    target: rng.between(500, 800),
+    air: rng.between(-10, 40),
+    speakers_off: Set.of([1, 2, 3, 4].filter(_ => rng.chance(0.3))),
+    pews_empty: Set.of([1, 2, 3, 4].filter(_ => rng.chance(0.3))),
+  }
+}
+
+fn anywhere(edit rng: random.Rng) -> Place {
+  Place { x: rng.between(0, 4000), y: rng.between(0, 1200), angle: rng.between(-180, 180) }
 }

@@ -82,3 +82,27 @@ test "any hall can be tuned, and each seat's own account agrees with its mark" (
     }
   }
 }
+
+// Drawn halls seldom have every quantity at its limit at once.
+test "the furthest, faintest and loudest halls can be tuned and explained" {
+  var plan = Plan("Limits", Room { depth: 8000, width: 8000 })
+  (plan.desk.longest_delay, plan.desk.delay_step) = (1_000_000, 20_000)
+  (strength, corner) = (each(400, 1100), each(0, 8000))
+  plan.put_pulpit(Pulpit { place: Place { x: 0, y: 0, angle: -135 }, voice: strength })
+  _ = plan.add_pew(Pew { id: 0, name: "Corner", place: Place { x: 8000, y: 8000 }, seats: 12 })
+  for _ in 0..16 {
+    place = Place { x: corner, y: corner, angle: -135 }
+    _ = plan.add_speaker(Speaker { id: 0, name: "S", place, height: 1500, spread: 30, strength })
+  }
+
+  service = Service { ..plan.services[0], air: -10, target: each(500, 900) }
+  scene = scene_of(plan, service)
+  slowest = List.filled(16, Setting { delay: 1_000_000, trim: -400 })
+  for settings in [propose(plan, service), slowest, List.filled(16, Setting { trim: 100 })] {
+    expect advice(scene, settings).size <= 17
+    for seat, mark in survey(scene, settings).pews[0].seats {
+      hearing = hear(plan, scene, settings, plan.pews[0], seat)
+      expect explanation(hearing, service.target).starts_with(opening(mark.verdict))
+    }
+  }
+}

@@ -1,0 +1,83 @@
+// The rules are proved as far as the desk's rows and the survey. These tests cover the rest of the
+// way, to the screen and the paper.
+import test_tabs { BrowserTab, css }
+import ./helpers { drawn_plan, open_plan }
+import ./rules/channels { channels, desk_rows }
+import ./rules/plan { Plan, Service }
+import ./rules/proposal { propose, scene_of }
+import ./rules/scene { Verdict }
+import ./rules/survey { Survey, survey }
+import ./rules/tuning { without_delays }
+
+with test_tabs
+
+// A page takes far longer to open than a rule does to run, so the same few halls are drawn each
+// time.
+const halls = 12
+
+test "the drawn halls have every kind of mark, an empty pew and a speaker that's off" {
+  plans = List.filled_by(halls, seed => drawn_plan(seed))
+  expect plans.any(
+    plan => plan.services.all(it => it.speakers_off.size > 0 and it.pews_empty.size > 0)
+  )
+
+  surveys = plans.flat_map(plan => plan.services.map(service => seats_at(plan, service)))
+  expect Verdict.all.all(verdict => surveys.any(seats => seats.count(verdict) > 0))
+}
+
+fn seats_at(plan: Plan, service: Service) -> Survey {
+  survey(scene_of(plan, service), propose(plan, service))
+}
+
+fn expect_settings(tab: BrowserTab, within: Str, plan: Plan, service: Service) {
+  rows = desk_rows(channels(plan, service, propose(plan, service)), plan.desk)
+  expect tab.texts(css("{within} .channel")) == rows.map(row => "{row.number} {row.name}")
+  expect tab.texts(css("{within} td.delay")) == rows.map(row => row.delay)
+  expect tab.texts(css("{within} td.level")) == rows.map(row => row.level)
+}
+
+// `find_pew` gives the selector for the drawing of one of the plan's pews.
+fn expect_marks(tab: BrowserTab, plan: Plan, seats: Survey, find_pew: fn(Int) -> Text) {
+  for i, pew in plan.pews {
+    drawn = find_pew(i)
+    expect tab.count(css("{drawn} .seat")) == seats.seats_of(pew.id).size
+    for seat, report in seats.seats_of(pew.id) {
+      mark = css("{drawn} g:nth-of-type({seat + 1}) > .seat")
+      expect tab.attribute(mark, "data-verdict") == report.verdict.name
+    }
+  }
+}
+
+test "in drawn halls, the screen shows each service's own settings and marks" {
+  set_time_limit(120s)
+  plan = drawn_plan(each(0..halls))
+  tab = open_plan(plan)
+  for service in plan.services {
+    (scene, proposal) = (scene_of(plan, service), propose(plan, service))
+    tab.click(service.name)
+    for (button, heard) in [
+      ("With delays", proposal),
+      ("Without delays", without_delays(proposal)),
+    ] {
+      tab.click(button)
+      expect_settings(tab, "#desk", plan, service)
+      expect_marks(tab, plan, survey(scene, heard), i => "[aria-label='Pew {plan.pews[i].name}']")
+    }
+  }
+}
+
+test "in drawn halls, each sheet has its own service's settings and marks" {
+  set_time_limit(120s)
+  plan = drawn_plan(each(0..halls))
+  tab = open_plan(plan)
+  tab.click("Without delays")
+  tab.click("Print settings")
+  for i, service in plan.services {
+    sheet = ".sheet:nth-of-type({i + 1})"
+    expect_settings(tab, sheet, plan, service)
+
+    // The drawing's first group is its ruler.
+    seats = seats_at(plan, service)
+    expect_marks(tab, plan, seats, pew => "{sheet} .still-plan > g:nth-of-type({pew + 2})")
+  }
+}
