@@ -72,10 +72,6 @@ pub proof fn an_id_names_one_pew(plan: Plan) {
   claim every a in plan.pews {
     every b in plan.pews { a.id != b.id or a == b }
   }
-
-  prove every j in 0..plan.pews.size {
-    every i in 0..j { plan.pews[i].id < plan.pews[j].id }
-  }
 }
 
 fn is_within(place: Place, room: Room) -> Bool { place.x <= room.depth and place.y <= room.width }

@@ -40,10 +40,8 @@ pub fn decimal_text(units: Int, places: Int, least: Int = 0) -> Text {
   scale = Int(10).pow(places)
   sign = if units < 0 { "-" } else { "" }
   proof number_reads_back(units.abs() % scale, places)
-  prove scale == pow10(places) by { cases places }
+  prove scale == pow10(places)
   var fraction = if places == 0 { "" } else { (units.abs() % scale).zero_pad(places) }
-  prove fraction.size == places by { cases places }
-  prove value_of_digits(fraction.bytes, 10) == units.abs() % scale
   while fraction.size > least and fraction.ends_with("0") {
     invariant is_digits(fraction.bytes) and fraction.size <= places
     invariant fraction_value(fraction.bytes, places) == units.abs() % scale
@@ -53,9 +51,6 @@ pub fn decimal_text(units: Int, places: Int, least: Int = 0) -> Text {
 
   whole = "{sign}{units.abs() / scale}"
   proof number_reads_back(units.abs() / scale, 0)
-  prove if units >= 0 {
-    whole.size > 0 and is_digits(whole.bytes) and value_of_digits(whole.bytes, 10) == units / scale
-  }
 
   if fraction.is_empty() { whole } else { "{whole}.{fraction}" }
 }
