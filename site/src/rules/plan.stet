@@ -126,6 +126,7 @@ pub fn Plan.add_speaker(edit self, speaker: Speaker) -> Int? {
   claim (result is none) == (old @speakers.size == max_speakers)
   claim if result is some(id) {
     @speakers.last()?.id == id
+      and @speakers[..@speakers.size - 1] == old @speakers
       and (every service in @services { service.uses_speaker(id) })
       and same_switches_but_speaker(@services, old @services, id)
   }
@@ -142,6 +143,7 @@ pub fn Plan.add_pew(edit self, pew: Pew) -> Int? {
   claim (result is none) == (old @pews.size == max_pews)
   claim if result is some(id) {
     @pews.last()?.id == id
+      and @pews[..@pews.size - 1] == old @pews
       and (every service in @services { service.uses_pew(id) })
       and same_switches_but_pew(@services, old @services, id)
   }
