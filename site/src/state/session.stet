@@ -55,5 +55,7 @@ pub fn start_over(next: Plan) {
   if next == store.saved { return }
 
   store.change(plan => plan = copy next)
-  toasts.show("This is now {next.name}. Undo brings back the plan that you had.")
+  if next == store.saved {
+    toasts.show("This is now {next.name}. Undo brings back the plan that you had.")
+  }
 }

@@ -1,6 +1,7 @@
 // The plan, which is saved in the browser, and its history.
 import storage
 import extra/undo
+import widgets/toasts
 import ../rules/edits { Edit, apply }
 import ../rules/layouts
 import ../rules/plan { Plan }
@@ -32,10 +33,26 @@ pub fn change<R: Owned>(make_change: fn(edit Plan) -> R) -> R {
   outcome = make_change(edit changed)
   if changed != @saved {
     @history.record(@saved)
-    @slot.set(changed)
+    save(changed)
   }
 
   outcome
+}
+
+// A change is worked out from the plan that's showing. If this tab has missed another's save, that
+// plan is out of date, so the change is turned down and the newest plan is shown.
+fn save(next: Plan) {
+  shown = copy @saved
+  was_newest = @slot.change(newest => {
+    if newest != shown { return false }
+    newest = copy next
+    true
+  })
+
+  if not was_newest {
+    @history.clear()
+    toasts.show("Another tab had changed this plan, so make your change again.", kind: :warning)
+  }
 }
 
 pub fn show_preview(next: Edit?) { @preview = next }
@@ -46,10 +63,10 @@ pub fn keep_preview() {
 
 pub fn undo() {
   var earlier = copy @saved
-  if @history.undo(edit earlier) { @slot.set(earlier) }
+  if @history.undo(edit earlier) { save(earlier) }
 }
 
 pub fn redo() {
   var later = copy @saved
-  if @history.redo(edit later) { @slot.set(later) }
+  if @history.redo(edit later) { save(later) }
 }
