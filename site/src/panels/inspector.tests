@@ -97,3 +97,10 @@ test "a refusal goes once the number has been changed another way" {
   tab.press_in("Speaker Fill", "right")
   expect tab.count(role(:alert)) == 0 and tab.value("From the front wall") == "20.1"
 }
+
+test "a half-typed entry is kept when a finger picks another piece" {
+  tab = inspect("Speaker Fill")
+  tab.type("Name", "Balcony")
+  tab.tap("Pew Back")
+  expect saved(tab).speakers[1].name == "Balcony" and tab.value("Name") == "Back"
+}
