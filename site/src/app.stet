@@ -8,6 +8,7 @@ import ./drawing/hall_plan { HallPlan }
 import ./panels/commands { HistoryButtons }
 import ./panels/desk_panel { DeskPanel }
 import ./panels/help { HelpDialog, Hints }
+import ./panels/inputs
 import ./panels/inspector { Inspector }
 import ./panels/new_hall { NewHallDialog }
 import ./panels/plan_menu { PlanMenu, StorageWarning }
@@ -26,6 +27,7 @@ view Page() {
 
   <div
     class="app"
+    on.mount={inputs.end_entries_at_a_press()}
     on.keydown={if @keys.press(event, commands.commands) is some(action) { commands.run(action) }}
   >
     <TopBar/>

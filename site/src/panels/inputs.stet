@@ -1,7 +1,22 @@
 // Fields that pass on only values which the plan can hold.
+import browser
 import unicode
 import ../rules/hall { Name, max_name_letters }
 import ../rules/units { decimal_text, read_decimal }
+
+// The plan and the sliders act as soon as they're pressed. A mouse's press has ended any entry by
+// then, but a finger's hasn't, and the field could be removed or overruled with its entry unsaved.
+pub fn end_entries_at_a_press() {
+  document.on_pointerdown(
+    press => end_entry(press.target?.as<Element>() else return),
+    capture: true,
+  )
+}
+
+fn end_entry(pressed: Element) {
+  if pressed.closest("#plan, input[type=range]") is none { return }
+  if document.query_selector("input.entry:focus") is some(field) { field.blur() }
+}
 
 // The number is a count of small units, of which `places` digits are shown after the point. An
 // entry that's out of range is turned down with a reason, and the field goes back to what it was.
@@ -36,6 +51,7 @@ pub view NumberField(
     {label}
     <span class="input">
       <input
+        class="entry"
         aria-label={label}
         inputmode={if low < 0 { "text" } else { "decimal" }}
         value={decimal_text(number, places)}
@@ -59,6 +75,7 @@ pub view NameField(label: Str, name: Str, on.change: Name, ...input) {
     {label}
     <input
       ...
+      class="entry"
       maxlength={max_name_letters}
       value={name}
       on.change={if Name.of(unicode.trim(value)) is some(entered) { on.change(entered) }}
