@@ -104,3 +104,13 @@ test "a half-typed entry is kept when a finger picks another piece" {
   tab.tap("Pew Back")
   expect saved(tab).speakers[1].name == "Balcony" and tab.value("Name") == "Back"
 }
+
+test "a slide that the browser interrupts leaves the plan drawn as it's saved" {
+  tab = inspect("Speaker Fill")
+  tab.finger_down("Direction", 20.0, 8.0)
+  tab.finger_move("Direction", 120.0, 8.0)
+  expect tab.value("Direction") != "0"
+
+  tab.cancel_touch()
+  expect tab.value("Direction") == "0" and saved(tab) == corridor()
+}
