@@ -42,3 +42,19 @@ test "a half-typed entry is kept whatever is pressed next, by a mouse or a finge
   if each(true, false) { tab.tap(target) } else { tab.click(target) }
   expect is_kept(entry, saved(tab))
 }
+
+test "however a slide ends, the page shows what it would after a reload" {
+  set_time_limit(120s)
+  (piece, slider) =
+    each(("Speaker Fill", "Direction"), ("Speaker Fill", "Spread"), ("Pew Back", "Turned"))
+
+  tab = open_plan(corridor())
+  tab.press_in(piece, "enter")
+  tab.finger_down(slider, 20.0, 8.0)
+  tab.finger_move(slider, 120.0, 8.0)
+  if each(true, false) { tab.finger_up() } else { tab.cancel_touch() }
+  shown = tab.texts(css(".hall, aside"))
+  tab.reload()
+  tab.press_in(piece, "enter")
+  expect tab.texts(css(".hall, aside")) == shown
+}
