@@ -83,8 +83,17 @@ pub view NameField(label: Str, name: Str, on.change: Name, ...input) {
   </label>
 }
 
-// `on.slide` comes while the thumb moves, and `on.release` when it's let go.
-pub view DegreeSlider(label: Str, degrees: Int, low: Int, high: Int, on.slide: Int, on.release) {
+// `on.slide` comes while the thumb moves, `on.release` when it's let go, and `on.interrupt` if the
+// browser takes the finger over, as it does to scroll.
+pub view DegreeSlider(
+  label: Str,
+  degrees: Int,
+  low: Int,
+  high: Int,
+  on.slide: Int,
+  on.release,
+  on.interrupt,
+) {
   <label class="slider">
     <span>"{label} " <output>"{degrees}°"</output></span>
     <input
@@ -97,6 +106,7 @@ pub view DegreeSlider(label: Str, degrees: Int, low: Int, high: Int, on.slide: I
       on.input={on.slide(value)}
       on.change={on.release()}
       on.pointerup={on.release()}
+      on.pointercancel={on.interrupt()}
     />
   </label>
 }

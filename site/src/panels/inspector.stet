@@ -75,6 +75,7 @@ view SpeakerDetails(speaker: Speaker) {
       high={180}
       on.slide={store.show_preview(:spread(speaker.id, value))}
       on.release={store.keep_preview()}
+      on.interrupt={store.show_preview(none)}
     />
     <NumberField
       label="Loudness at 1 m"
@@ -157,6 +158,7 @@ view PlaceFields(piece: Piece, place: Place, angle_label: Str) {
     high={180}
     on.slide={store.show_preview(:move(piece, Place { ..place, angle: value }))}
     on.release={store.keep_preview()}
+    on.interrupt={store.show_preview(none)}
   />
 }
 
