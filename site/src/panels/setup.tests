@@ -87,3 +87,10 @@ test "a wall can be moved, but not through a pew" {
   enter(tab, "Side to side", "12.5")
   expect saved(tab).room == Room { depth: 3100, width: 1250 }
 }
+
+test "a thousand with a comma isn't taken for one" {
+  tab = unfold("Your equipment")
+  enter(tab, "Longest delay", "1,000")
+  expect saved(tab) == corridor() and tab.value("Longest delay") == "200"
+  expect tab.texts(role(:alert)) == ["Enter 0 to 1000, in steps of 0.001, with no comma."]
+}
