@@ -2,7 +2,7 @@
 import browser
 import unicode
 import ../rules/hall { Name, max_name_letters }
-import ../rules/units { decimal_text, read_decimal }
+import ../rules/units { decimal_text, read_entry }
 
 // The plan and the sliders act as soon as they're pressed. A mouse's press has ended any entry by
 // then, but a finger's hasn't, and the field could be removed or overruled with its entry unsaved.
@@ -39,7 +39,7 @@ pub view NumberField(
   }
 
   fn enter(text: Str) {
-    entered = read_decimal(text.replace(",", "."), places)
+    entered = read_entry(text, places)
     @is_refused = true
     if entered is some(units) and low <= units <= high {
       @is_refused = false

@@ -56,12 +56,15 @@ pub fn decimal_text(units: Int, places: Int, least: Int = 0) -> Text {
 }
 
 // The reverse of `decimal_text`. It's none for a number that has more than `places` places.
-pub fn read_decimal(text: Str, places: Int) -> Int? {
+fn read_decimal(text: Str, places: Int) -> Int? {
   require 0 <= places <= 3
 
   thousandths = (try Thousandths.read(text.trim())).units
   unit = Int(10).pow(3 - places)
   if thousandths % unit == 0 { thousandths / unit } else { none }
 }
+
+// Reads what a person has typed, in which a comma may stand for the point.
+pub fn read_entry(text: Str, places: Int) -> Int? { read_decimal(text.replace(",", "."), places) }
 
 type Thousandths = Decimal(3)

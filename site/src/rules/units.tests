@@ -15,3 +15,18 @@ test "a number reads back as it was written" (units: i32) {
   places = each(0..=3)
   expect read_decimal(decimal_text(units, places), places) == Int(units)
 }
+
+test "a number with commas between its thousands is never read as another" (thousands: i16) {
+  (number, places) = (Int(thousands) * each(1, 10, 100, 1000), each(0..=3))
+  if read_entry(" {number.with_commas()} ", places) is some(units) {
+    expect units == number * Int(10).pow(places)
+  }
+}
+
+test "a comma that can only be a point is read as one" (units: i16) {
+  places = each(0..=2)
+  expect read_entry(decimal_text(units, places).replace(".", ","), places) == Int(units)
+}
+
+expect read_entry("0,125", 3) == 125
+expect read_entry("1.125", 3) == 1125
