@@ -30,19 +30,19 @@ pub view NumberField(
   hint: Str = "",
   on.change: Int,
 ) {
-  var is_refused = false
+  var refused: Text? = none
 
   task forget_refusal {
     restart on number
 
-    @is_refused = false
+    @refused = none
   }
 
   fn enter(text: Str) {
     entered = read_entry(text, places)
-    @is_refused = true
+    @refused = text
     if entered is some(units) and low <= units <= high {
-      @is_refused = false
+      @refused = none
       on.change(units)
     }
   }
@@ -59,9 +59,10 @@ pub view NumberField(
       />
       <span class="unit">{unit}</span>
     </span>
-    if @is_refused {
+    if @refused is some(text) {
       <small class="danger" role="alert">
-        "Enter {decimal_text(low, places)} to {decimal_text(high, places)}, in steps of {decimal_text(1, places)}."
+        "Enter {decimal_text(low, places)} to {decimal_text(high, places)}, in steps of {decimal_text(1, places)}"
+        if text.has(',') { ", with no comma." } else { "." }
       </small>
     } else if not hint.is_empty() {
       <small>{hint}</small>

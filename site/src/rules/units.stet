@@ -64,7 +64,13 @@ fn read_decimal(text: Str, places: Int) -> Int? {
   if thousandths % unit == 0 { thousandths / unit } else { none }
 }
 
-// Reads what a person has typed, in which a comma may stand for the point.
-pub fn read_entry(text: Str, places: Int) -> Int? { read_decimal(text.replace(",", "."), places) }
+// Reads what a person has typed, in which a comma may stand for the point. It's none for an entry
+// such as "1,000", whose comma could as well mark the thousands.
+pub fn read_entry(text: Str, places: Int) -> Int? {
+  (whole, rest) = text.trim().cut(',')
+  if rest?.size == 3 and (whole.to_int() else 0) != 0 { return none }
+
+  read_decimal(text.replace(",", "."), places)
+}
 
 type Thousandths = Decimal(3)
