@@ -1,6 +1,7 @@
 import test_tabs { css }
 import ../helpers { corridor, delays, enter, open_plan, saved }
-import ../rules/hall { Place }
+import ../rules/hall { Place, Speaker }
+import ../rules/layouts
 
 with test_tabs
 
@@ -36,6 +37,15 @@ test "a mirrored speaker stands opposite, and is named for its side" {
 
   tab.click("Mirror")
   expect saved(tab).speakers[3].name == "Speaker 4"
+}
+
+test "a speaker that hangs over the pews is mirrored to just the opposite spot" {
+  var plan = layouts.example()
+  plan.put_speaker(Speaker { ..plan.speakers[2], place: Place { x: 1150, y: 400 } })
+  tab = open_plan(plan)
+  tab.click("Middle left")
+  tab.click("Mirror")
+  expect saved(tab).speakers[6].place == Place { x: 1150, y: 900 }
 }
 
 test "Delete removes the selected piece, but not the pulpit, and not from a text field" {
