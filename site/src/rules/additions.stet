@@ -11,8 +11,24 @@ pub fn add_speaker(edit plan: Plan) -> Piece? {
   :speaker(try plan.add_speaker(Speaker { id: 0, name, place: free_place(plan, middle, Reach {}) }))
 }
 
-// The new speaker is the mirror image of this one, across the middle of the hall.
+// The new speaker is the mirror image of this one, across the middle of the hall. It goes elsewhere
+// only if it would hide a speaker that's there already.
 pub fn mirror_speaker(edit plan: Plan, speaker: Speaker) -> Piece? {
+  require speaker.place.x <= plan.room.depth and speaker.place.y <= plan.room.width
+
+  spec across = old plan.room.width - speaker.place.y
+  spec is_spot_free = every other in old plan.speakers {
+    (other.place.x - speaker.place.x).abs() >= 80 or (other.place.y - across).abs() >= 80
+  }
+
+  claim if result is not none and is_spot_free {
+    twin = plan.speakers[plan.speakers.size - 1]
+    twin.place.x == speaker.place.x
+      and twin.place.y == across
+      and (twin.place.angle + speaker.place.angle) % 360 == 0
+      and Speaker { ..twin, id: speaker.id, name: speaker.name, place: speaker.place } == speaker
+  }
+
   Place { x, y, angle } = speaker.place
   opposite = Place { x, y: plan.room.width - y, angle: wrap_angle(-angle) }
   name = mirrored_name(speaker.name, plan.speakers.map(other => other.name))
