@@ -1,14 +1,15 @@
 // Adds pieces to a plan, each with a name and a place of its own, and takes them away again.
 // An addition returns the new piece, or none if the plan has as many as it can hold.
 import ./edits { Piece, shifted }
-import ./hall { Name, Pew, Place, Reach, Speaker, wrap_angle }
+import ./hall { Name, Pew, Place, Reach, Room, Speaker, wrap_angle }
 import ./plan { Plan }
-import ./units { meter }
+import ./units { Centimeters, meter }
 
 pub fn add_speaker(edit plan: Plan) -> Piece? {
   middle = Place { x: plan.room.depth / 2, y: plan.room.width / 2 }
   name = unused_name("Speaker ", plan.speakers.map(speaker => speaker.name))
-  :speaker(try plan.add_speaker(Speaker { id: 0, name, place: free_place(plan, middle, Reach {}) }))
+  place = free_place(plan.room, all_places(plan), middle)
+  :speaker(try plan.add_speaker(Speaker { id: 0, name, place }))
 }
 
 // The new speaker is the mirror image of this one, across the middle of the hall. It goes elsewhere
@@ -32,11 +33,14 @@ pub fn mirror_speaker(edit plan: Plan, speaker: Speaker) -> Piece? {
   Place { x, y, angle } = speaker.place
   opposite = Place { x, y: plan.room.width - y, angle: wrap_angle(-angle) }
   name = mirrored_name(speaker.name, plan.speakers.map(other => other.name))
-  :speaker(try plan.add_speaker(Speaker {
-    ..speaker,
-    name,
-    place: free_place(plan, opposite, Reach {}),
-  }))
+  others = plan.speakers.map(other => other.place)
+  place = if hides_any(opposite, others) {
+    free_place(plan.room, others, opposite)
+  } else {
+    opposite
+  }
+
+  :speaker(try plan.add_speaker(Speaker { ..speaker, name, place }))
 }
 
 // The new pew is like `model`, or else the latest one, and goes in the first gap behind it.
@@ -44,7 +48,8 @@ pub fn add_pew(edit plan: Plan, model: Pew? = none) -> Piece? {
   first = Pew { id: 0, name: "1", place: Place { x: 5 * meter, y: plan.room.width / 2 } }
   like = copy (model else plan.pews.last() else first)
   name = unused_name("", plan.pews.map(pew => pew.name))
-  :pew(try plan.add_pew(Pew { ..like, name, place: free_place(plan, like.place, like.reach()) }))
+  place = free_place(plan.room, all_places(plan), like.place, reach: like.reach())
+  :pew(try plan.add_pew(Pew { ..like, name, place }))
 }
 
 // The pulpit stays.
@@ -56,15 +61,29 @@ pub fn remove(edit plan: Plan, piece: Piece) {
   }
 }
 
+fn all_places(plan: Plan) -> List<Place> {
+  [plan.pulpit.place] + plan.speakers.map(it => it.place) + plan.pews.map(it => it.place)
+}
+
+fn hides_any(place: Place, others: [Place]) -> Bool {
+  others.any(other => hides((other.x - place.x).abs(), (other.y - place.y).abs()))
+}
+
+// A piece hides one whose middle is less than 80 cm from its own.
+fn hides(along: Centimeters, across: Centimeters) -> Bool {
+  claim if result { along < 80 and across < 80 }
+
+  along * along + across * across < 80 * 80
+}
+
 // Looks toward the back of the hall a meter at a time, and then toward the front, so that a new
 // piece doesn't hide an old one.
-fn free_place(plan: Plan, wanted: Place, reach: Reach) -> Place {
-  taken = [plan.pulpit.place] + plan.speakers.map(it => it.place) + plan.pews.map(it => it.place)
+fn free_place(room: Room, taken: [Place], wanted: Place, reach: Reach = Reach {}) -> Place {
   for direction in [1, -1] {
-    for steps in 0..=plan.room.depth / meter {
+    for steps in 0..=room.depth / meter {
       moved = shifted(wanted, direction * steps * meter, 0)
-      place = plan.room.fit(moved.x, moved.y, moved.angle, reach)
-      if taken.all(other => other.point().distance_to(place.point()) >= 80.0) { return place }
+      place = room.fit(moved.x, moved.y, moved.angle, reach)
+      if not hides_any(place, taken) { return place }
     }
   }
 
