@@ -2,6 +2,7 @@ import test_tabs { BrowserTab, css, open_tab, role }
 import ../helpers {
   dawn_with_all_on, delays, incurable_corridor, levels, open_plan, unamplified_hall,
 }
+import ../rules/hall { Pew, Place }
 
 with test_tabs
 
@@ -50,6 +51,16 @@ test "a sheet names the seats that are too quiet or too loud" {
   tab.click("Print settings")
   expect on_sheet(tab, 1, ".marked") == ["Too quiet: pew Far (1)", "Too loud: pew Near (1)"]
   expect on_sheet(tab, 1, ".legend li") == ["Clear 1", "Echo 0", "Too quiet 1", "Too loud 1"]
+}
+
+test "a sheet says how to find a marked seat in a pew that faces the congregation" {
+  // The pulpit is 5 m from the left wall, so the loud seats are those to the preacher's right.
+  var plan = unamplified_hall()
+  plan.put_pew(Pew { ..plan.pews[0], place: Place { x: 100, y: 190, angle: 180 }, seats: 6 })
+  tab = open_plan(plan)
+  tab.click("Print settings")
+  expect on_sheet(tab, 1, ".marked")[1] == "Too loud: pew Near (1, 2, 3)"
+  expect tab.has_text(css(".conditions"), "Seat 1 is at the right-hand end as you sit in the pew.")
 }
 
 test "paper gets the sheets, and not the buttons or the page behind" {
