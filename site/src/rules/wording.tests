@@ -1,4 +1,4 @@
-import ./hall { Name, Place }
+import ./hall { Name, Place, Pulpit }
 import ./survey { PewReport, SeatReport }
 
 fn pew_with(name: Name, verdicts: [Verdict]) -> PewReport {
@@ -37,4 +37,16 @@ test "each mark has its own list of seats" {
 
   expect [Verdict.echo, :quiet, :loud].map(verdict => marked_seats(seats, verdict))
     == ["pew 1A (2, 4), pew 3A (1)", "pew 3A (2)", "pew 1A (1)"]
+}
+
+test "however a pew is turned, its seats are numbered as the sheet says" (pew: Pew) {
+  scene = Scene { pulpit: Pulpit { place: pew.place }, speakers: [], pews: [pew] }
+  expect conditions(scene).contains("Seat 1 is at the right-hand end as you sit in the pew.")
+
+  // At an angle of 0 people face the front wall, with their right hands toward y = 0.
+  right = (F64(pew.place.angle) - 90.0).to_radians()
+  for seat in 1..pew.seats {
+    (lower, higher) = (pew.seat_point(seat - 1), pew.seat_point(seat))
+    expect ((lower.x - higher.x) * right.cos() + (lower.y - higher.y) * right.sin()).round() == 55.0
+  }
 }
