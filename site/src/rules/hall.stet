@@ -84,7 +84,7 @@ pub fn Speaker.faces(self, seat: Point) -> Bool {
 
 pub fn Pew.length(self) -> Centimeters { @seats * seat_width }
 
-// How far a seat is from the middle of its pew. Seat 0 is at the preacher's left.
+// How far a seat is from the middle of its pew. Seat 0 is at the right hand of those who sit there.
 pub fn Pew.seat_offset(self, seat: Int) -> F64 { F64((2 * seat + 1 - @seats) * seat_width) / 2.0 }
 
 pub fn Pew.seat_point(self, seat: Int) -> Point { @place.point_at(0.0, @seat_offset(seat)) }

@@ -81,6 +81,6 @@ pub fn conditions(scene: Scene) -> Text {
   (gap, margin) = (decimal_text(scene.rule.gap, 3), decimal_text(scene.rule.margin, 1))
   "Planned for {level_text(scene.target)} at {scene.air} °C. "
     + "An echo is a sound over {gap} ms late and within {margin} dB of the loudest. "
-    + "Seats are numbered from the preacher's left. "
+    + "Seat 1 is at the right-hand end as you sit in the pew. "
     + "Reflections from the walls aren't counted, so walk the hall and listen before you rely on this."
 }
