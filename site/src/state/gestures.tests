@@ -25,6 +25,13 @@ test "a dragged speaker changes the seats at once, and the settings when it's le
   expect marks(tab, "echo") == 0 and delays(tab) == ["10.0 ms", "27.5 ms"]
 }
 
+test "in mid-drag, the summary owns up to an echo that the old delays make" {
+  tab = open_plan(corridor())
+  carry_fill(tab, 6.0, 5.0)
+  expect tab.texts(css(".summary p"))
+    == ["The delays raise the seats with an echo from 0 to 1, until they're worked out again."]
+}
+
 test "a whole drag is one step to undo" {
   tab = open_plan(corridor())
   carry_fill(tab, 15.0, 5.0)
