@@ -50,3 +50,17 @@ test "however a pew is turned, its seats are numbered as the sheet says" (pew: P
     expect ((lower.x - higher.x) * right.cos() + (lower.y - higher.y) * right.sin()).round() == 55.0
   }
 }
+
+test "the gain is true of any two counts of echoes" {
+  (before, after) = (each(0..=3), each(0..=3))
+  (undelayed, delayed) = (with_echoes(before), with_echoes(after))
+  sentence = gain(delayed, undelayed)
+  expect sentence.starts_with("No seat") == (before == 0 and after == 0)
+  expect sentence.contains("from {before} down to {after}") == (after < before)
+  expect sentence.contains("raise the seats with an echo from {before} to {after}")
+    == (after > before)
+}
+
+fn with_echoes(count: Int) -> Survey {
+  one_pew(List.filled_by(3, seat => if seat < count { Verdict.echo } else { :clear }))
+}
