@@ -35,6 +35,11 @@ pub fn gain(delayed: Survey, undelayed: Survey) -> Text {
     return "Add some pews, or choose the ones that this service fills."
   }
 
+  // This happens only during a drag, while the delays are still those for the old place.
+  if after > before {
+    return "The delays raise the seats with an echo from {before} to {after}, until they're worked out again."
+  }
+
   if before == 0 { return "No seat would hear an echo even without delays." }
   if before == after { return "Delays don't bring that number down." }
 
