@@ -97,3 +97,12 @@ test "a damaged save is reported" {
   expect tab.texts(role(:alert))[0]
     .starts_with("The plan that this browser had saved couldn't be read")
 }
+
+test "a failed save is reported even after a damaged one" {
+  tab = open_tab("/")
+  tab.store(:local, "plan", "damaged")
+  tab.reload()
+  tab.set_storage_full(true)
+  tab.click("Front left is on")
+  expect tab.has_text(role(:alert), "This browser couldn't save your changes.")
+}
