@@ -106,3 +106,14 @@ test "a failed save is reported even after a damaged one" {
   tab.click("Front left is on")
   expect tab.has_text(role(:alert), "This browser couldn't save your changes.")
 }
+
+test "the page says that it couldn't save just when a reload would lose the change" {
+  tab = open_tab("/")
+  tab.store(:local, "plan", each(none, some("damaged"), some(json.encode(layouts.example())[..])))
+  tab.reload()
+  tab.set_storage_full(each(true, false))
+  tab.click("Front left is on")
+  was_warned = tab.has_text(css("body"), "This browser couldn't save your changes.")
+  tab.reload()
+  expect was_warned == tab.is_checked("Front left is on")
+}
