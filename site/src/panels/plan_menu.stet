@@ -70,7 +70,8 @@ pub view StorageWarning() {
     <p class="alert warning" role="alert">
       "The plan that this browser had saved couldn't be read, so this is the example."
     </p>
-  } else if store.has_failed {
+  }
+  if store.has_failed {
     <p class="alert danger" role="alert">
       "This browser couldn't save your changes. To keep them, choose Save as a file in the Plan menu."
     </p>
