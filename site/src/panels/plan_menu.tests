@@ -117,3 +117,10 @@ test "the page says that it couldn't save just when a reload would lose the chan
   tab.reload()
   expect was_warned == tab.is_checked("Front left is on")
 }
+
+test "a file whose ids leave no room for another is turned down" {
+  tab = open_plan(corridor())
+  open(tab, json.encode(corridor()).replace(`"id":2,`, `"id":9223372036854775807,`))
+  expect tab.is_visible("That file isn't a plan that this page saved, so nothing was changed.")
+  expect saved(tab) == corridor()
+}
