@@ -5,7 +5,7 @@ import json
 import widgets/menus
 import widgets/toasts
 import ../rules/layouts
-import ../rules/plan { Plan }
+import ../rules/plan { read_plan }
 import ../state/session
 import ../state/store
 import ./commands
@@ -23,7 +23,7 @@ action open_file(file: File) {
   queue if running
 
   text = if Files.size(file) <= max_file_size { await Files.read_text(file) } else { none }
-  match json.try_decode<Plan>(text else "") {
+  match read_plan(text else "") {
     some(plan) => session.start_over(plan)
     none => toasts.show(
       "That file isn't a plan that this page saved, so nothing was changed.",

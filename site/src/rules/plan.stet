@@ -68,6 +68,18 @@ pub type Plan {
 
 pub Plan is Json { is_saved = true }
 
+// Reads a plan from a file, which anyone could have written.
+pub fn read_plan(text: Str) -> Plan? {
+  // However many things are added to it, their ids won't overflow.
+  claim if result is some(plan) {
+    (every speaker in plan.speakers { speaker.id < Int.max_value() / 2 })
+      and (every pew in plan.pews { pew.id < Int.max_value() / 2 })
+      and (every service in plan.services { service.id < Int.max_value() / 2 })
+  }
+
+  json.try_decode<Plan>(text)
+}
+
 pub proof fn an_id_names_one_pew(plan: Plan) {
   claim every a in plan.pews {
     every b in plan.pews { a.id != b.id or a == b }
