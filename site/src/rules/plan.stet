@@ -68,16 +68,24 @@ pub type Plan {
 
 pub Plan is Json { is_saved = true }
 
+// The page counts ids up from 1, so no plan of its own comes near this.
+const id_limit = 1_000_000_000
+
 // Reads a plan from a file, which anyone could have written.
 pub fn read_plan(text: Str) -> Plan? {
   // However many things are added to it, their ids won't overflow.
-  claim if result is some(plan) {
-    (every speaker in plan.speakers { speaker.id < Int.max_value() / 2 })
-      and (every pew in plan.pews { pew.id < Int.max_value() / 2 })
-      and (every service in plan.services { service.id < Int.max_value() / 2 })
+  claim if result is some(opened) {
+    (every speaker in opened.speakers { speaker.id < Int.max_value() / 2 })
+      and (every pew in opened.pews { pew.id < Int.max_value() / 2 })
+      and (every service in opened.services { service.id < Int.max_value() / 2 })
   }
 
-  json.try_decode<Plan>(text)
+  plan = try json.try_decode<Plan>(text)
+  has_room = plan.speakers.all(speaker => speaker.id < id_limit)
+    and plan.pews.all(pew => pew.id < id_limit)
+    and plan.services.all(service => service.id < id_limit)
+
+  if has_room { plan } else { none }
 }
 
 pub proof fn an_id_names_one_pew(plan: Plan) {
