@@ -122,3 +122,19 @@ test "with no seat in use, every speaker faces nobody" {
   expect settings(tab) == ["0.0 ms −40.0 dB", "0.0 ms −40.0 dB"]
   expect notes(tab) == unnoticed(["Main", "Fill"])
 }
+
+test "a speaker that's too faint to notice isn't called spare if a seat needs its share" {
+  // All the way up, Main reaches the chair at 61.0 dB and Fill at 57.5, which make 62.6 dB.
+  var plan = corridor()
+  plan.rule.margin = 30
+  plan.put_speaker(Speaker { ..plan.speakers[0], strength: 805 })
+  plan.put_speaker(Speaker { ..plan.speakers[1], strength: 675 })
+  tab = open_plan(plan)
+  expect headline(tab) == "One voice at the only seat"
+  expect notes(tab) == ["Main", "Fill"].map(
+    name => "{name} is turned all the way up. A speaker closer to its seats would help."
+  )
+
+  tab.click("Fill is on")
+  expect headline(tab) == "No echo, but 1 seat is too quiet or too loud"
+}
