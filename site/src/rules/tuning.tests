@@ -156,6 +156,25 @@ test "in any hall, the advice names each speaker that's turned down for facing n
   }
 }
 
+// A speaker that's turned down for facing nobody is always named, as README.md says.
+test "in any hall, no other speaker is called spare if switching it off at the desk costs a seat" (
+  seed: u32,
+) {
+  set_time_limit(120s)
+  var scene = scattered_hall(seed)
+  (scene.rule.margin, scene.target) = (30, scene.target + 150)
+  settings = tune(scene)
+  notes = advice(scene, settings).filter(note => note.ends_with("it could be switched off."))
+  for i, named in scene.speakers {
+    if not notes.any(note => note.starts_with(named.name)) { continue }
+    if scene.faces_nobody(named) and is_turned_down(scene, settings) { continue }
+
+    var muted = copy settings
+    muted[i].trim = -100 * decibel
+    expect seats_not_clear(scene, muted) <= seats_not_clear(scene, settings)
+  }
+}
+
 fn chair(x: Int, y: Int) -> Pew {
   Pew { id: 0, name: "Chair", place: Place { x, y }, seats: 1 }
 }
