@@ -2,6 +2,7 @@
 import ./alignment { align_all }
 import ./desk { Setting, highest_trim }
 import ./scene { Scene }
+import ./survey { survey }
 import ./tuning { is_turned_down }
 
 // How one source's sound is taken at the seats in use.
@@ -58,12 +59,13 @@ fn about_speaker(
   textbook: Setting,
 ) -> Text? {
   name = scene.speakers[i].name
-  if effect.noticed == 0 {
+  is_idle = scene.faces_nobody(scene.speakers[i]) and is_turned_down(scene, settings)
+  if effect.noticed == 0 and (is_idle or not is_needed(scene, settings, i)) {
     return "{name} isn't noticed at any seat in use, so it could be switched off."
   }
 
   // A strong speaker can be noticed even when it's right down.
-  if scene.faces_nobody(scene.speakers[i]) and is_turned_down(scene, settings) {
+  if is_idle {
     return "{name} faces no seat in use and is turned right down, so it could be switched off."
   }
 
@@ -79,4 +81,12 @@ fn about_speaker(
   }
 
   none
+}
+
+// Whether more seats would be marked without this speaker, if the others were left as they are. One
+// that's too faint to notice still adds to their loudness.
+fn is_needed(scene: Scene, settings: [Setting], i: Size) -> Bool {
+  others = Scene { ..scene, speakers: scene.speakers[..i] + scene.speakers[i + 1..] }
+  survey(others, settings[..i] + settings[i + 1..]).marked_count()
+    > survey(scene, settings).marked_count()
 }
