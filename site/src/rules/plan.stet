@@ -144,6 +144,8 @@ spec fn same_switches_but_pew(a: [Service], b: [Service], id: Int) -> Bool {
 // mid-sweep.
 pub fn Plan.add_speaker(edit self, speaker: Speaker) -> Int? {
   claim (result is none) == (old @speakers.size == max_speakers)
+  claim if result is none { identical(self, old self) }
+  claim identical(self, Plan { ..old self, speakers: @speakers, services: @services })
   claim if result is some(id) {
     @speakers.last()?.id == id
       and @speakers[..@speakers.size - 1] == old @speakers
@@ -161,6 +163,8 @@ pub fn Plan.add_speaker(edit self, speaker: Speaker) -> Int? {
 
 pub fn Plan.add_pew(edit self, pew: Pew) -> Int? {
   claim (result is none) == (old @pews.size == max_pews)
+  claim if result is none { identical(self, old self) }
+  claim identical(self, Plan { ..old self, pews: @pews, services: @services })
   claim if result is some(id) {
     @pews.last()?.id == id
       and @pews[..@pews.size - 1] == old @pews
@@ -177,6 +181,13 @@ pub fn Plan.add_pew(edit self, pew: Pew) -> Int? {
 }
 
 pub fn Plan.add_service(edit self, service: Service) -> Int? {
+  claim (result is none) == (old @services.size == max_services)
+  claim identical(self, Plan { ..old self, services: @services })
+  claim match result {
+    some(id) => @services == old @services + [Service { ..service, id }]
+    none => @services == old @services
+  }
+
   if @services.size >= max_services { return none }
 
   id = @services[@services.size - 1].id + 1
@@ -186,6 +197,9 @@ pub fn Plan.add_service(edit self, service: Service) -> Int? {
 
 // Each `put` replaces the thing that has the same id, if it's still there.
 pub fn Plan.put_pulpit(edit self, pulpit: Pulpit) {
+  claim identical(self, Plan { ..old self, pulpit: @pulpit })
+  claim if is_within(pulpit.place, @room) { @pulpit == pulpit }
+
   @pulpit = Pulpit { ..pulpit, place: fitted(pulpit.place, @room) }
 }
 
@@ -193,6 +207,11 @@ pub fn Plan.put_speaker(edit self, speaker: Speaker) {
   claim identical(self, Plan { ..old self, speakers: @speakers })
   claim @speakers.filter(it => it.id != speaker.id)
     == (old @speakers).filter(it => it.id != speaker.id)
+
+  claim @speakers.size == old @speakers.size and every i, before in old @speakers {
+    @speakers[i].id == before.id
+      and if before.id == speaker.id and is_within(speaker.place, @room) { @speakers[i] == speaker }
+  }
 
   i = @speakers.find_where(other => other.id == speaker.id) else return
   @speakers[i] = Speaker { ..speaker, place: fitted(speaker.place, @room) }
@@ -202,11 +221,24 @@ pub fn Plan.put_pew(edit self, pew: Pew) {
   claim identical(self, Plan { ..old self, pews: @pews })
   claim @pews.filter(it => it.id != pew.id) == (old @pews).filter(it => it.id != pew.id)
 
+  // A wall may stop the pew short of its place, which rests on its reach and is only tested.
+  claim @pews.size == old @pews.size and every i, before in old @pews {
+    @pews[i].id == before.id
+      and if before.id == pew.id {
+        Pew { ..@pews[i], place: pew.place } == pew and @pews[i].place.angle == pew.place.angle
+      }
+  }
+
   i = @pews.find_where(other => other.id == pew.id) else return
   @pews[i] = Pew { ..pew, place: fitted(pew.place, @room, reach: pew.reach()) }
 }
 
 pub fn Plan.put_service(edit self, service: Service) {
+  claim identical(self, Plan { ..old self, services: @services })
+  claim @services.size == old @services.size and every i, before in old @services {
+    @services[i] == if before.id == service.id { service } else { before }
+  }
+
   i = @services.find_where(other => other.id == service.id) else return
   @services[i] = service
 }
@@ -232,6 +264,14 @@ pub fn Plan.remove_pew(edit self, id: Int) {
 
 // The last service stays.
 pub fn Plan.remove_service(edit self, id: Int) {
+  claim identical(self, Plan { ..old self, services: @services })
+  claim @services
+    == if old @services.size == 1 {
+      old @services
+    } else {
+      (old @services).filter(it => it.id != id)
+    }
+
   if @services.size == 1 { return }
   _ = @services.remove(@services.find_where(service => service.id == id) else return)
 }
