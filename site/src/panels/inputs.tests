@@ -52,7 +52,10 @@ test "however a slide ends, the page shows what it would after a reload" {
   tab.press_in(piece, "enter")
   tab.finger_down(slider, 20.0, 8.0)
   tab.finger_move(slider, 120.0, 8.0)
-  if each(true, false) { tab.finger_up() } else { tab.cancel_touch() }
+  is_finished = each(true, false)
+  if is_finished { tab.finger_up() } else { tab.cancel_touch() }
+  expect (saved(tab) != corridor()) == is_finished
+
   shown = tab.texts(css(".hall, aside"))
   tab.reload()
   tab.press_in(piece, "enter")
