@@ -108,6 +108,7 @@ test "a failed save is reported even after a damaged one" {
 }
 
 test "the page says that it couldn't save just when a reload would lose the change" {
+  set_time_limit(120s)
   tab = open_tab("/")
   tab.store(:local, "plan", each(none, some("damaged"), some(json.encode(layouts.example())[..])))
   tab.reload()

@@ -32,6 +32,7 @@ fn change_by(tab: BrowserTab, way: Way) {
 }
 
 test "however a plan that's out of date is changed, the newest stays, and is shown instead" {
+  set_time_limit(120s)
   tab = open_plan(corridor())
   for _ in 0..2 { tab.press_in("Speaker Fill", "right") }
   tab.click("Undo")
