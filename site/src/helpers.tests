@@ -105,6 +105,18 @@ pub fn enter(tab: BrowserTab, label: Str, text: Str) {
   tab.press("tab")
 }
 
+// Chooses an item of the Plan menu.
+pub fn pick(tab: BrowserTab, item: Str) {
+  tab.click("Plan")
+  tab.click(item)
+}
+
+// Opens a file that has these contents.
+pub fn open(tab: BrowserTab, contents: [u8]) {
+  tab.add_file("plan.json", "application/json", contents)
+  tab.type("Plan file", "plan.json")
+}
+
 // As many seats and speakers as a plan can have, with the speakers scattered and aimed anyhow.
 pub fn largest_plan() -> Plan {
   var plan = lay_out(

@@ -1,18 +1,8 @@
-import test_tabs { BrowserTab, css, open_tab, role }
-import ../helpers { corridor, delays, headline, open_plan, saved }
+import test_tabs { css, open_tab, role }
+import ../helpers { corridor, delays, headline, open, open_plan, pick, saved }
 import ../rules/hall
 
 with test_tabs
-
-fn pick(tab: BrowserTab, item: Str) {
-  tab.click("Plan")
-  tab.click(item)
-}
-
-fn open(tab: BrowserTab, contents: [u8]) {
-  tab.add_file("plan.json", "application/json", contents)
-  tab.type("Plan file", "plan.json")
-}
 
 test "a saved file opens on another computer, and opening can be undone" {
   tab = open_plan(corridor())
