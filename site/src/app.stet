@@ -11,16 +11,26 @@ import ./panels/help { HelpDialog, Hints }
 import ./panels/inputs
 import ./panels/inspector { Inspector }
 import ./panels/new_hall { NewHallDialog }
-import ./panels/plan_menu { PlanMenu, StorageWarning }
+import ./panels/plan_menu { PlanMenu, ReplaceDialog, StorageWarning }
 import ./panels/seat_panel { SeatPanel }
 import ./panels/services { ServiceTabs }
 import ./panels/setup { Setup }
 import ./panels/sheet { SheetDialog }
 import ./panels/summary { Legend, Summary }
 import ./panels/toolbar { Toolbar }
+import ./rules/layouts
 import ./state/listening
+import ./state/replacing
 import ./state/session
 import ./state/store
+
+// A plan of one's own is never replaced without a yes to the question about just those two plans.
+claim before store.replace_plan(present, next) {
+  present == layouts.example() or replacing.ask(present, next) returned true
+}
+
+// There's no question when nothing would be lost.
+claim before replacing.ask(present, next) { present != layouts.example() and present != next }
 
 view Page() {
   var keys = shortcuts.Listener()
@@ -82,4 +92,7 @@ view Dialogs() {
     some(:help) => <HelpDialog on.close={commands.close_overlay()}/>
     none => {}
   }
+
+  // It opens over the new hall's form, which so keeps what was typed.
+  if replacing.question is some(question) { <ReplaceDialog question={question}/> }
 }

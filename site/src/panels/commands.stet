@@ -15,7 +15,8 @@ pub var overlay: Overlay? = none
 
 pub fn close_overlay() { @overlay = none }
 
-pub const commands: List<Command<Action>> = [
+// As a constant, this would stop the proofs in app.stet, which can't follow the check on its keys.
+pub live commands: List<Command<Action>> = [
   Command { id: :undo, label: "Undo", keys: "mod+z" },
   Command { id: :redo, label: "Redo", keys: "mod+shift+z" },
   Command { id: :remove, label: "Remove the selected speaker or pew", keys: "delete" },

@@ -4,7 +4,7 @@ import widgets/dialog
 import ../rules/hall { Name, Room, SeatCount, max_name_letters }
 import ../rules/layouts { Blocks, Misfit, Rows, Seating, lay_out }
 import ../rules/plan { Plan, max_pews }
-import ../state/session
+import ../state/replacing
 
 type Meters = Decimal(2)
 
@@ -55,12 +55,11 @@ pub view NewHallDialog(on.close) {
       return
     }
 
-    session.start_over(plan)
-    on.close()
+    if await replacing.offer(plan) { await on.close() }
   }
 
   <dialog.Dialog aria-label="New hall" on.close={on.close()}>
-    <form on.submit={submit()}>
+    <form on.submit={await submit()}>
       <h2>"Start a new hall"</h2>
       <p class="muted">
         "You get rows of pews and a pair of speakers, and can move them all afterward."

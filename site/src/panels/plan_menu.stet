@@ -2,11 +2,12 @@
 import browser
 import icons { Icon }
 import json
+import widgets/dialog
 import widgets/menus
 import widgets/toasts
 import ../rules/layouts
 import ../rules/plan { read_plan }
-import ../state/session
+import ../state/replacing { Question }
 import ../state/store
 import ./commands
 
@@ -24,7 +25,7 @@ action open_file(file: File) {
 
   text = if Files.size(file) <= max_file_size { await Files.read_text(file) } else { none }
   match read_plan(text else "") {
-    some(plan) => session.start_over(plan)
+    some(plan) => _ = await replacing.offer(plan)
     none => toasts.show(
       "That file isn't a plan that this page saved, so nothing was changed.",
       kind: :error,
@@ -35,6 +36,12 @@ action open_file(file: File) {
   @files_opened += 1
 }
 
+action load_example() {
+  skip if running
+
+  _ = await replacing.offer(layouts.example())
+}
+
 pub view PlanMenu() {
   <menus.Menu class="ghost" aria-label="Plan">
     view label() {
@@ -43,9 +50,7 @@ pub view PlanMenu() {
     <menus.MenuItem on.click={commands.run(:new_hall)}>"Start a new hall…"</menus.MenuItem>
     <menus.MenuItem on.click={choose_file()}>"Open a file…"</menus.MenuItem>
     <menus.MenuItem on.click={save_file()}>"Save as a file"</menus.MenuItem>
-    <menus.MenuItem on.click={session.start_over(layouts.example())}>
-      "Load the example"
-    </menus.MenuItem>
+    <menus.MenuItem on.click={load_example()}>"Load the example"</menus.MenuItem>
   </menus.Menu>
   <input
     type="file"
@@ -63,6 +68,34 @@ action choose_file() {
   skip if running
 
   await document.element("input#plan-file").click()
+}
+
+pub view ReplaceDialog(question: Question) {
+  <dialog.AlertDialog
+    id="replace"
+    aria-labelledby="replace-question"
+    aria-describedby="replace-detail"
+    on.close={replacing.cancel()}
+  >
+    <h2 id="replace-question">"Replace {question.present} with {question.next}?"</h2>
+    if replacing.is_out_of_date {
+      <p id="replace-detail" class="alert warning" role="alert">
+        "Another tab changed this plan, so nothing was replaced. Cancel, and choose again."
+      </p>
+    } else {
+      <p id="replace-detail">
+        "This browser may hold the only copy of your plan. Undo can bring it back, but not after a "
+        "reload. To keep it, save it as a file first."
+      </p>
+    }
+    <footer>
+      <button on.click={save_file()}>"Save as a file"</button>
+      if not replacing.is_out_of_date {
+        <button class="danger" on.click={replacing.agree()}>"Replace"</button>
+      }
+      <button autofocus on.click={replacing.cancel()}>"Cancel"</button>
+    </footer>
+  </dialog.AlertDialog>
 }
 
 pub view StorageWarning() {

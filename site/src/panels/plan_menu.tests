@@ -46,6 +46,7 @@ test "a new hall is laid out from its measurements" {
   expect headline(tab) == "One voice at all 96 seats" and tab.count(css("#details")) == 0
 
   pick(tab, "Load the example")
+  tab.click("Replace")
   expect saved(tab) == layouts.example()
 }
 

@@ -49,13 +49,11 @@ pub fn change_service(make_change: fn(edit Service)) {
   store.change(plan => plan.put_service(changed))
 }
 
-// Replaces the whole plan. That needs no warning, since it's one step to undo.
-pub fn start_over(next: Plan) {
-  (@chosen_service, @chosen_piece) = (0, none)
-  if next == store.saved { return }
+// Replaces the whole plan, for `replacing.offer`. It returns false if `present` is out of date.
+pub fn start_over(present: Plan, next: Plan) -> Bool {
+  if not store.replace_plan(present, next) { return false }
 
-  store.change(plan => plan = copy next)
-  if next == store.saved {
-    toasts.show("This is now {next.name}. Undo brings back the plan that you had.")
-  }
+  (@chosen_service, @chosen_piece) = (0, none)
+  toasts.show("This is now {next.name}. Undo brings back the plan that you had.")
+  true
 }

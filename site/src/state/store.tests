@@ -25,6 +25,7 @@ fn change_by(tab: BrowserTab, way: Way) {
     :new_plan => {
       tab.click("Plan")
       tab.click("Load the example")
+      tab.click("Replace")
     }
     :undo => tab.click("Undo")
     :redo => tab.click("Redo")
