@@ -1,7 +1,10 @@
 // Replacing the whole plan: with the example, with a file, or with a new hall.
 import json
-import test_tabs { BrowserTab, open_tab, role }
-import ./helpers { corridor, delays, drawn_plan, levels, open, open_plan, pick, saved }
+import test_tabs { BrowserTab, css, open_tab, role }
+import ./helpers {
+  corridor, delays, drawn_plan, enter, levels, marks, open, open_plan, pick, saved,
+}
+import ./rules/layouts { example }
 
 with test_tabs
 
@@ -23,6 +26,8 @@ fn shows_grace(tab: BrowserTab) -> Bool {
     and delays(tab) == ["–", "10.0 ms"]
     and levels(tab) == ["Off", "+2.5 dB"]
 }
+
+fn question(tab: BrowserTab) -> Text? { tab.texts(css("#replace h2")).first() }
 
 test "a hall outlasts choosing Load the example, and a reload" {
   tab = open_grace()
@@ -54,4 +59,158 @@ test "nothing in the Plan menu replaces a plan of one's own unless Replace is ch
     tab.reload()
     expect (item, saved(tab) == own) == (item, true)
   }
+}
+
+test "a first visit's new hall is laid out with no question" {
+  tab = open_tab("/")
+  start_hall(tab, "Grace")
+  expect tab.count(css("dialog")) == 0 and marks(tab, "clear") == 180
+  expect delays(tab) == ["10.0 ms", "10.0 ms"] and levels(tab) == ["+0.5 dB", "+0.5 dB"]
+}
+
+test "the question names both churches, and Enter cancels it" {
+  tab = open_grace()
+  pick(tab, "Load the example")
+  expect question(tab) == "Replace Grace with Saebit Church?" and tab.is_focused("Cancel")
+  expect tab.texts(css("#replace footer button")) == ["Save as a file", "Replace", "Cancel"]
+
+  tab.press("enter")
+  expect question(tab) is none and shows_grace(tab)
+
+  tab.click("Undo")
+  expect saved(tab).name == "Grace" and tab.is_checked("Front left is on")
+}
+
+test "a plan that's saved from the question can be opened after it's been replaced" {
+  set_time_limit(120s)
+  tab = open_grace()
+  pick(tab, "Save as a file")
+  pick(tab, "Load the example")
+  tab.click("Save as a file")
+  file = tab.downloads()[1]
+  expect file.name == "Grace speakers.json" and file.body == tab.downloads()[0].body
+  expect question(tab) == "Replace Grace with Saebit Church?"
+
+  tab.click("Replace")
+  tab.reload()
+  expect saved(tab) == example() and marks(tab, "clear") == 322
+
+  for _ in 0..2 {
+    open(tab, file.body)
+    expect question(tab) is none and shows_grace(tab)
+  }
+
+  tab.click("Undo")
+  expect saved(tab) == example() and tab.is_disabled("Undo")
+}
+
+test "a new hall's form outlasts Cancel, and Replace is one step to undo" {
+  set_time_limit(120s)
+  tab = open_grace()
+  pick(tab, "Start a new hall…")
+  tab.type("Name of the church", "Hope")
+  tab.type("Rows", "8")
+  tab.click("Lay it out")
+  expect question(tab) == "Replace Grace with Hope?"
+
+  tab.press(each("enter", "escape"))
+  expect question(tab) is none and shows_grace(tab)
+  expect tab.value("Name of the church") == "Hope" and tab.value("Rows") == "8"
+
+  tab.click("Lay it out")
+  tab.click("Replace")
+  expect saved(tab).name == "Hope" and tab.count(css("#plan .seat")) == 96
+  expect tab.count(css("dialog")) == 0
+  expect tab.is_visible("This is now Hope. Undo brings back the plan that you had.")
+
+  tab.click("Undo")
+  expect shows_grace(tab)
+}
+
+test "a bad file gets no question, and a good one asks again after Cancel" {
+  tab = open_grace()
+  open(tab, "\{}")
+  expect tab.is_visible("That file isn't a plan that this page saved, so nothing was changed.")
+  expect question(tab) is none
+
+  for _ in 0..2 {
+    open(tab, json.encode(example()))
+    expect question(tab) == "Replace Grace with Saebit Church?"
+
+    tab.click("Cancel")
+    expect shows_grace(tab)
+  }
+}
+
+test "the example is a plan of one's own once its delay step is changed" {
+  tab = open_tab("/")
+  tab.click(css("summary b", text: "Your equipment"))
+  enter(tab, "Delay step", "1")
+  pick(tab, "Load the example")
+  expect question(tab) == "Replace Saebit Church with Saebit Church?"
+}
+
+test "a plan that's changed and changed back replaces itself with no question, and no change" {
+  tab = open_tab("/")
+  tab.click("Dawn prayer")
+  for _ in 0..2 { tab.click("Middle left is on") }
+  before = tab.screen()
+  pick(tab, "Load the example")
+  expect question(tab) is none and tab.screen() == before
+}
+
+test "a new hall that's just the present one closes its form with no question" {
+  tab = open_tab("/")
+  for _ in 0..2 { start_hall(tab, "Grace") }
+  expect tab.count(css("dialog")) == 0
+}
+
+type Way = example | file | new_hall
+
+fn offer_by(tab: BrowserTab, way: Way) {
+  match way {
+    :example => pick(tab, "Load the example")
+    :file => open(tab, json.encode(drawn_plan(1)))
+    :new_hall => start_hall(tab, "Hope")
+  }
+}
+
+fn cancel_question(tab: BrowserTab) { tab.click(css("#replace button", text: "Cancel")) }
+
+test "canceling keeps the plan, the service, the selection, and what can be undone and redone" {
+  set_time_limit(120s)
+  tab = open_plan(drawn_plan(0))
+  tab.click("Evening")
+  tab.click("Horn 0 is on")
+  present = saved(tab)
+  tab.click("Horn 1 is on")
+  undone = saved(tab)
+  tab.click("Undo")
+  tab.click("Horn 2")
+  before = tab.texts(css("main"))
+
+  way = each(Way.all)
+  offer_by(tab, way)
+  if each(true, false) { cancel_question(tab) } else { tab.press("escape") }
+  if way == :new_hall { tab.click("Cancel") }
+  expect saved(tab) == present and tab.texts(css("main")) == before
+  expect tab.texts(css("[role=tab][aria-selected=true]")) == ["Evening"]
+
+  tab.click("Redo")
+  expect saved(tab) == undone
+
+  for _ in 0..2 { tab.click("Undo") }
+  expect saved(tab) == drawn_plan(0) and tab.is_disabled("Undo")
+}
+
+test "Replace shows the new plan's first service, with nothing selected" {
+  tab = open_plan(drawn_plan(0))
+  tab.click("Evening")
+  tab.click("Horn 2")
+  expect tab.count(css("#details")) == 1
+
+  offer_by(tab, :file)
+  tab.click("Replace")
+  expect saved(tab) == drawn_plan(1) and tab.count(css("#details")) == 0
+  expect tab.texts(css("[role=tab][aria-selected=true]")) == ["Morning"]
 }
