@@ -1,10 +1,11 @@
 // Replacing the whole plan: with the example, with a file, or with a new hall.
 import json
-import test_tabs { BrowserTab, css, open_tab, role }
+import test_tabs { BrowserTab, css, open_tab, role, wait }
 import ./helpers {
   corridor, delays, drawn_plan, enter, levels, marks, open, open_plan, pick, saved,
 }
 import ./rules/layouts { example }
+import ./rules/hall
 
 with test_tabs
 
@@ -213,4 +214,103 @@ test "Replace shows the new plan's first service, with nothing selected" {
   tab.click("Replace")
   expect saved(tab) == drawn_plan(1) and tab.count(css("#details")) == 0
   expect tab.texts(css("[role=tab][aria-selected=true]")) == ["Morning"]
+}
+
+const out_of_date =
+  "Another tab changed this plan, so nothing was replaced. Cancel, and choose again."
+
+test "another tab's save takes Replace away, with a notice that waits to be read" {
+  set_time_limit(120s)
+  tab = open_grace()
+  offer_by(tab, each(Way.all))
+  other = open_tab("/")
+  expect tab.is_visible(role(:button, "Replace"))
+
+  other.click("Front left is on")
+  wait(10m)
+  expect tab.is_visible(out_of_date) and not tab.is_visible(role(:button, "Replace"))
+
+  for either in [tab, other] {
+    either.reload()
+    expect saved(either).name == "Grace" and either.is_checked("Front left is on")
+  }
+}
+
+test "a question is void even if the other tab undoes its change, but the next one counts" {
+  tab = open_plan(corridor())
+  offer_by(tab, :example)
+  other = open_tab("/")
+  other.click("Main is on")
+  other.click("Undo")
+  expect tab.is_visible(out_of_date) and not tab.is_visible(role(:button, "Replace"))
+
+  cancel_question(tab)
+  offer_by(tab, :example)
+  tab.click("Replace")
+  expect saved(tab) == example()
+}
+
+test "of two tabs that are asking, only the first to choose Replace does" {
+  tab = open_plan(corridor())
+  other = open_tab("/")
+  offer_by(tab, :example)
+  offer_by(other, :new_hall)
+  other.click("Replace")
+  expect saved(tab).name == "Hope"
+    and tab.is_visible(out_of_date)
+    and not tab.is_visible(role(:button, "Replace"))
+}
+
+test "Replace is turned down after a save that the asking tab didn't hear" {
+  set_time_limit(120s)
+  tab = open_plan(corridor())
+  offer_by(tab, each(Way.all))
+  tab.store(:local, "plan", json.encode(drawn_plan(0)), is_heard: false)
+  tab.click("Replace")
+  expect saved(tab) == drawn_plan(0) and question(tab) is none
+  expect tab.is_visible("Another tab had changed this plan, so make your change again.")
+}
+
+test "a tab that still shows the example doesn't replace a plan that it hasn't heard of" {
+  tab = open_tab("/")
+  tab.store(:local, "plan", json.encode(corridor()), is_heard: false)
+  offer_by(tab, each(Way.all))
+  expect saved(tab) == corridor()
+}
+
+test "no key changes the plan behind the question, wherever the focus is" {
+  set_time_limit(120s)
+  tab = open_plan(corridor())
+  for _ in 0..2 { tab.press_in("Speaker Fill", "right") }
+  tab.click("Undo")
+  open(tab, "")
+  offer_by(tab, :example)
+  match each("on Cancel", "on a notice that has gone", "on Replace, which has gone") {
+    "on Cancel" => {}
+    "on a notice that has gone" => tab.click("Dismiss")
+    else => {
+      tab.focus("Replace")
+      open_tab("/").click("Main is on")
+    }
+  }
+
+  present = saved(tab)
+  for key in ["ctrl+z", "ctrl+shift+z", "right", "]", "delete", "backspace", "?", "ctrl+p"] {
+    tab.press(key)
+    expect saved(tab) == present and tab.count(css("dialog")) == 1
+  }
+
+  tab.press("escape")
+  expect question(tab) is none and tab.count(css("#details")) == 1
+}
+
+test "the question fits a phone, even with the longest names" {
+  var plan = corridor()
+  plan.name = "W".repeat(hall.max_name_letters)
+  tab = open_plan(plan)
+  tab.resize(360, 740)
+  start_hall(tab, plan.name)
+  box = tab.bounding_box(css("#replace"))
+  expect box.x >= 0.0 and box.x + box.width <= 360.0
+  expect not tab.overflows_horizontally(css("#replace"))
 }
