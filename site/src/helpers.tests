@@ -4,7 +4,7 @@ import random
 import test_tabs { BrowserTab, css, open_tab }
 import ./rules/desk { Desk }
 import ./rules/echo { EchoRule }
-import ./rules/hall { Name, Pew, Place, Pulpit, Room, Speaker }
+import ./rules/hall { Name, OutputName, Pew, Place, Pulpit, Room, Speaker }
 import ./rules/layouts { Seating, example, lay_out }
 import ./rules/plan { Plan, Service }
 
@@ -70,6 +70,15 @@ pub fn dawn_with_all_on(rows: Int = 5) -> Plan {
     speakers_off: Set(),
     pews_empty: Set.of(plan.pews[2 * rows..].map(pew => pew.id)),
   })
+
+  plan
+}
+
+// The same plan, with its first speakers on these outputs.
+pub fn wired(take plan: Plan, outputs: [Str]) -> Plan {
+  for i, output in outputs {
+    plan.put_speaker(Speaker { ..plan.speakers[i], output: OutputName("{output}") })
+  }
 
   plan
 }

@@ -1,6 +1,7 @@
 // The things that stand in the hall. On the plan the front wall is at the left, so `x` is measured
 // from the front wall, and `y` from the wall on the preacher's left.
 import json { Json }
+import unicode
 import ./units { Centimeters, decibel, meter }
 
 pub const longest_side: Centimeters = 80 * meter
@@ -16,6 +17,9 @@ pub type SeatCount = Int where 1 <= it <= 12
 
 // A size is in bytes, of which a letter may take four.
 pub type Name = Text where 1 <= it.size <= 4 * max_name_letters
+
+// It's blank for a speaker that has an output of its own.
+pub type OutputName = Text where it.size <= 4 * max_name_letters
 
 // Degrees clockwise on the plan. At 0 a source points at the back wall, and a pew faces the front.
 pub type Angle = Int where -180 <= it <= 180
@@ -37,6 +41,7 @@ pub data Speaker is Json {
   spread: Spread = 90,
   strength: Strength = 84 * decibel,
   has_delay: Bool = true,
+  output: OutputName = "",
 }
 
 // Brings any number of degrees into the range of an Angle.
@@ -81,6 +86,8 @@ pub fn Place.is_over(self, seat: Point) -> Bool { @point().distance_to(seat) <= 
 pub fn Speaker.faces(self, seat: Point) -> Bool {
   @place.is_over(seat) or @place.bearing_of(seat).abs() <= F64(@spread) / 2.0 + rounding
 }
+
+pub fn Speaker.output_name(self) -> Str { unicode.trim(@output) }
 
 pub fn Pew.length(self) -> Centimeters { @seats * seat_width }
 
