@@ -59,7 +59,7 @@ fn about_speaker(
   textbook: Setting,
 ) -> Text? {
   name = scene.speakers[i].name
-  is_idle = scene.faces_nobody(scene.speakers[i]) and is_turned_down(scene, settings)
+  is_idle = scene.is_idle(scene.speakers[i]) and is_turned_down(scene, settings)
   if effect.noticed == 0 and (is_idle or not is_needed(scene, settings, i)) {
     return "{name} isn't noticed at any seat in use, so it could be switched off."
   }
@@ -71,7 +71,7 @@ fn about_speaker(
 
   // A speaker that's a little early does no harm, so only a shortfall that could make an echo
   // counts.
-  longest = if scene.speakers[i].has_delay { scene.desk.longest_delay } else { 0 }
+  longest = if scene.can_delay(scene.speakers[i]) { scene.desk.longest_delay } else { 0 }
   if textbook.delay - longest > scene.rule.gap {
     return "{name} would need about {(textbook.delay + 500) / 1000} ms, which is more delay than it can be given."
   }

@@ -4,6 +4,7 @@ import ./desk { Setting, highest_trim, lowest_trim }
 import ./hall { Point, Speaker }
 import ./scene { Listener, Scene }
 import ./units { Level, Microseconds, decibel, millisecond }
+import ./wiring { outputs }
 
 // The ear places a voice where it hears it first. So a speaker is held back until just after the
 // preacher's own voice has gone by, and the sound still seems to come from the pulpit.
@@ -11,6 +12,26 @@ pub const head_start: Microseconds = 10 * millisecond
 
 // A speaker serves the seats where it's within this of its loudest.
 const served_range: Level = 6 * decibel
+
+// An output starts halfway between what its speakers would like. One that faces nobody has no say
+// if another faces someone.
+pub fn align_outputs(scene: Scene, listeners: [Listener]) -> List<Setting> {
+  claim result.size == scene.speakers.size
+
+  var settings = align_all(scene, listeners)
+  for output in outputs(scene.speakers).filter(output => output.size > 1) {
+    facing = output.filter(i => not scene.faces_nobody(scene.speakers[i]))
+    wanted = (if facing.is_empty() { output } else { facing }).map(i => settings[i])
+    middle = Setting {
+      delay: wanted.sum(setting => setting.delay) / wanted.size,
+      trim: wanted.sum(setting => setting.trim) / wanted.size,
+    }
+
+    for i in output { settings[i] = middle }
+  }
+
+  settings
+}
 
 // Each speaker is first set as if it were alone. They add up, so all are then turned down alike
 // until the hall is on target on average.

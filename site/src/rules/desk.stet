@@ -18,6 +18,11 @@ pub data Desk is Json {
 // One speaker's channel. `trim` is how far its fader is from 0 dB.
 pub data Setting { delay: Microseconds = 0, trim: Level = 0 }
 
+// How far apart two settings are, where two milliseconds count as a decibel.
+pub fn Setting.distance_to(self, other: Setting) -> Int {
+  (@delay - other.delay).abs() / 100 + 2 * (@trim - other.trim).abs()
+}
+
 pub spec fn can_be_set(desk: Desk, setting: Setting) -> Bool {
   0 <= setting.delay <= desk.longest_delay
     and setting.delay % desk.delay_step == 0

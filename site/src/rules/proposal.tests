@@ -1,3 +1,4 @@
+import ../helpers { wired }
 import ./advice { advice }
 import ./clap { taps }
 import ./desk { Desk }
@@ -36,6 +37,31 @@ test "moving what a service uses does change its settings" {
   var plan = church
   plan.put_speaker(Speaker { ..plan.speakers[0], place: Place { x: 500, y: 100 } })
   expect propose(plan, dawn) != propose(church, dawn)
+}
+
+test "the side speakers' separate settings leave echoes when shared, but a common one doesn't" {
+  separate = propose(church, sunday)
+  expect seats_not_clear(sunday, separate[..2] + List.filled(4, separate[2])) == 16
+  expect seats_not_clear(sunday, separate[..2] + List.filled(4, separate[4])) == 100
+
+  common = propose(wired(church, ["Main", "Main", "Sides", "Sides", "Sides", "Sides"]), sunday)
+  expect common == List.filled(2, common[0]) + List.filled(4, common[2])
+  expect seats_not_clear(sunday, common) == 0
+}
+
+// The front pair can serve the whole hall alone, so each of these has a cure.
+test "the example is cleared however its side speakers are wired" {
+  set_time_limit(120s)
+  front = each("", "Main")
+  sides =
+    each("AAAA AAAB AABA AABB AABC ABAA ABAB ABAC ABBA ABBB ABBC ABCA ABCB ABCC".words().list())
+  plan = wired(church, [front, front, sides[0..1], sides[1..2], sides[2..3], sides[3..4]])
+  expect seats_not_clear(sunday, propose(plan, sunday)) == 0
+}
+
+test "all six speakers on one output leave 160 seats marked" {
+  settings = propose(wired(church, List.filled(6, "Amp")), sunday)
+  expect settings == List.filled(6, settings[0]) and seats_not_clear(sunday, settings) == 160
 }
 
 type AnyHall {
@@ -94,6 +120,8 @@ test "the furthest, faintest and loudest halls can be tuned and explained" {
     place = Place { x: corner, y: corner, angle: -135 }
     _ = plan.add_speaker(Speaker { id: 0, name: "S", place, height: 1500, spread: 30, strength })
   }
+
+  plan = wired(plan, List.filled(each(0, 9, 16), "Amp"))
 
   service = Service { ..plan.services[0], air: -10, target: each(500, 900) }
   scene = scene_of(plan, service)

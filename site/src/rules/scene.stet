@@ -5,6 +5,7 @@ import ./desk { Desk, Setting }
 import ./echo { Arrival, EchoRule }
 import ./hall { Pew, Point, Pulpit, Speaker }
 import ./units { Level, decibel }
+import ./wiring { share_output }
 
 // How loud the sermon should be at each seat.
 pub type Target = Int where 50 * decibel <= it <= 90 * decibel
@@ -54,21 +55,41 @@ pub fn Scene.faces_nobody(self, speaker: Speaker) -> Bool {
   true
 }
 
-// The same service, with the speakers that face nobody switched off.
-pub fn Scene.facing_only(self) -> Scene {
-  claim result.speakers == @speakers.filter(speaker => not @faces_nobody(speaker))
-  claim Scene { ..result, speakers: @speakers } == self
+// Whether this speaker's whole output faces nobody.
+pub fn Scene.is_idle(self, speaker: Speaker) -> Bool {
+  claim result
+    == (@faces_nobody(speaker)
+      and every other in @speakers { not share_output(other, speaker) or @faces_nobody(other) })
 
-  Scene { ..self, speakers: @speakers.filter(speaker => not @faces_nobody(speaker)) }
+  @faces_nobody(speaker)
+    and not @speakers.any(other => share_output(other, speaker) and not @faces_nobody(other))
 }
 
-// Where speaker `i`, which faces someone, comes among the speakers of `facing_only`.
+// Whether this speaker's whole output can be delayed.
+pub fn Scene.can_delay(self, speaker: Speaker) -> Bool {
+  claim result
+    == (speaker.has_delay
+      and every other in @speakers { other.has_delay or not share_output(other, speaker) })
+
+  speaker.has_delay
+    and not @speakers.any(other => not other.has_delay and share_output(other, speaker))
+}
+
+// The same service, with the outputs that face nobody switched off.
+pub fn Scene.facing_only(self) -> Scene {
+  claim result.speakers == @speakers.filter(speaker => not @is_idle(speaker))
+  claim Scene { ..result, speakers: @speakers } == self
+
+  Scene { ..self, speakers: @speakers.filter(speaker => not @is_idle(speaker)) }
+}
+
+// Where speaker `i`, whose output faces someone, comes among the speakers of `facing_only`.
 pub fn Scene.facing_index(self, i: Size) -> Size {
-  proved require i < @speakers.size and not @faces_nobody(@speakers[i])
+  proved require i < @speakers.size and not @is_idle(@speakers[i])
   claim result < @facing_only().speakers.size and @facing_only().speakers[result] == @speakers[i]
 
-  proof position_in_filter(@speakers, i, speaker => not @faces_nobody(speaker))
-  @speakers[..i].count(speaker => not @faces_nobody(speaker))
+  proof position_in_filter(@speakers, i, speaker => not @is_idle(speaker))
+  @speakers[..i].count(speaker => not @is_idle(speaker))
 }
 
 pub proof fn position_in_filter<T: Exact>(items: [T], i: Size, keep: fn(T) -> Bool) {

@@ -1,12 +1,14 @@
 // Proposes a setting for each speaker of a scene. The search is a heuristic, so it only ever
 // suggests, and each setting that it tries has first been made one that the equipment has.
 import ./acoustics { combined_level }
-import ./alignment { align_all }
+import ./alignment { align_outputs }
 import ./desk { Setting, can_be_set }
 import ./echo { Arrival, Blend }
 import ./scene { Listener, Scene }
 import ./survey { survey }
+import ./sweep { sweep }
 import ./units { Level, Microseconds, decibel, millisecond }
+import ./wiring { first_on_output, has_sharing, outputs, share_output }
 
 // The search takes large strides first, and then finer ones. These are in milliseconds for a delay,
 // and in half decibels for a trim.
@@ -19,6 +21,13 @@ pub spec fn suits_equipment(scene: Scene, settings: [Setting]) -> Bool {
   }
 }
 
+// Speakers that share an output have the same delay and level.
+pub spec fn suits_wiring(scene: Scene, settings: [Setting]) -> Bool {
+  settings.size == scene.speakers.size and every i, a in scene.speakers {
+    every j, b in scene.speakers { not share_output(a, b) or settings[i] == settings[j] }
+  }
+}
+
 // The rules below count the marks that the page would draw for these settings.
 spec fn marked_count(scene: Scene, settings: [Setting]) -> Int {
   survey(scene, settings).marked_count()
@@ -28,12 +37,12 @@ pub spec fn adds_no_echo(scene: Scene, settings: [Setting]) -> Bool {
   survey(scene, settings).count(:echo) <= survey(scene, without_delays(settings)).count(:echo)
 }
 
-// README.md's rule for speakers that face nobody. It makes its own comparisons, so that a slip in
+// README.md's rule for outputs that face nobody. It makes its own comparisons, so that a slip in
 // one of `tune`'s helpers can't change the rule too.
 pub spec fn follows_idle_rule(scene: Scene, settings: [Setting]) -> Bool {
   (balanced, lowered) = (balance(scene), turn_down(scene))
   allowed = marked_count(scene, balanced)
-  all_face_someone = every speaker in scene.speakers { not scene.faces_nobody(speaker) }
+  all_face_someone = every speaker in scene.speakers { not scene.is_idle(speaker) }
   if all_face_someone or marked_count(scene, lowered) > allowed { return settings == balanced }
   if adds_no_echo(scene, lowered) { return settings == lowered }
 
@@ -54,6 +63,7 @@ pub spec fn puts_seats_first(scene: Scene, settings: [Setting]) -> Bool {
 // Gives the settings in the order of the scene's speakers.
 pub fn tune(scene: Scene) -> List<Setting> {
   claim suits_equipment(scene, result)
+  claim suits_wiring(scene, result)
   claim adds_no_echo(scene, result)
   claim follows_idle_rule(scene, result)
   claim puts_seats_first(scene, result)
@@ -70,40 +80,40 @@ pub fn tune(scene: Scene) -> List<Setting> {
   if marks_more(scene, checked, balanced) { balanced } else { checked }
 }
 
-fn has_idle_speaker(scene: Scene) -> Bool {
-  scene.speakers.any(speaker => scene.faces_nobody(speaker))
-}
+fn has_idle_speaker(scene: Scene) -> Bool { scene.speakers.any(speaker => scene.is_idle(speaker)) }
 
 // The best settings that the search finds with every speaker in play, wherever it points.
 fn balance(scene: Scene) -> List<Setting> {
   claim suits_equipment(scene, result) and adds_no_echo(scene, result)
+  claim suits_wiring(scene, result)
 
   drop_harmful_delays(scene, search(scene))
 }
 
-// Turns the speakers that face nobody right down, and sets the others as if those were off.
+// Turns the outputs that face nobody right down, and sets the others as if those were off.
 fn turn_down(scene: Scene) -> List<Setting> {
   claim suits_equipment(scene, result) and is_turned_down(scene, result)
+  claim suits_wiring(scene, result)
   claim every i, speaker in scene.speakers {
-    scene.faces_nobody(speaker) or result[i] == balance(scene.facing_only())[scene.facing_index(i)]
+    scene.is_idle(speaker) or result[i] == balance(scene.facing_only())[scene.facing_index(i)]
   }
 
   others = balance(scene.facing_only())
   List.filled_by(scene.speakers.size, i => {
-    if scene.faces_nobody(scene.speakers[i]) { return scene.desk.right_down() }
+    if scene.is_idle(scene.speakers[i]) { return scene.desk.right_down() }
     others[scene.facing_index(i)]
   })
 }
 
-// Whether every speaker that faces nobody is right down.
+// Whether every output that faces nobody is right down.
 pub fn is_turned_down(scene: Scene, settings: [Setting]) -> Bool {
   require settings.size == scene.speakers.size
   claim result == every i, speaker in scene.speakers {
-    not scene.faces_nobody(speaker) or settings[i] == scene.desk.right_down()
+    not scene.is_idle(speaker) or settings[i] == scene.desk.right_down()
   }
 
   for i, speaker in scene.speakers {
-    if scene.faces_nobody(speaker) and settings[i] != scene.desk.right_down() { return false }
+    if scene.is_idle(speaker) and settings[i] != scene.desk.right_down() { return false }
   }
 
   true
@@ -135,28 +145,47 @@ fn marks_more(scene: Scene, settings: [Setting], other: [Setting]) -> Bool {
 }
 
 fn search(scene: Scene) -> List<Setting> {
-  claim suits_equipment(scene, result)
+  claim suits_equipment(scene, result) and suits_wiring(scene, result)
 
   listeners = scene.listeners()
-  textbook = align_all(scene, listeners)
+  textbook = align_outputs(scene, listeners)
   aligned = List.filled_by(textbook.size, i => settable(scene, i, textbook[i]))
   problem = Problem { scene, listeners, aligned }
   var best = problem.trial(aligned)
   problem.improve(edit best, pairs(scene), :any_gain)
-  problem.improve(edit best, List.filled_by(aligned.size, i => [i]), :fewer_faults)
-  best.settings
+  problem.improve(edit best, outputs(scene.speakers), :fewer_faults)
+  tied(
+    scene,
+    if has_sharing(scene.speakers) { problem.explore(best.settings) } else { best.settings },
+  )
+}
+
+// Gives each speaker the setting of the first on its output. The search only ever moves a whole
+// output, so this changes nothing, but the rule then holds whatever the search does.
+fn tied(scene: Scene, settings: [Setting]) -> List<Setting> {
+  require settings.size == scene.speakers.size
+  claim suits_equipment(scene, result) and suits_wiring(scene, result)
+
+  List.filled_by(
+    settings.size,
+    i => settable(scene, i, settings[first_on_output(scene.speakers, i)]),
+  )
 }
 
 fn settable(scene: Scene, speaker: Size, wanted: Setting) -> Setting {
-  delay = if scene.speakers[speaker].has_delay { wanted.delay } else { 0 }
+  delay = if scene.can_delay(scene.speakers[speaker]) { wanted.delay } else { 0 }
   scene.desk.nearest(Setting { ..wanted, delay })
 }
 
 // Groups the speakers that are equally far from the pulpit, as a left and a right one are. They're
 // tuned together first, so that a hall that's the same on both sides gets settings that are too.
+// A speaker goes with the first on its output.
 fn pairs(scene: Scene) -> List<List<Int>> {
   pulpit = scene.pulpit.place.point()
-  distances = scene.speakers.map(speaker => speaker.place.point().distance_to(pulpit))
+  distances = List.filled_by(scene.speakers.size, i => {
+    scene.speakers[first_on_output(scene.speakers, i)].place.point().distance_to(pulpit)
+  })
+
   var groups = List<List<Int>>()
   for i, distance in distances {
     match groups.find_where(group => distances[group[0]].is_near(distance, 30.0)) {
@@ -261,10 +290,7 @@ fn Problem.trial(self, take settings: List<Setting>) -> Trial {
 // for a small gain, such as silencing one speaker to let its neighbor do the work.
 fn Problem.drift(self, settings: [Setting]) -> Int {
   var total = 0
-  for i, setting in settings {
-    total += (setting.delay - @aligned[i].delay).abs() / 100
-    total += 2 * (setting.trim - @aligned[i].trim).abs()
-  }
+  for i, setting in settings { total += setting.distance_to(@aligned[i]) }
 
   total
 }
@@ -276,4 +302,65 @@ fn echo_severity(blend: Blend, arrivals: [Arrival]) -> Int {
     if blend.role_of(sound) != :echo { return 0 }
     1 + min(sound.level - blend.floor, (sound.time - blend.deadline) / 100)
   })
+}
+
+// The cure for a shared output often needs two to change at once, such as one up and another down.
+// So the search starts afresh for each output, with these added to its trim and to the others'. The
+// gentlest come first, since a tie keeps what was found earlier.
+const fresh_starts: List<(Level, Level)> = [
+  (4 * decibel, -6 * decibel),
+  (-6 * decibel, 0),
+  (0, -50 * decibel),
+]
+
+// A sweep takes longer the more seats there are, so a search gets this many divided by its seats.
+const seats_to_sweep = 50_000
+
+type Found { settings: List<Setting>, marked: Int }
+
+// Looks far and wide for settings that mark fewer seats than `start`.
+fn Problem.explore(self, start: [Setting]) -> List<Setting> {
+  all = outputs(@scene.speakers)
+  var sweeps_left = seats_to_sweep / max(@listeners.size, 1)
+  var best = @descend(start, all, edit sweeps_left)
+  for (own, others) in fresh_starts {
+    for k, output in all {
+      if best.marked == 0 or sweeps_left == 0 { return best.settings }
+
+      tilted = List.filled_by(@aligned.size, i => {
+        trim = @aligned[i].trim + if output.has(i) { own } else { others }
+        settable(@scene, i, Setting { ..@aligned[i], trim })
+      })
+
+      // The output that stands out is swept last, or it would go straight back.
+      found = @descend(tilted, all[k + 1..] + all[..k + 1], edit sweeps_left)
+      if found.marked < best.marked { best = found }
+    }
+  }
+
+  best.settings
+}
+
+// Gives each output in turn its best setting, until none can be bettered.
+fn Problem.descend(self, start: [Setting], order: [List<Int>], edit sweeps_left: Int) -> Found {
+  var best = judged(@scene, start), turn = 0, settled = 0
+  while settled < order.size and best.marked > 0 and sweeps_left > 0 {
+    output = order[turn % order.size]
+    swept = sweep(@scene, @listeners, best.settings, output, @aligned[output[0]])
+    (turn, settled, sweeps_left) = (turn + 1, settled + 1, sweeps_left - 1)
+    if swept.marked >= best.marked { continue }
+
+    var next = copy best.settings
+    for i in output { next[i] = swept.setting }
+    found = judged(@scene, next)
+    if found.marked < best.marked { (best, settled) = (found, 1) }
+  }
+
+  best
+}
+
+// Settings are compared as they'd be proposed, which is without their delays if those add echoes.
+fn judged(scene: Scene, settings: [Setting]) -> Found {
+  checked = drop_harmful_delays(scene, settings)
+  Found { marked: survey(scene, checked).marked_count(), settings: checked }
 }

@@ -1,5 +1,6 @@
 import random
 import ./advice { advice }
+import ./alignment { align_all }
 import ./desk { Desk }
 import ./hall { Pew, Place, Pulpit, Speaker }
 
@@ -116,13 +117,30 @@ fn anywhere(edit rng: random.Rng) -> Place {
   Place { x: rng.between(0, 3000), y: rng.between(0, 1000), angle: rng.between(-180, 180) }
 }
 
-// README.md's rule, put plainly: switch off the speakers that face nobody, tune the rest, and bring
+// The same, with its speakers on two outputs or on their own.
+fn wired_hall(seed: Int) -> Scene {
+  var scene = scattered_hall(seed), rng = random.new(seed + 1)
+  for edit it in scene.speakers { it.output = ["", "A", "a", "B"][rng.below(4)] }
+  scene
+}
+
+// The speakers on the same output as this one, itself included.
+fn fellows(scene: Scene, one: Speaker) -> List<Speaker> {
+  if one.output == "" { return [one] }
+  scene.speakers.filter(it => it.output.upper_ascii() == one.output.upper_ascii())
+}
+
+fn output_faces_nobody(scene: Scene, one: Speaker) -> Bool {
+  fellows(scene, one).all(it => scene.faces_nobody(it))
+}
+
+// README.md's rule, put plainly: switch off the outputs that face nobody, tune the rest, and bring
 // them back right down, unless that marks more seats. Delays that add echoes are never kept.
 fn by_the_rule(scene: Scene) -> List<Setting> {
-  facing = scene.speakers.filter(it => not scene.faces_nobody(it))
+  facing = scene.speakers.filter(it => not output_faces_nobody(scene, it))
   var lowered = balance(Scene { ..scene, speakers: facing })
   for i, it in scene.speakers {
-    if scene.faces_nobody(it) {
+    if output_faces_nobody(scene, it) {
       lowered.insert(i, Setting { trim: 400 % scene.desk.level_step - 400 })
     }
   }
@@ -142,6 +160,71 @@ test "in any hall, speakers that face nobody are turned right down unless that m
   set_time_limit(120s)
   scene = scattered_hall(seed)
   expect tune(scene) == by_the_rule(scene)
+}
+
+test "in any hall, that rule goes by outputs" (seed: u32) {
+  set_time_limit(120s)
+  scene = wired_hall(seed)
+  expect tune(scene) == by_the_rule(scene)
+}
+
+test "in any hall, an output has one setting, with no delay if one of its speakers can't take any" (
+  seed: u32,
+) {
+  set_time_limit(120s)
+  scene = wired_hall(seed)
+  settings = tune(scene)
+  for it in scene.speakers {
+    expect fellows(scene, it).all(other => settings[other.id] == settings[it.id])
+    expect fellows(scene, it).all(other => other.has_delay) or settings[it.id].delay == 0
+  }
+}
+
+// Every setting of a desk whose steps are coarse, but no finer than a sweep's.
+fn all_settings(desk: Desk, can_delay: Bool) -> List<Setting> {
+  var all = List<Setting>()
+  for delay in 0..=(if can_delay { desk.longest_delay } else { 0 }) by desk.delay_step {
+    for trim in -400..=100 {
+      if trim % desk.level_step == 0 { all.push(Setting { delay, trim }) }
+    }
+  }
+
+  all
+}
+
+test "in any hall, a sweep finds what trying each setting at each seat would" (seed: u32) {
+  set_time_limit(120s)
+  var scene = wired_hall(seed)
+  scene.desk = Desk { delay_step: 7000, longest_delay: 90_000, level_step: 30 }
+  start = List.filled_by(scene.speakers.size, i => Setting { delay: i * 14_000, trim: i * -30 })
+  for output in outputs(scene.speakers) {
+    choices = all_settings(scene.desk, output.all(i => scene.speakers[i].has_delay))
+    marked = choices.map(choice => {
+      seats_not_clear(scene, List.filled_by(start.size, i => if output.has(i) {
+        choice
+      } else {
+        start[i]
+      }))
+    })
+
+    swept = sweep(scene, scene.listeners(), start, output, Setting {})
+    expect swept.marked == marked.min()
+    expect choices.find(swept.setting).map(i => marked[i]) == swept.marked
+  }
+}
+
+test "a sweep counts a sound that's just on the gap as no echo, and stays near what's preferred" {
+  // The voice and the speaker are equally loud, and reach the chair together.
+  scene = Scene {
+    pulpit: Pulpit { place: Place { x: 0, y: 500 }, voice: 850 },
+    speakers: [Speaker { ..speaker(0, 500, strength: 850), height: 200 }],
+    pews: [chair(1000, 500)],
+  }
+
+  for (preferred, found) in [(29_500, 29_500), (30_000, 30_000), (30_500, 30_000)] {
+    swept = sweep(scene, scene.listeners(), [Setting {}], [0], Setting { delay: preferred })
+    expect swept.setting == Setting { delay: found } and swept.marked == 0
+  }
 }
 
 test "in any hall, the advice names each speaker that's turned down for facing nobody" (seed: u32) {

@@ -18,11 +18,13 @@ pub fn first_on_output(speakers: [Speaker], i: Size) -> Size {
 }
 
 // The positions of the speakers on each output. Outputs come in the order of their first speakers.
-pub fn outputs(speakers: [Speaker]) -> List<List<Size>> {
-  positions = List.filled_by(speakers.size, i => Size(i))
+pub fn outputs(speakers: [Speaker]) -> List<List<Int>> {
+  positions = List.filled_by(speakers.size, i => i)
   firsts = positions.map(i => first_on_output(speakers, i))
   positions.filter(i => firsts[i] == i).map(first => positions.filter(i => firsts[i] == first))
 }
+
+pub fn has_sharing(speakers: [Speaker]) -> Bool { outputs(speakers).size < speakers.size }
 
 // The name of this speaker's output, as the first speaker on it spells it.
 pub fn shown_output(speakers: [Speaker], speaker: Speaker) -> Text {
