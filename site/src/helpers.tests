@@ -94,6 +94,19 @@ pub fn headline(tab: BrowserTab) -> Text { tab.texts(css(".summary h2")).join("|
 pub fn delays(tab: BrowserTab) -> List<Text> { tab.texts(css("#desk td.delay")) }
 pub fn levels(tab: BrowserTab) -> List<Text> { tab.texts(css("#desk td.level")) }
 
+// Each row of a desk's table, as in "Sides: 3 Middle left, 5 Rear left Off | 44.0 ms | −9.0 dB".
+pub fn table_rows(tab: BrowserTab, within: Str = "#desk") -> List<Text> {
+  List.filled_by(tab.count(css("{within} td.delay")), i => {
+    row = "{within} tbody tr:nth-of-type({i + 1})"
+    first_cell = match tab.texts(css("{row} .output-name")) {
+      [name] => "{name}: {tab.texts(css("{row} li")).join(", ")}"
+      else => tab.texts(css("{row} .channel")).join(", ")
+    }
+
+    ([first_cell] + tab.texts(css("{row} :is(.delay, .level)"))).join(" | ")
+  })
+}
+
 pub fn marks(tab: BrowserTab, verdict: Str) -> Int {
   tab.count(css("#plan .seat[data-verdict={verdict}]"))
 }

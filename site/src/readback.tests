@@ -1,7 +1,7 @@
 // The rules are proved as far as the desk's rows and the survey. These tests cover the rest of the
 // way, to the screen and the paper.
 import test_tabs { BrowserTab, css }
-import ./helpers { drawn_plan, open_plan }
+import ./helpers { drawn_plan, open_plan, table_rows, wired }
 import ./rules/channels { channels, desk_rows }
 import ./rules/plan { Plan, Service }
 import ./rules/proposal { propose, scene_of }
@@ -79,5 +79,48 @@ test "in drawn halls, each sheet has its own service's settings and marks" {
     // The drawing's first group is its ruler.
     seats = seats_at(plan, service)
     expect_marks(tab, plan, seats, pew => "{sheet} .still-plan > g:nth-of-type({pew + 2})")
+  }
+}
+
+// Horns 0 and 2 are on one output, and horns 1 and 3 on another.
+fn expect_shared_settings(tab: BrowserTab, within: Str, plan: Plan, service: Service) {
+  rows = desk_rows(channels(plan, service, propose(plan, service)), plan.desk)
+  shown = table_rows(tab, within: within)
+  expect tab.texts(css("{within} .output-name")) == ["Even", "Odd"]
+  for i, row in rows {
+    expect shown[i % 2].contains("{row.number} {row.name}")
+    if row.is_on or not rows[(i + 2) % 4].is_on {
+      expect shown[i % 2].ends_with(" | {row.delay} | {row.level}")
+    }
+  }
+}
+
+test "in drawn halls with shared outputs, the seats are marked for the settings that are shown" {
+  set_time_limit(120s)
+  plan = wired(drawn_plan(each(0..halls)), ["Even", "Odd", "even", "ODD"])
+  tab = open_plan(plan)
+  for service in plan.services {
+    (scene, proposal) = (scene_of(plan, service), propose(plan, service))
+    tab.click(service.name)
+    for (button, heard) in [
+      ("With delays", proposal),
+      ("Without delays", without_delays(proposal)),
+    ] {
+      tab.click(button)
+      expect_shared_settings(tab, "#desk", plan, service)
+      expect_marks(tab, plan, survey(scene, heard), i => "[aria-label='Pew {plan.pews[i].name}']")
+    }
+  }
+
+  tab.click("Print settings")
+  for i, service in plan.services {
+    sheet = ".sheet:nth-of-type({i + 1})"
+    expect_shared_settings(tab, sheet, plan, service)
+    expect_marks(
+      tab,
+      plan,
+      seats_at(plan, service),
+      pew => "{sheet} .still-plan > g:nth-of-type({pew + 2})",
+    )
   }
 }

@@ -1,18 +1,18 @@
 // The table of settings for the sound desk.
 import extra/data_table
-import ../rules/channels { Channel, DeskRow, desk_rows }
+import ../rules/channels { Channel, DeskRow, OutputRow, output_rows }
 import ../rules/desk { Desk }
 
-// The rows stay in the order of the desk's channels, so no column sorts.
+// The outputs stay in the order of their first speakers, so no column sorts.
 const columns = [
   data_table.column("name", "Speaker", sortable: false),
   data_table.column("delay", "Delay", sortable: false, numeric: true, cell_class: "delay"),
   data_table.column("level", "Level", sortable: false, numeric: true, cell_class: "level"),
 ]
 
-// `speaker` draws the first cell of a row, which has controls on the screen and none on paper.
-pub view DeskTable(channels: [Channel], desk: Desk, label: Str, speaker: view(DeskRow)) {
-  live table = data_table.table(desk_rows(channels, desk), row => "{row.id}", columns)
+// `speaker` draws one speaker, which has controls on the screen and none on paper.
+pub view DeskTable(channels: [Channel], desk: Desk, label: Str, is_on_paper: Bool = false, speaker: view(DeskRow)) {
+  live table = data_table.table(output_rows(channels, desk), row => "{row.speakers[0].id}", columns)
 
   <data_table.Table
     table={@table}
@@ -23,13 +23,29 @@ pub view DeskTable(channels: [Channel], desk: Desk, label: Str, speaker: view(De
   >
     view cell(row, field) {
       match field {
-        "name" => speaker(row)
+        "name" => <Output row={row} is_on_paper={is_on_paper} speaker={speaker}/>
         else => <span class="setting" class.muted={not row.is_on}>
           {@table.cell_text(row, field)}
         </span>
       }
     }
   </data_table.Table>
+}
+
+view Output(row: OutputRow, is_on_paper: Bool, speaker: view(DeskRow)) {
+  if row.name == "" {
+    speaker(row.speakers[0])
+  } else {
+    <b class="output-name">{row.name}</b>
+    <ul aria-label="Speakers on {row.name}">
+      for listed in row.speakers key listed.id {
+        <li>
+          speaker(listed)
+          if is_on_paper and not listed.is_on { <span class="switched-off">"Off"</span> }
+        </li>
+      }
+    </ul>
+  }
 }
 
 pub view SpeakerNumber(number: Int, is_on: Bool = true) {

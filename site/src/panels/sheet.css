@@ -12,6 +12,11 @@ h3 { padding-top: 0.75rem; font: 700 1.15rem var(--font-heading) }
   .sheet { margin-top: 1rem; padding: clamp(1rem, 4vw, 2.5rem); background: white; box-shadow: 0 1px 6px #0003 }
 }
 
+@media screen and (max-width: 640px) {
+  .sheets { padding-inline: 0.4rem }
+  .sheet :global(td) { font-size: 1rem }
+}
+
 @media print {
   .sheet-buttons { display: none }
   .sheet { background: none }

@@ -37,7 +37,12 @@ view Sheet(plan: Plan, service: Service, date: Str) {
   <article class="sheet light">
     <p class="origin">"{plan.name} · Sound desk settings · {date}"</p>
     <h2>{service.name}</h2>
-    <DeskTable channels={@rows} desk={plan.desk} label="Settings for {service.name}">
+    <DeskTable
+      channels={@rows}
+      desk={plan.desk}
+      label="Settings for {service.name}"
+      is_on_paper={true}
+    >
       view speaker(row) {
         <div class="channel"><SpeakerNumber number={row.number} is_on={row.is_on}/>{row.name}</div>
       }

@@ -5,6 +5,7 @@ import ./hall { Speaker }
 import ./plan { Plan, Service }
 import ./proposal { propose, scene_of }
 import ./scene { position_in_filter }
+import ./wiring { outputs }
 
 // A speaker keeps its number at every service. It has no setting while it's off.
 pub data Channel { number: Int, speaker: Speaker, setting: Setting? }
@@ -72,6 +73,23 @@ pub fn desk_rows(channels: [Channel], desk: Desk) -> List<DeskRow> {
     delay: channel.setting.map(setting => desk.delay_text(setting.delay)) else "–",
     level: channel.setting.map(setting => trim_text(setting.trim)) else "Off",
   })
+}
+
+// One line of the desk's table. A speaker whose output has no name is alone in its row.
+pub data OutputRow { name: Text, is_on: Bool, delay: Text, level: Text, speakers: List<DeskRow> }
+pub OutputRow is fields.Fields
+
+pub fn output_rows(channels: [Channel], desk: Desk) -> List<OutputRow> {
+  rows = desk_rows(channels, desk)
+  outputs(channels.map(channel => channel.speaker)).map(output => {
+    output_row(channels[output[0]].speaker.output_name(), output.map(i => rows[i]))
+  })
+}
+
+// The speakers that are on all have the same setting, so the first of them speaks for the output.
+fn output_row(name: Str, speakers: [DeskRow]) -> OutputRow {
+  first = speakers.first_where(row => row.is_on) else speakers[0]
+  OutputRow { name, is_on: first.is_on, delay: first.delay, level: first.level, speakers }
 }
 
 // A speaker's row gives the setting that was proposed for that speaker, and not for a neighbor. And

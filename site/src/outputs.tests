@@ -1,0 +1,119 @@
+// The cases of the ticket on shared outputs, and what else the page does with them.
+import test_tabs { BrowserTab, css }
+import ./helpers { delays, headline, levels, open_plan, table_rows, wired }
+import ./rules/hall { Speaker }
+import ./rules/layouts { example }
+
+with test_tabs
+
+const sunday_sheet = ".sheet:nth-of-type(1)"
+const dawn_sheet = ".sheet:nth-of-type(2)"
+const side_speakers = ["Middle left", "Middle right", "Rear left", "Rear right"]
+
+// The example, with its first speakers on these outputs.
+fn open_wired(outputs: [Str]) -> BrowserTab { open_plan(wired(example(), outputs)) }
+
+test "three pairs on three outputs have three rows, on the desk and on the sheets" {
+  tab = open_wired(["Main", "Main", "Middle", "Middle", "Rear", "Rear"])
+  sunday: List<Text> = [
+    "Main: 1 Front left, 2 Front right | 10.0 ms | −2.0 dB",
+    "Middle: 3 Middle left, 4 Middle right | 34.5 ms | −1.0 dB",
+    "Rear: 5 Rear left, 6 Rear right | 57.0 ms | −1.0 dB",
+  ]
+
+  expect table_rows(tab) == sunday and headline(tab) == "One voice at all 322 seats"
+
+  tab.click("Dawn prayer")
+  expect table_rows(tab) == [
+    "Main: 1 Front left, 2 Front right | 10.0 ms | −8.5 dB",
+    "Middle: 3 Middle left, 4 Middle right | – | Off",
+    "Rear: 5 Rear left, 6 Rear right | – | Off",
+  ]
+
+  expect headline(tab) == "One voice at all 70 seats"
+
+  tab.click("Print settings")
+  expect table_rows(tab, within: sunday_sheet) == sunday
+  expect table_rows(tab, within: dawn_sheet) == [
+    "Main: 1 Front left, 2 Front right | 10.0 ms | −8.5 dB",
+    "Middle: 3 Middle left Off, 4 Middle right Off | – | Off",
+    "Rear: 5 Rear left Off, 6 Rear right Off | – | Off",
+  ]
+}
+
+test "one setting for the four side speakers clears every seat" {
+  tab = open_wired(["Main", "Main", "Sides", "Sides", "Sides", "Sides"])
+  expect headline(tab) == "One voice at all 322 seats" and delays(tab).size == 2
+}
+
+test "all six speakers on one output have one delay and one level" {
+  tab = open_wired(List.filled(6, "Amp"))
+  expect delays(tab).size == 1 and levels(tab).size == 1
+  expect tab.texts(css(".legend li"))[0] == "Clear 162"
+}
+
+test "an output whose speakers all face nobody is turned right down" {
+  tab = open_wired(["", "", "Sides", "Sides", "Sides", "Sides"])
+  tab.click("Dawn prayer")
+  for name in side_speakers { tab.click("{name} is on") }
+
+  expect table_rows(tab) == [
+    "1 Front left | 10.0 ms | −8.5 dB",
+    "2 Front right | 10.0 ms | −8.5 dB",
+    "Sides: 3 Middle left, 4 Middle right, 5 Rear left, 6 Rear right | 0.0 ms | −40.0 dB",
+  ]
+
+  expect headline(tab) == "One voice at all 70 seats"
+}
+
+test "a speaker that can't be delayed holds its output at no delay, until it's switched off" {
+  tab = open_wired(["", "", "", "", "Rear", "Rear"])
+  tab.click("Rear left")
+  tab.click("Can be delayed")
+  expect delays(tab)[4..] == ["0.0 ms"]
+
+  tab.click("Rear left is on")
+  expect table_rows(tab) == [
+    "1 Front left | 10.0 ms | −1.5 dB",
+    "2 Front right | 10.0 ms | −1.5 dB",
+    "3 Middle left | 34.5 ms | −0.5 dB",
+    "4 Middle right | 34.5 ms | −0.5 dB",
+    "Rear: 5 Rear left, 6 Rear right | 57.0 ms | +1.0 dB",
+  ]
+
+  expect not tab.is_checked("Rear left is on") and headline(tab) == "One voice at all 322 seats"
+
+  tab.click("Print settings")
+  expect table_rows(tab, within: sunday_sheet)[4..]
+    == ["Rear: 5 Rear left Off, 6 Rear right | 57.0 ms | +1.0 dB"]
+}
+
+test "an output comes where its first speaker does, and plays on if any of them faces someone" {
+  tab = open_wired(["Left", "", "", "", " left "])
+  tab.click("Dawn prayer")
+  expect table_rows(tab) == [
+    "Left: 1 Front left, 5 Rear left | 10.0 ms | −8.5 dB",
+    "2 Front right | 10.0 ms | −8.5 dB",
+    "3 Middle left | – | Off",
+    "4 Middle right | – | Off",
+    "6 Rear right | – | Off",
+  ]
+
+  tab.click("Rear left is on")
+  expect levels(tab)[0] == "−8.5 dB" and headline(tab) == "One voice at all 70 seats"
+}
+
+test "the longest names leave an output's figures in view on a phone" {
+  long = "W".repeat(40)
+  var plan = wired(example(), [long, long])
+  plan.put_speaker(Speaker { ..plan.speakers[0], name: "M".repeat(40) })
+  tab = open_plan(plan)
+  tab.resize(360, 740)
+  for within in ["#desk", sunday_sheet] {
+    if within == sunday_sheet { tab.click("Print settings") }
+    level = tab.bounding_boxes(css("{within} td.level .setting"))[0]
+    heading = tab.bounding_box(css("{within} h2"))
+    expect level.x + level.width <= heading.x + heading.width + 1.0
+    expect not tab.overflows_horizontally(css("html"))
+  }
+}
