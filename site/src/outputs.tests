@@ -1,6 +1,8 @@
 // The cases of the ticket on shared outputs, and what else the page does with them.
-import test_tabs { BrowserTab, css }
-import ./helpers { delays, headline, levels, open_plan, table_rows, wired }
+import test_tabs { BrowserTab, css, open_tab, role }
+import ./helpers {
+  delays, enter, headline, levels, open, open_plan, pick, saved, table_rows, wired,
+}
 import ./rules/hall { Speaker }
 import ./rules/layouts { example }
 
@@ -115,5 +117,122 @@ test "the longest names leave an output's figures in view on a phone" {
     heading = tab.bounding_box(css("{within} h2"))
     expect level.x + level.width <= heading.x + heading.width + 1.0
     expect not tab.overflows_horizontally(css("html"))
+  }
+}
+
+fn put_on(tab: BrowserTab, output: Str, speakers: [Str]) {
+  for name in speakers {
+    tab.click(name)
+    enter(tab, "Output", output)
+  }
+}
+
+// The first cell of each row of the desk.
+fn wiring(tab: BrowserTab) -> List<Text> { table_rows(tab).map(row => "{row.cut_text(" | ").0}") }
+
+test "a typed name is matched loosely, and shown as the first speaker spells it" {
+  tab = open_tab("/")
+  put_on(tab, "Left", ["Front left"])
+  put_on(tab, " left ", ["Rear left"])
+  expect tab.value("Output") == "Left"
+  expect wiring(tab) == [
+    "Left: 1 Front left, 5 Rear left",
+    "2 Front right",
+    "3 Middle left",
+    "4 Middle right",
+    "6 Rear right",
+  ]
+}
+
+test "the wiring follows a mirror and an undo, and is kept in the browser and in a file" {
+  set_time_limit(120s)
+  tab = open_tab("/")
+  put_on(tab, "Sides", side_speakers)
+  tab.click("Remove")
+  tab.click("Rear left")
+  tab.click("Mirror")
+  expect tab.value("Name") == "Rear right" and tab.value("Output") == "Sides"
+
+  tab.click("Add speaker")
+  expect tab.value("Name") == "Speaker 7" and tab.value("Output") == ""
+
+  put_on(tab, "", ["Middle left"])
+  expect wiring(tab)[2..4] == ["3 Middle left", "Sides: 4 Middle right, 5 Rear left, 6 Rear right"]
+
+  tab.click("Undo")
+  expect tab.value("Output") == "Sides"
+
+  kept = wiring(tab)
+  expect kept[2..]
+    == ["Sides: 3 Middle left, 4 Middle right, 5 Rear left, 6 Rear right", "7 Speaker 7"]
+
+  tab.reload()
+  pick(tab, "Save as a file")
+  other = open_tab("/", browser: "vestry")
+  open(other, tab.downloads()[0].body)
+  expect wiring(tab) == kept and wiring(other) == kept
+}
+
+test "the field offers the names in use, and picking one is one step to undo" {
+  set_time_limit(120s)
+  before = wired(example(), ["Main", "main", "", "", "옆"])
+  tab = open_plan(before)
+
+  // Asking for a size moves the test to Chromium, whose fields send `change` in their own way.
+  expect tab.bounding_box(css("#desk")).width > 0.0
+  tab.click("Rear right")
+  tab.type("Output", "Ma")
+  expect tab.texts(role(:option)) == ["Main", "옆"]
+
+  if each(true, false) {
+    tab.click(role(:option, "Main"))
+  } else {
+    tab.press("down")
+    tab.press("enter")
+  }
+
+  expect tab.value("Output") == "Main" and saved(tab).speakers[5].output == "Main"
+
+  tab.click("Undo")
+  expect saved(tab) == before and tab.value("Output") == "" and tab.is_disabled("Undo")
+}
+
+test "a click that ends the entry of an output still does its job, though the desk's rows move" {
+  set_time_limit(120s)
+  tab = open_tab("/")
+  tab.resize(1400, 1100)
+  expect tab.bounding_box(css("#desk")).width > 0.0
+  is_touch = each(true, false)
+  for name in ["Front left", "Front right", "Rear right", "Rear left"] {
+    if is_touch { tab.tap(name) } else { tab.click(name) }
+    expect tab.value("Name") == name
+    tab.type("Output", name.cut(' ').0)
+  }
+
+  control =
+    each(css("[aria-label='Middle left is on']"), css("#details label", text: "Can be delayed"))
+  if is_touch { tab.tap(control) } else { tab.click(control) }
+  expect tab.is_checked("Middle left is on") != tab.is_checked("Can be delayed")
+  expect saved(tab).speakers.map(it => it.output) == ["Front", "Front", "", "", "Rear", "Rear"]
+}
+
+const old_file: [u8] = embed "rules/example_before_outputs.json"
+
+test "a plan from before outputs had names opens with every Output blank, and its old settings" {
+  tab = open_wired(["Main", "Main"])
+  if each(true, false) {
+    open(tab, old_file)
+    tab.click("Replace")
+  } else {
+    tab.store(:local, "plan", old_file.utf8_lossy())
+    tab.reload()
+  }
+
+  expect not tab.is_visible(role(:alert)) and saved(tab) == example()
+  expect delays(tab) == ["10.0 ms", "10.0 ms", "34.5 ms", "34.5 ms", "57.0 ms", "57.0 ms"]
+  expect levels(tab) == ["−2.0 dB", "−2.0 dB", "−1.0 dB", "−1.0 dB", "−1.0 dB", "−1.0 dB"]
+  for speaker in example().speakers {
+    tab.click(speaker.name)
+    expect tab.value("Output") == ""
   }
 }

@@ -11,7 +11,13 @@ const columns = [
 ]
 
 // `speaker` draws one speaker, which has controls on the screen and none on paper.
-pub view DeskTable(channels: [Channel], desk: Desk, label: Str, is_on_paper: Bool = false, speaker: view(DeskRow)) {
+pub view DeskTable(
+  channels: [Channel],
+  desk: Desk,
+  label: Str,
+  is_on_paper: Bool = false,
+  speaker: view(DeskRow),
+) {
   live table = data_table.table(output_rows(channels, desk), row => "{row.speakers[0].id}", columns)
 
   <data_table.Table

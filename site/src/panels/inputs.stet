@@ -1,7 +1,8 @@
 // Fields that pass on only values which the plan can hold.
 import browser
 import unicode
-import ../rules/hall { Name, max_name_letters }
+import widgets/combobox
+import ../rules/hall { Name, OutputName, max_name_letters }
 import ../rules/units { decimal_text, read_entry }
 
 // The plan and the sliders act as soon as they're pressed. A mouse's press has ended any entry by
@@ -10,6 +11,30 @@ pub fn end_entries_at_a_press() {
   document.on_pointerdown(
     press => end_entry(press.target?.as<Element>() else return),
     capture: true,
+  )
+
+  // A new output moves the desk's rows, and all that's below them. So a press on a control there
+  // takes the focus only when it's let go, or the control would move away and miss its click.
+  document.on_mousedown(
+    press => if control_after_output(press.target?.as<Element>()) is not none {
+      press.prevent_default()
+    },
+    capture: true,
+  )
+
+  document.on_mouseup(
+    release => if control_after_output(release.target?.as<Element>()) is some(control) {
+      control.focus()
+    },
+    capture: true,
+  )
+}
+
+// The side panel's button or checkbox that's being pressed, if the Output field has the focus.
+fn control_after_output(pressed: Element?) -> Element? {
+  _ = try document.query_selector("#output:focus")
+  (try pressed).closest(
+    "aside :is(button:not(.output *), [type=checkbox], label:has([type=checkbox]))"
   )
 }
 
@@ -82,6 +107,43 @@ pub view NameField(label: Str, name: Str, on.change: Name, ...input) {
       on.change={if Name.of(unicode.trim(value)) is some(entered) { on.change(entered) }}
     />
   </label>
+}
+
+// It offers the names in use, and takes any other, or none.
+pub view OutputField(name: Str, in_use: [Text], on.change: OutputName) {
+  var typed: Text? = none
+
+  task forget_typing {
+    restart on name
+
+    @typed = none
+  }
+
+  fn enter(text: Str) {
+    if OutputName.of(unicode.trim(text)) is some(entered) { on.change(entered) }
+    @typed = none
+  }
+
+  <div class="output">
+    <label for="output">"Output"</label>
+    <combobox.Combobox
+      id="output"
+      class="entry"
+      aria-describedby="output-hint"
+      placeholder="Its own"
+      maxlength={max_name_letters}
+      text={@typed else name}
+      options={in_use}
+      no_options=""
+      popup_label="Outputs in use"
+      on.input={@typed = value}
+      on.change={enter(value)}
+      on.pick={enter(value)}
+    >
+      view row(option) { <span class="option">{option}</span> }
+    </combobox.Combobox>
+    <small id="output-hint" class="muted">"Speakers on one output share their settings."</small>
+  </div>
 }
 
 // `on.slide` comes while the thumb moves, `on.release` when it's let go, and `on.interrupt` if the

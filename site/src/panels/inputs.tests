@@ -8,13 +8,15 @@ with test_tabs
 table Entry | opener: Str      | label: Str            | text: Str {
   name      | "Fill"           | "Name"                | "Balcony"
   place     | "Fill"           | "From the front wall" | "10"
+  output    | "Fill"           | "Output"              | "Aux 1"
   step      | "Your equipment" | "Delay step"          | "7"
 }
 
 table is_kept(entry: Entry, plan: Plan) -> Bool {
-  :name  | _ => plan.speakers[1].name == "Balcony"
-  :place | _ => plan.speakers[1].place.x == 1000
-  :step  | _ => plan.desk.delay_step == 7000
+  :name   | _ => plan.speakers[1].name == "Balcony"
+  :place  | _ => plan.speakers[1].place.x == 1000
+  :output | _ => plan.speakers[1].output == "Aux 1"
+  :step   | _ => plan.desk.delay_step == 7000
 }
 
 fn half_typed(entry: Entry) -> BrowserTab {
@@ -33,6 +35,8 @@ test "a half-typed entry is kept whatever is pressed next, by a mouse or a finge
     (Entry.place, "Direction"),
     (Entry.place, "Pew Back"),
     (Entry.place, "Add pew"),
+    (Entry.output, "Pew Back"),
+    (Entry.output, "Main"),
     (Entry.step, "Speaker Fill"),
     (Entry.step, "Add a service"),
     (Entry.step, "Print settings"),

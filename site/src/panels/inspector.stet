@@ -2,10 +2,11 @@
 import icons { Icon }
 import ../rules/edits { Piece, apply }
 import ../rules/hall { Pew, Place, Pulpit, Speaker }
+import ../rules/wiring { output_names, shown_output }
 import ../state/pieces
 import ../state/session
 import ../state/store
-import ./inputs { DegreeSlider, NameField, NumberField }
+import ./inputs { DegreeSlider, NameField, NumberField, OutputField }
 
 pub view Inspector(piece: Piece) {
   match piece {
@@ -87,7 +88,12 @@ view SpeakerDetails(speaker: Speaker) {
       hint="During speech, with its fader at 0 dB."
       on.change={put(Speaker { ..speaker, strength: value })}
     />
-    <label class="beside-field">
+    <OutputField
+      name={shown_output(store.saved.speakers, speaker)}
+      in_use={output_names(store.saved.speakers)}
+      on.change={put(Speaker { ..speaker, output: value })}
+    />
+    <label class="whole-row">
       <input
         type="checkbox"
         checked={speaker.has_delay}
