@@ -12,6 +12,8 @@ const sunday_sheet = ".sheet:nth-of-type(1)"
 const dawn_sheet = ".sheet:nth-of-type(2)"
 const side_speakers = ["Middle left", "Middle right", "Rear left", "Rear right"]
 
+fn notes(tab: BrowserTab) -> List<Text> { tab.texts(css("#desk .advice li")) }
+
 // The example, with its first speakers on these outputs.
 fn open_wired(outputs: [Str]) -> BrowserTab { open_plan(wired(example(), outputs)) }
 
@@ -46,12 +48,15 @@ test "three pairs on three outputs have three rows, on the desk and on the sheet
 test "one setting for the four side speakers clears every seat" {
   tab = open_wired(["Main", "Main", "Sides", "Sides", "Sides", "Sides"])
   expect headline(tab) == "One voice at all 322 seats" and delays(tab).size == 2
+  expect notes(tab) == []
 }
 
-test "all six speakers on one output have one delay and one level" {
+test "all six speakers on one output have one setting, and the advice says what that costs" {
   tab = open_wired(List.filled(6, "Amp"))
   expect delays(tab).size == 1 and levels(tab).size == 1
   expect tab.texts(css(".legend li"))[0] == "Clear 162"
+  expect notes(tab)[0]
+    == "With every speaker on its own output, 0 seats would be marked in place of 160."
 }
 
 test "an output whose speakers all face nobody is turned right down" {
@@ -66,6 +71,9 @@ test "an output whose speakers all face nobody is turned right down" {
   ]
 
   expect headline(tab) == "One voice at all 70 seats"
+  expect notes(tab) == side_speakers.map(
+    name => "{name} isn't noticed at any seat in use, so it could be switched off."
+  )
 }
 
 test "a speaker that can't be delayed holds its output at no delay, until it's switched off" {
@@ -73,6 +81,7 @@ test "a speaker that can't be delayed holds its output at no delay, until it's s
   tab.click("Rear left")
   tab.click("Can be delayed")
   expect delays(tab)[4..] == ["0.0 ms"]
+  expect notes(tab)[0] == "Rear gets no delay, because Rear left can't be delayed."
 
   tab.click("Rear left is on")
   expect table_rows(tab) == [
@@ -84,6 +93,7 @@ test "a speaker that can't be delayed holds its output at no delay, until it's s
   ]
 
   expect not tab.is_checked("Rear left is on") and headline(tab) == "One voice at all 322 seats"
+  expect notes(tab) == []
 
   tab.click("Print settings")
   expect table_rows(tab, within: sunday_sheet)[4..]
@@ -103,6 +113,7 @@ test "an output comes where its first speaker does, and plays on if any of them 
 
   tab.click("Rear left is on")
   expect levels(tab)[0] == "−8.5 dB" and headline(tab) == "One voice at all 70 seats"
+  expect notes(tab)[0] == "Rear left faces nobody, but keeps playing because it shares Left."
 }
 
 test "the longest names leave an output's figures in view on a phone" {
