@@ -4,6 +4,7 @@ import ../state/gestures
 import ../state/listening
 import ../state/session
 import ../state/store
+import ./cables { Cables }
 import ./floor { Grid, Walls }
 import ./handles { Movable, SpeakerHandles }
 import ./pews { PewShape }
@@ -49,6 +50,9 @@ view Pieces(scale: F64) {
     </Movable>
   }
   if listening.heard is some(hearing) { <Rays hearing={hearing} scale={scale}/> }
+  if session.selection is some(:speaker(id)) and store.plan.speaker(id) is some(speaker) {
+    <Cables selected={speaker} speakers={store.plan.speakers} scale={scale}/>
+  }
   <Movable piece={:pulpit} label="Pulpit">
     <PulpitShape pulpit={store.plan.pulpit} scale={scale}/>
   </Movable>

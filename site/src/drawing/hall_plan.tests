@@ -1,6 +1,7 @@
 import test_tabs { BrowserTab, css, open_tab }
-import ../helpers { corridor, open_plan }
+import ../helpers { corridor, open_plan, wired }
 import ../rules/hall { Place, Speaker, whole }
+import ../rules/layouts { example }
 
 with test_tabs
 
@@ -41,4 +42,18 @@ test "a mark, its ring and its rays are drawn at the seat that they're about" {
     name => tab.attribute(css(".rays line:first-of-type"), name) else ""
   )
   expect ends == ["200", "216", "1200", "233"]
+}
+
+test "selecting a speaker points out the others on its output, even one that's off" {
+  tab = open_plan(wired(example(), ["Left", "", "left", "", "LEFT", "Rear"]))
+  tab.click("Rear left is on")
+  tab.click("Middle left")
+  expect tab.count(css(".cables circle")) == 2
+  for (name, x, y) in [("Front left", "200", "216"), ("Rear left", "1950", "60")] {
+    ring = css("[aria-label='{name} is on the same output'] circle")
+    expect tab.attribute(ring, "cx") == x and tab.attribute(ring, "cy") == y
+  }
+
+  tab.click(each("Front right", "Rear right", "Close the details"))
+  expect tab.count(css(".cables circle")) == 0
 }
