@@ -70,7 +70,7 @@ test "an output whose speakers all face nobody is turned right down" {
     "Sides: 3 Middle left, 4 Middle right, 5 Rear left, 6 Rear right | 0.0 ms | −40.0 dB",
   ]
 
-  expect headline(tab) == "One voice at all 70 seats"
+  expect headline(tab) == "One voice at all 70 seats" and tab.count(css(".beam.faint")) == 4
   expect notes(tab) == side_speakers.map(
     name => "{name} isn't noticed at any seat in use, so it could be switched off."
   )
@@ -114,6 +114,7 @@ test "an output comes where its first speaker does, and plays on if any of them 
   tab.click("Rear left is on")
   expect levels(tab)[0] == "−8.5 dB" and headline(tab) == "One voice at all 70 seats"
   expect notes(tab)[0] == "Rear left faces nobody, but keeps playing because it shares Left."
+  expect tab.count(css(".beam")) == 3 and tab.count(css(".beam.faint")) == 0
 }
 
 test "the longest names leave an output's figures in view on a phone" {

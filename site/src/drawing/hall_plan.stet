@@ -32,7 +32,14 @@ pub view HallPlan() {
       <Walls room={@room}/>
       <Grid room={@room}/>
       <g clip-path="url(#walls)">
-        for speaker in session.scene.speakers { <Beam speaker={speaker}/> }
+        for channel in session.proposed_channels key channel.speaker.id {
+          if channel.setting is some(setting) {
+            <Beam
+              speaker={channel.speaker}
+              is_faint={setting.trim == store.plan.desk.right_down().trim}
+            />
+          }
+        }
       </g>
       <Pieces scale={@scale}/>
       <g clip-path="url(#walls)"><Waves scale={@scale}/></g>

@@ -1,5 +1,5 @@
 import test_tabs { BrowserTab, css, open_tab }
-import ../helpers { corridor, open_plan, wired }
+import ../helpers { corridor, dawn_with_all_on, open_plan, wired }
 import ../rules/hall { Place, Speaker, whole }
 import ../rules/layouts { example }
 
@@ -56,4 +56,17 @@ test "selecting a speaker points out the others on its output, even one that's o
 
   tab.click(each("Front right", "Rear right", "Close the details"))
   expect tab.count(css(".cables circle")) == 0
+}
+
+test "a speaker that's turned right down has a faint beam, whatever the desk's steps" {
+  var plan = dawn_with_all_on(rows: 13)
+  plan.desk.level_step = each(5, 30)
+  tab = open_plan(plan)
+  expect tab.count(css(".beam.faint")) == 0
+
+  // Only the rear pair faces nobody.
+  tab.click("Dawn prayer")
+  tab.click("Front left is on")
+  expect tab.count(css(".beam")) == 5 and tab.count(css(".beam.faint")) == 2
+  expect tab.count(css(".beam.faint[transform^='translate(1950 ']")) == 2
 }

@@ -1,4 +1,5 @@
 .beam { pointer-events: none }
+.beam.faint { opacity: 0.2 }
 .beam-color { stop-color: var(--speaker) }
 
 .body { stroke: var(--floor); stroke-width: 12; stroke-linejoin: round; paint-order: stroke }

@@ -12,9 +12,10 @@ pub view BeamFade() {
   </radialGradient>
 }
 
-pub view Beam(speaker: Speaker) {
+pub view Beam(speaker: Speaker, is_faint: Bool) {
   <path
     class="beam"
+    class.faint={is_faint}
     fill="url(#beam)"
     transform={placement(speaker.place)}
     d="{arc(speaker.spread, beam_length)} L 0 0 Z"
