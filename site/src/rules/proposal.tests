@@ -59,6 +59,11 @@ test "the example is cleared however its side speakers are wired" {
   expect seats_not_clear(sunday, propose(plan, sunday)) == 0
 }
 
+test "a hall that's wired the same on both sides gets settings that are, if they clear it" {
+  settings = propose(wired(church, ["", "", "Sides", "Sides", "Sides", "Sides"]), sunday)
+  expect settings[0] == settings[1] and seats_not_clear(sunday, settings) == 0
+}
+
 test "all six speakers on one output leave 160 seats marked" {
   settings = propose(wired(church, List.filled(6, "Amp")), sunday)
   expect settings == List.filled(6, settings[0]) and seats_not_clear(sunday, settings) == 160

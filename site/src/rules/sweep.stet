@@ -22,7 +22,8 @@ pub fn sweep(
   preferred: Setting,
 ) -> Swept {
   stride = finest_delay.ceil_div(scene.desk.delay_step) * scene.desk.delay_step
-  longest = if scene.can_delay(scene.speakers[output[0]]) { scene.desk.longest_delay } else { 0 }
+  can_delay = output.all(i => scene.can_delay(scene.speakers[i]))
+  longest = if can_delay { scene.desk.longest_delay } else { 0 }
   (trims, last_step) = (trims_to_try(scene.desk), longest / stride)
 
   // At each trim, how many more seats are clear at each step of delay than at the one before.

@@ -318,45 +318,53 @@ const seats_to_sweep = 50_000
 
 type Found { settings: List<Setting>, marked: Int }
 
-// Looks far and wide for settings that mark fewer seats than `start`.
+// Looks far and wide for settings that mark fewer seats than `start`. As in the small moves, a left
+// and a right output go together first.
 fn Problem.explore(self, start: [Setting]) -> List<Setting> {
-  all = outputs(@scene.speakers)
-  var sweeps_left = seats_to_sweep / max(@listeners.size, 1)
-  var best = @descend(start, all, edit sweeps_left)
-  for (own, others) in fresh_starts {
-    for k, output in all {
-      if best.marked == 0 or sweeps_left == 0 { return best.settings }
-
-      tilted = List.filled_by(@aligned.size, i => {
-        trim = @aligned[i].trim + if output.has(i) { own } else { others }
-        settable(@scene, i, Setting { ..@aligned[i], trim })
-      })
-
-      // The output that stands out is swept last, or it would go straight back.
-      found = @descend(tilted, all[k + 1..] + all[..k + 1], edit sweeps_left)
-      if found.marked < best.marked { best = found }
-    }
-  }
-
+  (paired, single) = (pairs(@scene), outputs(@scene.speakers))
+  var best = judged(@scene, start), sweeps_left = seats_to_sweep / max(@listeners.size, 1)
+  if paired != single { @sweep_from_all_starts(edit best, paired, edit sweeps_left) }
+  @sweep_from_all_starts(edit best, single, edit sweeps_left)
   best.settings
 }
 
-// Gives each output in turn its best setting, until none can be bettered.
-fn Problem.descend(self, start: [Setting], order: [List<Int>], edit sweeps_left: Int) -> Found {
-  var best = judged(@scene, start), turn = 0, settled = 0
-  while settled < order.size and best.marked > 0 and sweeps_left > 0 {
-    output = order[turn % order.size]
-    swept = sweep(@scene, @listeners, best.settings, output, @aligned[output[0]])
+fn Problem.sweep_from_all_starts(
+  self,
+  edit best: Found,
+  groups: [List<Int>],
+  edit sweeps_left: Int,
+) {
+  @descend(edit best, groups, edit sweeps_left)
+  for (own, others) in fresh_starts {
+    for k, group in groups {
+      if best.marked == 0 or sweeps_left == 0 { return }
+
+      var found = judged(@scene, List.filled_by(@aligned.size, i => {
+        trim = @aligned[i].trim + if group.has(i) { own } else { others }
+        settable(@scene, i, Setting { ..@aligned[i], trim })
+      }))
+
+      // The group that stands out is swept last, or it would go straight back.
+      @descend(edit found, groups[k + 1..] + groups[..k + 1], edit sweeps_left)
+      if found.marked < best.marked { best = found }
+    }
+  }
+}
+
+// Gives each group in turn its best setting, until none can be bettered.
+fn Problem.descend(self, edit best: Found, groups: [List<Int>], edit sweeps_left: Int) {
+  var turn = 0, settled = 0
+  while settled < groups.size and best.marked > 0 and sweeps_left > 0 {
+    group = groups[turn % groups.size]
+    swept = sweep(@scene, @listeners, best.settings, group, @aligned[group[0]])
     (turn, settled, sweeps_left) = (turn + 1, settled + 1, sweeps_left - 1)
     if swept.marked >= best.marked { continue }
 
     var next = copy best.settings
-    for i in output { next[i] = swept.setting }
+    for i in group { next[i] = swept.setting }
     found = judged(@scene, next)
     if found.marked < best.marked { (best, settled) = (found, 1) }
   }
-
-  best
 }
 
 // Settings are compared as they'd be proposed, which is without their delays if those add echoes.

@@ -29,8 +29,10 @@ pub live scene = scene_of(store.plan, @service)
 // The search is too slow to run at every move of the pointer. So the settings stay as they are
 // during a drag, which never switches a speaker, and are worked out again when it ends.
 live proposal = propose(store.saved, @saved_service)
+
 pub live notes = wiring_advice(store.saved, @saved_service, @proposal)
   + advice(scene_of(store.saved, @saved_service), @proposal)
+
 pub live proposed_channels = channels(store.plan, @service, @proposal)
 
 pub live delayed_seats = survey(@scene, @proposal)
