@@ -1,4 +1,4 @@
-// The figures behind the chart, in which sounds that arrive together can hide each other.
+// The figures behind the chart.
 import fields
 import extra/data_table
 import ../rules/echo { Role }

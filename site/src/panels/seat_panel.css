@@ -9,7 +9,7 @@ section {
 }
 
 .about { display: flex; flex: 1 1 20rem; flex-direction: column; gap: 0.25rem; min-width: 0 }
-.chart { flex: 12 1 15rem; min-width: 0; padding-inline: 42px 18px }
+.chart { flex: 12 1 260px; min-width: 0; padding-inline: 42px 18px }
 
 header { display: flex; align-items: center }
 h3 { flex: 1; margin: 0; font: 700 1.1rem var(--font-heading); overflow-wrap: anywhere }

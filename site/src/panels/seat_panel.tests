@@ -1,13 +1,13 @@
 import test_tabs { BrowserTab, css, open_tab }
-import ../helpers { corridor, open_plan, point_to, unamplified_hall }
+import ../helpers { corridor, dawn_with_all_on, open_plan, point_to, unamplified_hall }
 
 with test_tabs
 
 fn title(tab: BrowserTab) -> Text { tab.texts(css("#seat h3")).join("|") }
 fn words(tab: BrowserTab) -> Text { tab.texts(css("#seat p")).join("|") }
 
-fn stems(tab: BrowserTab, role: Str) -> List<Text> {
-  tab.texts(css(".stem[data-heard={role}]")).sorted()
+fn dots(tab: BrowserTab, role: Str) -> List<Text> {
+  tab.texts(css(".dot[data-heard={role}]")).sorted()
 }
 
 fn middle_of(tab: BrowserTab, target: Str) -> (F64, F64) {
@@ -20,20 +20,20 @@ test "a seat's sounds are named as voice, echo or too faint" {
   expect title(tab) == "Pew Back, seat 1"
   expect words(tab)
     == "One voice, at 68.0 dB. The 2 sources that are loud enough to notice arrive within 0.2 ms."
-  expect stems(tab, "voice") == ["1", "2"] and stems(tab, "drowned") == ["P"]
+  expect dots(tab, "voice") == ["1", "2"] and dots(tab, "drowned") == ["P"]
   expect tab.count(css(".rays line")) == 2 and tab.count(css(".rays [data-heard=echo]")) == 0
 
   tab.click("Without delays")
   expect words(tab) == "An echo. Main arrives 58.3 ms after Fill, and is loud enough to notice."
-  expect stems(tab, "voice") == ["2"] and stems(tab, "echo") == ["1"]
-  expect tab.attribute(css(".stem[data-heard=echo]"), "data-tip") == "Main: 87.4 ms, 65.0 dB"
+  expect dots(tab, "voice") == ["2"] and dots(tab, "echo") == ["1"]
+  expect tab.attribute(css(".dot[data-heard=echo]"), "data-tip") == "Main: 87.4 ms, 65.0 dB"
   expect tab.attribute(css(".rays [data-heard=echo]"), "x1") == "0"
 }
 
 test "a speaker keeps its number in the chart when an earlier one is off" {
   tab = open_plan(corridor())
   tab.click("Main is on")
-  expect stems(tab, "voice") == ["2"]
+  expect dots(tab, "voice") == ["2"]
   expect words(tab) == "One voice, at 68.0 dB. Only Fill is loud enough to notice."
 
   tab.click("Fill is on")
@@ -44,7 +44,7 @@ test "the chart puts a sound where its scales say" {
   tab = open_plan(corridor())
   tab.click("Without delays")
   test_tabs.wait(1s)
-  (x, y) = middle_of(tab, css(".stem[data-heard=echo] circle"))
+  (x, y) = middle_of(tab, css(".dot[data-heard=echo] circle"))
   (at_80, at_100) =
     (middle_of(tab, css(".time", text: "80")).0, middle_of(tab, css(".time", text: "100")).0)
   expect (80.0 + 20.0 * (x - at_80) / (at_100 - at_80)).is_near(87.4, 0.3)
@@ -57,6 +57,58 @@ test "the chart puts a sound where its scales say" {
   zone = tab.bounding_box(css(".zone.echoes"))
   expect (80.0 + 20.0 * (zone.x - at_80) / (at_100 - at_80)).is_near(59.1, 0.3)
   expect (60.0 + 10.0 * (zone.y + zone.height - at_60) / (at_70 - at_60)).is_near(55.0, 0.3)
+}
+
+// No dot is on another or on a label, and no label is on another, at any of these widths.
+fn expect_readable(tab: BrowserTab) {
+  for width in [320, 390, 630, 961, 1400] {
+    tab.resize(width, 900)
+    test_tabs.wait(1s)
+    expect tab.bounding_box(css(".chart svg")).width >= 200.0
+    circles = tab.bounding_boxes(css(".dot circle"))
+    labels = tab.bounding_boxes(css(".chart :is(.caption, .time, .level)"))
+    for i, dot in circles {
+      expect circles[..i].all(other => (other.x - dot.x).hypot(other.y - dot.y) >= 18.0)
+    }
+
+    for i, label in labels {
+      expect (labels[..i] + circles).all(other => {
+        other.x >= label.x + label.width
+          or label.x >= other.x + other.width
+          or other.y >= label.y + label.height
+          or label.y >= other.y + other.height
+      })
+    }
+  }
+}
+
+test "on the first screen, P and all six numbers can be read" {
+  set_time_limit(120s)
+  tab = open_tab("/")
+  expect title(tab) == "Pew 23B, seat 4"
+  expect dots(tab, "voice") == ["1", "2", "3", "4", "5", "6"] and dots(tab, "drowned") == ["P"]
+  expect_readable(tab)
+}
+
+test "dots that are early and faint leave the captions readable" {
+  set_time_limit(120s)
+  tab = open_plan(dawn_with_all_on())
+  tab.click("Dawn prayer")
+  expect dots(tab, "drowned") == ["3", "4", "5", "6"]
+  expect_readable(tab)
+}
+
+test "sixteen speakers that arrive as one can all be read, and their stems stay true" {
+  set_time_limit(120s)
+  var plan = corridor()
+  plan.remove_speaker(2)
+  for _ in 0..15 { _ = plan.add_speaker(copy plan.speakers[0]) }
+  tab = open_plan(plan)
+  expect dots(tab, "voice").size == 16
+  expect_readable(tab)
+
+  tips = tab.bounding_boxes(css(".stem[data-heard=voice] circle"))
+  expect tips.size == 16 and tips.all(tip => tip == tips[0]) and tab.count(css(".stem line")) == 15
 }
 
 test "a click chooses a seat, unless its pew is empty" {
