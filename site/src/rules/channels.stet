@@ -5,7 +5,7 @@ import ./hall { Speaker }
 import ./plan { Plan, Service }
 import ./proposal { propose, scene_of }
 import ./scene { position_in_filter }
-import ./wiring { outputs }
+import ./wiring { outputs, share_output }
 
 // A speaker keeps its number at every service. It has no setting while it's off.
 pub data Channel { number: Int, speaker: Speaker, setting: Setting? }
@@ -79,16 +79,63 @@ pub fn desk_rows(channels: [Channel], desk: Desk) -> List<DeskRow> {
 pub data OutputRow { name: Text, is_on: Bool, delay: Text, level: Text, speakers: List<DeskRow> }
 pub OutputRow is fields.Fields
 
+spec fn agree_by_output(channels: [Channel]) -> Bool {
+  every a in channels {
+    every b in channels {
+      not share_output(a.speaker, b.speaker)
+        or a.setting is none
+        or b.setting is none
+        or a.setting == b.setting
+    }
+  }
+}
+
 pub fn output_rows(channels: [Channel], desk: Desk) -> List<OutputRow> {
+  spec wired = outputs(channels.map(channel => channel.speaker))
+  claim result.size == wired.size
+  claim every k, row in result {
+    row.speakers == wired[k].map(i => desk_rows(channels, desk)[i])
+      and row.name == channels[wired[k][0]].speaker.output_name()
+      and row.is_on == any speaker in row.speakers { speaker.is_on }
+  }
+
+  claim every row in result { row.is_on or (row.delay == "–" and row.level == "Off") }
+
+  // No speaker that's on is listed under figures other than its own.
+  claim if agree_by_output(channels) {
+    every row in result {
+      every speaker in row.speakers {
+        if speaker.is_on { speaker.delay == row.delay and speaker.level == row.level }
+      }
+    }
+  }
+
   rows = desk_rows(channels, desk)
+  prove every i, a in channels {
+    every j, b in channels {
+      a.setting != b.setting or (rows[i].delay == rows[j].delay and rows[i].level == rows[j].level)
+    }
+  }
+
+  prove if agree_by_output(channels) {
+    every output in wired {
+      every i in output {
+        every j in output {
+          not rows[i].is_on or not rows[j].is_on or channels[i].setting == channels[j].setting
+        }
+      }
+    }
+  }
+
   outputs(channels.map(channel => channel.speaker)).map(output => {
-    output_row(channels[output[0]].speaker.output_name(), output.map(i => rows[i]))
+    output_row(channels[output[0]].speaker.output_name(), rows, output)
   })
 }
 
 // The speakers that are on all have the same setting, so the first of them speaks for the output.
-fn output_row(name: Str, speakers: [DeskRow]) -> OutputRow {
-  first = speakers.first_where(row => row.is_on) else speakers[0]
+fn output_row(name: Str, rows: [DeskRow], output: [Int]) -> OutputRow {
+  first = rows[output.first_where(i => rows[i].is_on) else output[0]]
+  speakers = output.map(i => rows[i])
   OutputRow { name, is_on: first.is_on, delay: first.delay, level: first.level, speakers }
 }
 
@@ -119,6 +166,23 @@ pub proof fn a_row_gives_its_speakers_proposal(
   prove if propose(plan, service) returns settings {
     if desk_rows(channels(plan, service, settings), plan.desk) returns rows {
       if rows[i].reads_as(read) { read == settings[position] }
+    }
+  }
+}
+
+// So the one delay and level in an output's row are those of every speaker under it that's on.
+pub proof fn a_proposal_agrees_by_output(plan: Plan, service: Service) {
+  claim if propose(plan, service) returns settings {
+    agree_by_output(channels(plan, service, settings))
+  }
+
+  prove every i, speaker in plan.speakers {
+    if service.uses_speaker(speaker.id) {
+      scene_of(plan, service).speakers.get(on_before(plan, service, i)) == speaker
+    }
+  } by {
+    if service.uses_speaker(speaker.id) {
+      position_in_filter(plan.speakers, i, it => service.uses_speaker(it.id))
     }
   }
 }

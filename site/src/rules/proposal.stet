@@ -5,6 +5,7 @@ import ./plan { Plan, Service }
 import ./scene { Scene }
 import ./tuning { adds_no_echo, follows_idle_rule, puts_seats_first, tune }
 import ./units { decibel }
+import ./wiring { share_output }
 
 pub fn scene_of(plan: Plan, service: Service) -> Scene {
   claim result.speakers == plan.speakers.filter(speaker => not service.speakers_off.has(speaker.id))
@@ -36,6 +37,16 @@ pub fn propose(plan: Plan, service: Service) -> List<Setting> {
 
   claim every i, speaker in plan.speakers.filter(it => service.uses_speaker(it.id)) {
     speaker.has_delay or result[i].delay == 0
+  }
+
+  // One knob can't be in two places, and a speaker that can't be delayed never is.
+  spec speakers_on = plan.speakers.filter(it => service.uses_speaker(it.id))
+  claim every i, a in speakers_on {
+    every j, b in speakers_on {
+      if share_output(a, b) {
+        result[i] == result[j] and (b.has_delay or result[i].delay == 0)
+      }
+    }
   }
 
   claim adds_no_echo(scene_of(plan, service), result)

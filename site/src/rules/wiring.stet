@@ -13,15 +13,52 @@ pub fn share_output(a: Speaker, b: Speaker) -> Bool {
 // The position of the first speaker on the same output as speaker `i`, which may be `i` itself.
 pub fn first_on_output(speakers: [Speaker], i: Size) -> Size {
   require i < speakers.size
+  claim result == i or (result < i and share_output(speakers[result], speakers[i]))
+  claim every j in 0..result { not share_output(speakers[j], speakers[i]) }
 
   speakers[..i].find_where(earlier => share_output(earlier, speakers[i])) else i
 }
 
+proof fn sharers_have_one_first(speakers: [Speaker], i: Size, j: Size) {
+  require i < speakers.size and j < speakers.size
+  claim (first_on_output(speakers, i) == first_on_output(speakers, j))
+    == (i == j or share_output(speakers[i], speakers[j]))
+}
+
 // The positions of the speakers on each output. Outputs come in the order of their first speakers.
 pub fn outputs(speakers: [Speaker]) -> List<List<Int>> {
+  claim every output in result {
+    output.size > 0 and every i in output { 0 <= i < speakers.size }
+  }
+
+  // Each speaker is on some output, with just those that share it.
+  claim every i in 0..speakers.size {
+    any output in result { output.has(i) }
+  }
+
+  claim every output in result {
+    every i in output {
+      every j in 0..speakers.size {
+        output.has(j) == (i == j or share_output(speakers[i], speakers[j]))
+      }
+    }
+  }
+
   positions = List.filled_by(speakers.size, i => i)
   firsts = positions.map(i => first_on_output(speakers, i))
-  positions.filter(i => firsts[i] == i).map(first => positions.filter(i => firsts[i] == first))
+  prove every i in 0..speakers.size {
+    every j in 0..speakers.size {
+      (firsts[i] == firsts[j]) == (i == j or share_output(speakers[i], speakers[j]))
+    }
+  } by {
+    sharers_have_one_first(speakers, i, j)
+  }
+
+  leaders = positions.filter(i => firsts[i] == i)
+  prove every i in 0..speakers.size { leaders.has(firsts[i]) }
+  found = leaders.map(first => positions.filter(i => firsts[i] == first))
+  prove every i in 0..speakers.size { leaders.find(firsts[i]) is some(k) and found[k].has(i) }
+  found
 }
 
 pub fn has_sharing(speakers: [Speaker]) -> Bool { outputs(speakers).size < speakers.size }

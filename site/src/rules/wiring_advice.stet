@@ -31,7 +31,7 @@ fn cost_of_sharing(scene: Scene, settings: [Setting]) -> Text? {
   marked_apart = survey(apart, tune(apart)).marked_count()
   if marked_apart >= marked { return none }
 
-  "With every speaker on its own output, {marked_apart.with_noun("seat", "seats")} would be marked in place of {marked}."
+  "With every speaker on its own output, {marked_apart.with_noun("seat", "seats")} would be marked in place of {marked.with_commas()}."
 }
 
 fn about_output(scene: Scene, name: Str, speakers: [Speaker]) -> List<Text> {
