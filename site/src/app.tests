@@ -1,5 +1,5 @@
 import test_tabs { css, open_tab }
-import ./helpers { corridor, delays, headline, largest_plan, levels, marks, open_plan }
+import ./helpers { corridor, delays, headline, largest_plan, levels, marks, open_plan, wired }
 
 with test_tabs
 
@@ -85,6 +85,15 @@ test "the largest plan is drawn and counted in full" {
   counts = ["clear", "echo", "quiet", "loud"].map(verdict => marks(tab, verdict))
   expect counts.sum() == 1800 and delays(tab).size == 16
   expect tab.texts(css(".legend b")) == counts.map(count => "{count}")
+}
+
+test "so is the largest plan with its speakers on three outputs" {
+  set_time_limit(120s)
+  tab = open_plan(wired(largest_plan(), List.filled_by(16, i => ["A", "B", "C"][i / 6])))
+  counts = ["clear", "echo", "quiet", "loud"].map(verdict => marks(tab, verdict))
+  expect counts.sum() == 1800 and delays(tab).size == 3 and tab.count(css("#desk .channel")) == 16
+  expect tab.texts(css("#desk .advice li"))[0]
+    .ends_with(" in place of {counts[1..].sum().with_commas()}.")
 }
 
 test "random clicks and keys break nothing" {

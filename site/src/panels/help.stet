@@ -35,6 +35,7 @@ pub view HelpDialog(on.close) {
       <li>
         <b>"Describe each speaker."</b>
         " Its spread is on its data sheet. For its loudness, set its fader to 0 dB, and hold a phone's sound meter 1 m from it while someone reads aloud."
+        " If several hang on one amplifier, give them the same Output, and they get one delay and level."
       </li>
       <li><b>"Enter your equipment's steps,"</b>" so that every setting is one that it has."</li>
       <li>
