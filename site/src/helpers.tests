@@ -7,6 +7,8 @@ import ./rules/echo { EchoRule }
 import ./rules/hall { Name, OutputName, Pew, Place, Pulpit, Room, Speaker }
 import ./rules/layouts { Seating, example, lay_out }
 import ./rules/plan { Plan, Service }
+import ./rules/proposal { propose, scene_of }
+import ./rules/survey { survey }
 
 // A hall that's simple enough to work out by hand. Everything stands on one line, both speakers are
 // at ear height, and sound covers a meter in 2.9136 ms.
@@ -202,4 +204,25 @@ fn drawn_service(edit rng: random.Rng, name: Name) -> Service {
 
 fn anywhere(edit rng: random.Rng) -> Place {
   Place { x: rng.between(0, 4000), y: rng.between(0, 1200), angle: rng.between(-180, 180) }
+}
+
+// Drawn halls, and then the example at dawn with nine rows in use and its switches set every way.
+pub fn recorded_services() -> List<(Plan, Service)> {
+  drawn = List.filled_by(60, seed => drawn_plan(seed))
+  church = dawn_with_all_on(rows: 9)
+  switched = List.filled_by(64, bits => Service {
+    ..church.services[1],
+    speakers_off: Set.of([1, 2, 3, 4, 5, 6].filter(id => (bits >> (id - 1)) % 2 == 1)),
+  })
+
+  drawn.flat_map(plan => plan.services.map(service => (plan, service)))
+    + switched.map(service => (church, service))
+}
+
+// Each speaker's delay and level, and the first letter of each seat's mark.
+pub fn outcome(plan: Plan, service: Service) -> Text {
+  settings = propose(plan, service)
+  seats = survey(scene_of(plan, service), settings).pews.flat_map(report => report.seats)
+  marks = seats.map(seat => seat.verdict.name[..1]).join("")
+  "{settings.map(setting => "{setting.delay}/{setting.trim}").join(" ")} [{marks}]"
 }

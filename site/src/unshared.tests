@@ -1,31 +1,7 @@
 // Where no two speakers that are on share an output, the settings and marks have to be just what
 // they were before outputs had names. unshared.txt was written by the page as it was then.
-import ./helpers { dawn_with_all_on, drawn_plan, wired }
+import ./helpers { outcome, recorded_services, wired }
 import ./rules/hall { Speaker }
-import ./rules/plan { Plan, Service }
-import ./rules/proposal { propose, scene_of }
-import ./rules/survey { survey }
-
-// Drawn halls, and then the example at dawn with nine rows in use and its switches set every way.
-fn recorded_services() -> List<(Plan, Service)> {
-  drawn = List.filled_by(60, seed => drawn_plan(seed))
-  church = dawn_with_all_on(rows: 9)
-  switched = List.filled_by(64, bits => Service {
-    ..church.services[1],
-    speakers_off: Set.of([1, 2, 3, 4, 5, 6].filter(id => (bits >> (id - 1)) % 2 == 1)),
-  })
-
-  drawn.flat_map(plan => plan.services.map(service => (plan, service)))
-    + switched.map(service => (church, service))
-}
-
-// Each speaker's delay and level, and the first letter of each seat's mark.
-fn outcome(plan: Plan, service: Service) -> Text {
-  settings = propose(plan, service)
-  seats = survey(scene_of(plan, service), settings).pews.flat_map(report => report.seats)
-  marks = seats.map(seat => seat.verdict.name[..1]).join("")
-  "{settings.map(setting => "{setting.delay}/{setting.trim}").join(" ")} [{marks}]"
-}
 
 const recorded: Str = embed "unshared.txt"
 
