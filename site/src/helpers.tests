@@ -85,6 +85,15 @@ pub fn wired(take plan: Plan, outputs: [Str]) -> Plan {
   plan
 }
 
+// The same plan, with these built-in delays for its first speakers.
+pub fn made_late(take plan: Plan, built_in_delays: [Int]) -> Plan {
+  for i, built_in_delay in built_in_delays {
+    plan.put_speaker(Speaker { ..plan.speakers[i], built_in_delay })
+  }
+
+  plan
+}
+
 pub fn open_plan(plan: Plan) -> BrowserTab {
   tab = open_tab("/")
   tab.store(:local, "plan", json.encode(plan))

@@ -1,7 +1,7 @@
 // How the direct sound of a source reaches a listener. Reflections are left out.
 import ./echo { Arrival }
-import ./hall { Height, Place, Point, Pulpit, Speaker, Spread, Strength, whole }
-import ./units { Centimeters, Level, decibel, meter }
+import ./hall { BuiltInDelay, Height, Place, Point, Pulpit, Speaker, Spread, Strength, whole }
+import ./units { Centimeters, Level, Microseconds, decibel, meter }
 
 pub type Celsius = Int where -10 <= it <= 40
 
@@ -12,7 +12,13 @@ const mouth_height: Centimeters = 2 * meter
 const loss_at_edge = 6.0
 const loss_behind = 20.0
 
-pub data Source { place: Place, height: Height, spread: Spread, strength: Strength }
+pub data Source {
+  place: Place,
+  height: Height,
+  spread: Spread,
+  strength: Strength,
+  built_in_delay: BuiltInDelay = 0,
+}
 
 pub fn voice_of(pulpit: Pulpit) -> Source {
   claim result.place == pulpit.place and result.strength == pulpit.voice
@@ -24,8 +30,8 @@ pub fn source_of(speaker: Speaker) -> Source {
   claim result.place == speaker.place and result.strength == speaker.strength
   claim result.height == speaker.height and result.spread == speaker.spread
 
-  Speaker { place, height, spread, strength, .. } = speaker
-  Source { place, height, spread, strength }
+  Speaker { place, height, spread, strength, built_in_delay, .. } = speaker
+  Source { place, height, spread, strength, built_in_delay }
 }
 
 // In meters a second.
@@ -36,6 +42,10 @@ pub fn Source.distance_to(self, seat: Point) -> F64 {
   @place.point().distance_to(seat).hypot(F64(@height - ear_height)) / F64(meter)
 }
 
+pub fn time_in_air(meters: F64, air: Celsius) -> Microseconds {
+  whole(meters / speed_of_sound(air) * 1_000_000.0)
+}
+
 // When and how loudly the source is heard at `seat`, before the desk changes anything.
 pub fn Source.arrival_at(self, seat: Point, air: Celsius) -> Arrival {
   distance = @distance_to(seat)
@@ -43,7 +53,7 @@ pub fn Source.arrival_at(self, seat: Point, air: Celsius) -> Arrival {
   // Closer than a meter, a source is too large to go on getting louder as a point would.
   loss = 20.0 * max(distance, 1.0).log10() + @loss_off_axis(seat)
   Arrival {
-    time: whole(distance / speed_of_sound(air) * 1_000_000.0),
+    time: @built_in_delay + time_in_air(distance, air),
     level: @strength - whole(loss * F64(decibel)),
   }
 }

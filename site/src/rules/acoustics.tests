@@ -14,6 +14,11 @@ test "sound is slower in cold air" {
   expect horn.arrival_at(Point { x: 1000.0, y: 1000.0 }, 0).time == 30_184
 }
 
+test "a built-in delay makes the sound that much later, and no louder or fainter" {
+  late = Source { ..horn, built_in_delay: 12_500 }
+  expect late.arrival_at(Point { x: 1000.0, y: 1000.0 }, 20) == Arrival { time: 41_636, level: 700 }
+}
+
 test "height adds to the distance" {
   hung = Source { ..horn, height: 720 }
   expect hung.arrival_at(Point { x: 800.0, y: 1000.0 }, 20) == heard_at(1000.0, 1000.0)
@@ -52,7 +57,7 @@ fn plain_arrival(source: Source, seat: Point, air: Celsius) -> (F64, F64) {
   edges = degrees_off_aim(source.place, x, y) / (F64(source.spread) / 2.0)
   doublings = max(meters, 1.0).log2()
   loss = 6.020_599_913 * doublings + min(6.0 * edges * edges, 20.0)
-  (1_000_000.0 * meters / speed, F64(source.strength) - 10.0 * loss)
+  (F64(source.built_in_delay) + 1_000_000.0 * meters / speed, F64(source.strength) - 10.0 * loss)
 }
 
 fn degrees_off_aim(place: Place, x: F64, y: F64) -> F64 {

@@ -50,7 +50,7 @@ pub fn align_all(scene: Scene, listeners: [Listener]) -> List<Setting> {
 
 // The delay that lines the speaker up with the pulpit at the seats that it serves, and the trim
 // that brings those seats to the target. A speaker that has no seat in front of it is turned right
-// down.
+// down. A listener's times include the built-in delay, so this is what's left for the desk to add.
 fn align(scene: Scene, listeners: [Listener], speaker: Size) -> Setting {
   in_front = listeners.filter(listener => is_in_front(scene.speakers[speaker], listener.seat))
   loudest = in_front.map(listener => listener.speakers[speaker].level).max()

@@ -10,12 +10,12 @@ import ./units { Microseconds, meter }
 // `source` is 0 for the pulpit, and the radius is in centimeters.
 pub data Wavefront { key source: Int, place: Place, spread: Spread, radius: F64 }
 
-// A speaker has no wavefront until its delay has passed.
+// A speaker has no wavefront until its built-in delay and the desk's have both passed.
 pub fn wavefronts(scene: Scene, settings: [Setting], elapsed: Microseconds) -> List<Wavefront> {
   speed = speed_of_sound(scene.air) * F64(meter) / 1_000_000.0
   var fronts = List<Wavefront>()
   for i, source in scene.sources() {
-    traveled = elapsed - (if i == 0 { 0 } else { settings[i - 1].delay })
+    traveled = elapsed - source.built_in_delay - (if i == 0 { 0 } else { settings[i - 1].delay })
     if traveled > 0 {
       fronts.push(Wavefront {
         source: i,

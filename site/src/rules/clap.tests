@@ -1,4 +1,4 @@
-import ../helpers { corridor }
+import ../helpers { corridor, made_late }
 import ./hall { Pew, Speaker, whole }
 import ./hearing { hear }
 import ./plan { Plan }
@@ -18,6 +18,18 @@ test "each wavefront sets out when its delay is over" {
 }
 
 expect last_arrival(scene_in(corridor()), settings) == 97_409
+
+test "a speaker that's late by itself is watched and heard that much later, and no fainter" {
+  plan = made_late(corridor(), [0, 15_000])
+  radii = [70_000, 85_000].map(elapsed => {
+    wavefronts(scene_in(plan), settings, elapsed).map(front => whole(front.radius))
+  })
+
+  expect radii == [[2403, 2059], [2917, 2574, 343]]
+  expect last_arrival(scene_in(plan), settings) == 104_136
+  expect taps_in(plan).map(tap => whole(tap.seconds * 10_000.0)) == [874, 974, 1041]
+  expect taps_in(plan).map(tap => tap.gain) == taps_in(corridor()).map(tap => tap.gain)
+}
 
 test "the clap is played at each arrival, and 6 dB down is half as strong" {
   [voice, main, fill] = taps_in(corridor()) else panic("there are three sources")

@@ -2,12 +2,13 @@
 // from the front wall, and `y` from the wall on the preacher's left.
 import json { Json }
 import unicode
-import ./units { Centimeters, decibel, meter }
+import ./units { Centimeters, Microseconds, decibel, meter, millisecond }
 
 pub const longest_side: Centimeters = 80 * meter
 pub const seat_width: Centimeters = 55
 pub const pew_depth: Centimeters = 56
 pub const max_name_letters = 40
+pub const built_in_step: Microseconds = millisecond / 10
 
 pub type Side = Int where 8 * meter <= it <= longest_side
 pub type Coordinate = Int where 0 <= it <= longest_side
@@ -27,6 +28,9 @@ pub type Angle = Int where -180 <= it <= 180
 // How loud a source is from one meter in front of it.
 pub type Strength = Int where 40 * decibel <= it <= 110 * decibel
 
+// How long a speaker holds its sound back by itself, before the desk adds anything.
+pub type BuiltInDelay = Int where 0 <= it <= 100 * millisecond and it % built_in_step == 0
+
 pub data Point { x: F64, y: F64 }
 pub data Place is Json { x: Coordinate, y: Coordinate, angle: Angle = 0 }
 pub data Room is Json { depth: Side, width: Side }
@@ -42,6 +46,7 @@ pub data Speaker is Json {
   strength: Strength = 84 * decibel,
   has_delay: Bool = true,
   output: OutputName = "",
+  built_in_delay: BuiltInDelay = 0,
 }
 
 // Brings any number of degrees into the range of an Angle.

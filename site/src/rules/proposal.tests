@@ -1,4 +1,4 @@
-import ../helpers { wired }
+import ../helpers { made_late, wired }
 import ./advice { advice }
 import ./clap { taps }
 import ./desk { Desk }
@@ -28,7 +28,13 @@ test "every seat of the example is clear at both services" {
 
 test "moving what dawn prayer leaves out doesn't change its settings" (to: Place, pew_to: Place) {
   var plan = church
-  plan.put_speaker(Speaker { ..plan.speakers[4], place: to, strength: 1100 })
+  plan.put_speaker(Speaker {
+    ..plan.speakers[4],
+    place: to,
+    strength: 1100,
+    built_in_delay: 70_000,
+  })
+
   plan.put_pew(Pew { ..plan.pews[30], place: pew_to })
   expect propose(plan, dawn) == propose(church, dawn)
 }
@@ -67,6 +73,18 @@ test "a hall that's wired the same on both sides gets settings that are, if they
 test "all six speakers on one output leave 160 seats marked" {
   settings = propose(wired(church, List.filled(6, "Amp")), sunday)
   expect settings == List.filled(6, settings[0]) and seats_not_clear(sunday, settings) == 160
+}
+
+test "a speaker that's late by itself needs that much less from the desk" {
+  plan = made_late(church, [4000, 4000, 12_500, 0, 30_000, 57_000])
+  expect propose(plan, sunday).map(it => it.delay) == [6000, 6000, 22_000, 34_500, 27_000, 0]
+  expect propose(plan, sunday).map(it => it.trim) == propose(church, sunday).map(it => it.trim)
+  expect propose(plan, dawn) == List.filled(2, Setting { delay: 6000, trim: -85 })
+}
+
+test "settings that leave out the rear pair's 30 ms link give 132 seats an echo" {
+  scene = scene_of(made_late(church, [0, 0, 0, 0, 30_000, 30_000]), sunday)
+  expect survey(scene, propose(church, sunday)).count(:echo) == 132
 }
 
 type AnyHall {
@@ -126,6 +144,7 @@ test "the furthest, faintest and loudest halls can be tuned and explained" {
     _ = plan.add_speaker(Speaker { id: 0, name: "S", place, height: 1500, spread: 30, strength })
   }
 
+  plan = made_late(plan, List.filled(16, each(0, 100_000)))
   plan = wired(plan, List.filled(each(0, 9, 16), "Amp"))
 
   service = Service { ..plan.services[0], air: -10, target: each(500, 900) }
