@@ -33,6 +33,20 @@ pub fn align_outputs(scene: Scene, listeners: [Listener]) -> List<Setting> {
   settings
 }
 
+// The most that any speaker's built-in delay puts it behind its textbook time, even with no delay
+// from the desk.
+pub fn overshoot(scene: Scene, textbook: [Setting]) -> Microseconds {
+  require textbook.size == scene.speakers.size
+  claim if every speaker in scene.speakers { speaker.built_in_delay == 0 } { result == 0 }
+
+  var most = 0
+  for i, speaker in scene.speakers {
+    most = max(most, min(speaker.built_in_delay, -textbook[i].delay))
+  }
+
+  most
+}
+
 // Each speaker is first set as if it were alone. They add up, so all are then turned down alike
 // until the hall is on target on average.
 pub fn align_all(scene: Scene, listeners: [Listener]) -> List<Setting> {

@@ -87,6 +87,37 @@ test "settings that leave out the rear pair's 30 ms link give 132 seats an echo"
   expect survey(scene, propose(church, sunday)).count(:echo) == 132
 }
 
+test "the others wait for a speaker that's too late by itself, if that clears seats" {
+  // The pairs are wanted at 10.2, 34.4 and 57.2 ms, so the rear one is 42.8 ms too late.
+  plan = made_late(church, [0, 0, 0, 0, 100_000, 100_000])
+  expect propose(plan, sunday).map(it => it.delay) == [53_000, 53_000, 77_000, 77_000, 0, 0]
+}
+
+test "they don't wait if every seat is clear without that" {
+  plan = made_late(church, [30_000, 30_000])
+  expect propose(plan, sunday).map(it => it.delay) == [0, 0, 34_500, 34_500, 57_000, 57_000]
+}
+
+test "the example is cleared on Sunday, however late each pair is" {
+  set_time_limit(120s)
+  (front, middle, rear) = (each(0, 40_000, 100_000), each(0, 50_000, 100_000), each(0, 100_000))
+  late = made_late(church, [front, front, middle, middle, rear, rear])
+  plan = if each(true, false) { late } else { wired(late, ["A", "A", "B", "B", "C", "C"]) }
+  expect survey(scene_of(plan, sunday), propose(plan, sunday)).marked_count() == 0
+}
+
+test "speakers on one output are marked for their own built-in delays" {
+  plan = wired(made_late(church, [0, 0, 20_000, 20_000]), ["", "", "S", "S", "S", "S"])
+  settings = propose(plan, sunday)
+  expect settings[2..] == List.filled(4, settings[2])
+
+  // It sounds the same as if the desk gave the middle pair 20 ms more.
+  var same = copy settings
+  for i in 2..4 { same[i].delay += 20_000 }
+  seats = survey(scene_of(plan, sunday), settings)
+  expect seats == survey(scene_of(church, sunday), same) and seats.marked_count() == 0
+}
+
 type AnyHall {
   room: Room,
   pulpit: Pulpit,

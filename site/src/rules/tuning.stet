@@ -1,7 +1,7 @@
 // Proposes a setting for each speaker of a scene. The search is a heuristic, so it only ever
 // suggests, and each setting that it tries has first been made one that the equipment has.
 import ./acoustics { combined_level }
-import ./alignment { align_outputs }
+import ./alignment { align_outputs, overshoot }
 import ./desk { Setting, can_be_set }
 import ./echo { Arrival, Blend }
 import ./scene { Listener, Scene }
@@ -149,15 +149,35 @@ fn search(scene: Scene) -> List<Setting> {
 
   listeners = scene.listeners()
   textbook = align_outputs(scene, listeners)
-  aligned = List.filled_by(textbook.size, i => settable(scene, i, textbook[i]))
-  problem = Problem { scene, listeners, aligned }
-  var best = problem.trial(aligned)
-  problem.improve(edit best, pairs(scene), :any_gain)
-  problem.improve(edit best, outputs(scene.speakers), :fewer_faults)
+  var (problem, best) = search_near(scene, listeners, textbook)
+
+  // The desk can't hurry a speaker that's too late by itself, but it can make the others wait. That
+  // takes them all moving at once, which small moves don't find.
+  wait = overshoot(scene, textbook)
+  if wait > 0 and best.faults > 0 {
+    later = textbook.map(setting => Setting { ..setting, delay: setting.delay + wait })
+    (waiting, found) = search_near(scene, listeners, later)
+    if judged(scene, found.settings).marked < judged(scene, best.settings).marked {
+      (problem, best) = (waiting, found)
+    }
+  }
+
   tied(
     scene,
     if has_sharing(scene.speakers) { problem.explore(best.settings) } else { best.settings },
   )
+}
+
+// The best that small moves from `start` lead to.
+fn search_near(scene: Scene, listeners: [Listener], start: [Setting]) -> (Problem, Trial) {
+  require start.size == scene.speakers.size
+
+  aligned = List.filled_by(start.size, i => settable(scene, i, start[i]))
+  problem = Problem { scene, listeners, aligned }
+  var best = problem.trial(aligned)
+  problem.improve(edit best, pairs(scene), :any_gain)
+  problem.improve(edit best, outputs(scene.speakers), :fewer_faults)
+  (problem, best)
 }
 
 // Gives each speaker the setting of the first on its output. The search only ever moves a whole

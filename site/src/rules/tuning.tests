@@ -124,6 +124,16 @@ fn wired_hall(seed: Int) -> Scene {
   scene
 }
 
+// The same, with some of its speakers late by themselves.
+fn late_hall(seed: Int) -> Scene {
+  var scene = wired_hall(seed), rng = random.new(seed + 2)
+  for edit it in scene.speakers {
+    if rng.chance(0.6) { it.built_in_delay = 100 * rng.between(1, 1000) }
+  }
+
+  scene
+}
+
 // The speakers on the same output as this one, itself included.
 fn fellows(scene: Scene, one: Speaker) -> List<Speaker> {
   if one.output == "" { return [one] }
@@ -165,6 +175,12 @@ test "in any hall, speakers that face nobody are turned right down unless that m
 test "in any hall, that rule goes by outputs" (seed: u32) {
   set_time_limit(120s)
   scene = wired_hall(seed)
+  expect tune(scene) == by_the_rule(scene)
+}
+
+test "in any hall, that rule holds with built-in delays too" (seed: u32) {
+  set_time_limit(120s)
+  scene = late_hall(seed)
   expect tune(scene) == by_the_rule(scene)
 }
 
