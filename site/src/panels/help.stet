@@ -36,6 +36,7 @@ pub view HelpDialog(on.close) {
         <b>"Describe each speaker."</b>
         " Its spread is on its data sheet. For its loudness, set its fader to 0 dB, and hold a phone's sound meter 1 m from it while someone reads aloud."
         " If several hang on one amplifier, give them the same Output, and they get one delay and level."
+        " If a wireless link or its own processor makes it late, enter that as its Built-in delay, and the settings allow for it."
       </li>
       <li><b>"Enter your equipment's steps,"</b>" so that every setting is one that it has."</li>
       <li>

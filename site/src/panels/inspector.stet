@@ -1,7 +1,7 @@
 // The details of the piece that's selected on the plan.
 import icons { Icon }
 import ../rules/edits { Piece, apply }
-import ../rules/hall { Pew, Place, Pulpit, Speaker }
+import ../rules/hall { Pew, Place, Pulpit, Speaker, built_in_step }
 import ../rules/wiring { output_names, shown_output }
 import ../state/pieces
 import ../state/session
@@ -93,7 +93,17 @@ view SpeakerDetails(speaker: Speaker) {
       in_use={output_names(store.saved.speakers)}
       on.change={put(Speaker { ..speaker, output: value })}
     />
-    <label class="whole-row">
+    <NumberField
+      label="Built-in delay"
+      unit="ms"
+      number={speaker.built_in_delay / built_in_step}
+      low={0}
+      high={1000}
+      places={1}
+      hint="As its manual gives it."
+      on.change={put(Speaker { ..speaker, built_in_delay: value * built_in_step })}
+    />
+    <label class="beside-field">
       <input
         type="checkbox"
         checked={speaker.has_delay}

@@ -12,6 +12,8 @@ pub view Summary() {
       <p>
         if session.has_delays {
           {gain(session.delayed_seats, session.undelayed_seats)}
+        } else if session.scene.speakers.any(speaker => speaker.built_in_delay > 0) {
+          "This is the hall with the desk's delays at zero. Built-in delays remain."
         } else {
           "This is the hall with every delay at zero."
         }

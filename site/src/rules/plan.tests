@@ -81,3 +81,10 @@ test "a plan reads back, unless it has been edited to break a rule" {
   expect json.try_decode<Plan>(text.replace(`"depth":2000`, `"depth":900`)) is none
   expect json.try_decode<Plan>(text.replace(`"delay_step":500`, `"delay_step":0`)) is none
 }
+
+test "a file can hold only a built-in delay that its field would take" {
+  (written, is_good) =
+    each((100, true), (100_000, true), (-100, false), (100_100, false), (2550, false))
+  text = json.encode(small_plan()).replace(`"built_in_delay":0`, "\"built_in_delay\":{written}")
+  expect read_plan(text)?.speakers[0].built_in_delay == if is_good { some(written) } else { none }
+}
