@@ -1,6 +1,9 @@
 // The cases of the ticket on built-in delays, and what else the page does with them.
 import test_tabs { BrowserTab, css, open_tab, role, wait }
-import ./helpers { delays, enter, headline, levels, made_late, marks, open, open_plan, pick, saved }
+import ./helpers {
+  delays, enter, headline, levels, made_late, marks, open, open_plan, pick, saved, wired,
+}
+import ./rules/hall { Speaker }
 import ./rules/layouts { example }
 
 with test_tabs
@@ -159,4 +162,67 @@ test "the field fits a phone, and so does its refusal" {
     expect box.width >= 60.0 and panel.x <= box.x and box.x + box.width <= panel.x + panel.width
     expect not tab.overflows_horizontally(css("html"))
   }
+}
+
+// The lines on built-in delay that each of the example's two sheets has.
+fn printed_lines(tab: BrowserTab) -> (List<Text>, List<Text>) {
+  tab.click("Print settings")
+  (
+    tab.texts(css(".sheet:nth-of-type(1) .allowance")),
+    tab.texts(css(".sheet:nth-of-type(2) .allowance")),
+  )
+}
+
+test "a sheet says which built-in delays are allowed for, unless those speakers are off" {
+  tab = open_plan(rear_link)
+  (sunday, dawn) = printed_lines(tab)
+  expect sunday == ["Built-in delay is already allowed for: Rear left 30.0 ms, Rear right 30.0 ms."]
+  expect dawn == []
+  expect tab.texts(css(".sheet:nth-of-type(1) td.delay"))[4..] == ["27.0 ms", "27.0 ms"]
+}
+
+test "the line goes by the speakers' order, and not by their outputs'" {
+  plan = wired(made_late(example(), [0, 100, 12_500, 0, 100_000]), ["Left", "", "", "", "Left"])
+  (sunday, dawn) = printed_lines(open_plan(plan))
+  expect sunday == [
+    "Built-in delay is already allowed for: Front right 0.1 ms, Middle left 12.5 ms, Rear left 100.0 ms.",
+  ]
+
+  expect dawn == ["Built-in delay is already allowed for: Front right 0.1 ms."]
+}
+
+test "the line is under the table, and the longest name fits a phone and the paper" {
+  var plan = rear_link
+  plan.put_speaker(Speaker { ..plan.speakers[4], name: "W".repeat(40) })
+  tab = open_plan(plan)
+  tab.click("Print settings")
+  is_paper = each(true, false)
+  tab.set_printing(is_paper)
+  tab.resize(if is_paper { 700 } else { 320 }, 1000)
+  table = tab.bounding_box(css(".sheet:nth-of-type(1) table"))
+  expect tab.bounding_box(css(".allowance")).y >= table.y + table.height
+  expect not tab.overflows_horizontally(css(".allowance"))
+}
+
+const old_file: [u8] = embed "rules/example_before_built_in_delays.json"
+
+test "a plan from before built-in delays opens with all of them 0, and its old settings" {
+  tab = open_plan(rear_link)
+  if each(true, false) {
+    open(tab, old_file)
+    tab.click("Replace")
+  } else {
+    tab.store(:local, "plan", old_file.utf8_lossy())
+    tab.reload()
+  }
+
+  expect not tab.is_visible(role(:alert)) and saved(tab) == example()
+  expect delays(tab) == on_both_sides(["10.0 ms", "34.5 ms", "57.0 ms"])
+  for speaker in example().speakers {
+    tab.click(speaker.name)
+    expect tab.value(field) == "0"
+  }
+
+  (sunday, dawn) = printed_lines(tab)
+  expect sunday == [] and dawn == [] and tab.count(css(".sheet")) == 2
 }

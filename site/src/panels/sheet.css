@@ -3,6 +3,7 @@
 .sheet > * { margin: 0 }
 h2 { font-size: 2rem; overflow-wrap: anywhere }
 h3 { padding-top: 0.75rem; font: 700 1.15rem var(--font-heading) }
+.allowance { overflow-wrap: anywhere }
 .origin, .conditions { color: var(--muted-foreground); font-size: 0.9rem; overflow-wrap: anywhere }
 .sheet :global(.still-plan) { display: block; width: 100%; max-height: 11cm; break-inside: avoid }
 .sheet :global(td) { font-size: 1.1rem }

@@ -8,7 +8,7 @@ import ../rules/plan { Plan, Service }
 import ../rules/proposal { propose, scene_of }
 import ../rules/scene { Verdict }
 import ../rules/survey { Survey, survey }
-import ../rules/wording { conditions, headline, marked_seats, verdict_name }
+import ../rules/wording { allowance, conditions, headline, marked_seats, verdict_name }
 import ./desk_table { DeskTable, SpeakerNumber }
 import ./summary { Legend }
 
@@ -47,6 +47,7 @@ view Sheet(plan: Plan, service: Service, date: Str) {
         <div class="channel"><SpeakerNumber number={row.number} is_on={row.is_on}/>{row.name}</div>
       }
     </DeskTable>
+    if allowance(@scene) is some(line) { <p class="allowance">{line}</p> }
     <h3>{headline(@seats)}</h3>
     <StillPlan plan={plan} channels={@rows} seats={@seats}/>
     <Legend seats={@seats}/>

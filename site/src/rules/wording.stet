@@ -81,6 +81,17 @@ pub fn marked_seats(seats: Survey, verdict: Verdict) -> Text {
   parts.join(", ")
 }
 
+// The sheet's reminder not to take these delays off a second time.
+pub fn allowance(scene: Scene) -> Text? {
+  claim (result is none) == every speaker in scene.speakers { speaker.built_in_delay == 0 }
+
+  late = scene.speakers.filter(speaker => speaker.built_in_delay > 0)
+  if late.is_empty() { return none }
+
+  named = late.map(speaker => "{speaker.name} {time_text(speaker.built_in_delay)}")
+  "Built-in delay is already allowed for: {named.join(", ")}."
+}
+
 // What a printed proposal takes for granted.
 pub fn conditions(scene: Scene) -> Text {
   (gap, margin) = (decimal_text(scene.rule.gap, 3), decimal_text(scene.rule.margin, 1))
