@@ -22,6 +22,7 @@ pub data Source {
 
 pub fn voice_of(pulpit: Pulpit) -> Source {
   claim result.place == pulpit.place and result.strength == pulpit.voice
+  claim result.built_in_delay == 0
 
   Source { place: pulpit.place, height: mouth_height, spread: 180, strength: pulpit.voice }
 }
@@ -29,6 +30,7 @@ pub fn voice_of(pulpit: Pulpit) -> Source {
 pub fn source_of(speaker: Speaker) -> Source {
   claim result.place == speaker.place and result.strength == speaker.strength
   claim result.height == speaker.height and result.spread == speaker.spread
+  claim result.built_in_delay == speaker.built_in_delay
 
   Speaker { place, height, spread, strength, built_in_delay, .. } = speaker
   Source { place, height, spread, strength, built_in_delay }
@@ -55,6 +57,16 @@ pub fn Source.arrival_at(self, seat: Point, air: Celsius) -> Arrival {
   Arrival {
     time: @built_in_delay + time_in_air(distance, air),
     level: @strength - whole(loss * F64(decibel)),
+  }
+}
+
+// Two sources that differ only in their built-in delays are heard that far apart, and equally loud.
+pub proof fn a_built_in_delay_only_delays(a: Source, b: Source, seat: Point, air: Celsius) {
+  require b == Source { ..a, built_in_delay: b.built_in_delay }
+  claim if a.arrival_at(seat, air) returns first {
+    if b.arrival_at(seat, air) returns second {
+      second.time - first.time == b.built_in_delay - a.built_in_delay and second.level == first.level
+    }
   }
 }
 

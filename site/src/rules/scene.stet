@@ -1,6 +1,6 @@
 // One service's view of the hall: just the speakers that are on and the pews that are in use.
 // Settings are worked out from a Scene alone, so nothing that's left out of it can affect them.
-import ./acoustics { Celsius, Source, combined_level, source_of, voice_of }
+import ./acoustics { Celsius, Source, combined_level, source_of, time_in_air, voice_of }
 import ./desk { Desk, Setting }
 import ./echo { Arrival, EchoRule }
 import ./hall { Pew, Point, Pulpit, Speaker }
@@ -131,6 +131,13 @@ pub fn Scene.arrivals_at(self, pew: Pew, seat: Int, settings: [Setting]) -> List
     sound = source_of(speaker).arrival_at(pew.seat_point(seat), @air)
     result[i + 1].time == sound.time + settings[i].delay
       and result[i + 1].level == sound.level + settings[i].trim
+  }
+
+  // Each sound is counted at the time that it really gets there.
+  claim result[0].time == time_in_air(voice_of(@pulpit).distance_to(pew.seat_point(seat)), @air)
+  claim every i, speaker in @speakers {
+    on_its_way = time_in_air(source_of(speaker).distance_to(pew.seat_point(seat)), @air)
+    result[i + 1].time == speaker.built_in_delay + settings[i].delay + on_its_way
   }
 
   @listener_at(pew.seat_point(seat)).arrivals(settings)

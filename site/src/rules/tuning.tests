@@ -184,6 +184,20 @@ test "in any hall, that rule holds with built-in delays too" (seed: u32) {
   expect tune(scene) == by_the_rule(scene)
 }
 
+test "in any hall, a built-in delay marks the seats as that much more from the desk would" (
+  seed: u32,
+) {
+  set_time_limit(120s)
+  scene = late_hall(seed)
+  settings = tune(scene)
+  in_all = List.filled_by(settings.size, i => Setting {
+    ..settings[i],
+    delay: settings[i].delay + scene.speakers[i].built_in_delay,
+  })
+
+  expect survey(scene, settings) == survey(wired_hall(seed), in_all)
+}
+
 test "in any hall, an output has one setting, with no delay if one of its speakers can't take any" (
   seed: u32,
 ) {
