@@ -1,5 +1,7 @@
 import test_tabs { css, open_tab }
-import ./helpers { corridor, delays, headline, largest_plan, levels, marks, open_plan, wired }
+import ./helpers {
+  corridor, delays, headline, largest_plan, made_late, levels, marks, open_plan, wired,
+}
 
 with test_tabs
 
@@ -94,6 +96,14 @@ test "so is the largest plan with its speakers on three outputs" {
   expect counts.sum() == 1800 and delays(tab).size == 3 and tab.count(css("#desk .channel")) == 16
   expect tab.texts(css("#desk .advice li"))[0]
     .ends_with(" in place of {counts[1..].sum().with_commas()}.")
+}
+
+test "so is the largest plan with its front pair as late as can be" {
+  set_time_limit(120s)
+  tab = open_plan(made_late(largest_plan(), [100_000, 100_000]))
+  counts = ["clear", "echo", "quiet", "loud"].map(verdict => marks(tab, verdict))
+  expect counts.sum() == 1800 and delays(tab).size == 16
+  expect tab.texts(css(".legend b")) == counts.map(count => "{count}")
 }
 
 test "random clicks and keys break nothing" {
