@@ -65,7 +65,8 @@ pub proof fn a_built_in_delay_only_delays(a: Source, b: Source, seat: Point, air
   require b == Source { ..a, built_in_delay: b.built_in_delay }
   claim if a.arrival_at(seat, air) returns first {
     if b.arrival_at(seat, air) returns second {
-      second.time - first.time == b.built_in_delay - a.built_in_delay and second.level == first.level
+      second.time - first.time == b.built_in_delay - a.built_in_delay
+        and second.level == first.level
     }
   }
 }
