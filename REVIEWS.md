@@ -54,3 +54,72 @@ No proved rule was broken. Three bugs were seen, each from a fresh example.
   500 ms, and 8 s with 1000 ms.
 - **Only README.md warns about ceiling speakers.** Moving a speaker 10 cm past the chair below it took that
   chair from clear to too quiet, and the speaker from −8.5 to +0.5 dB.
+
+## 2027-01-09, of b7d10f4 (a second look, at what the first left out)
+
+The code is the same as above, so those bugs and gaps still stand. Tried in Chromium, with a mouse and with
+one and two fingers, in windows from 360 to 1920 pixels wide:
+
+- Sweeps, drags and pinches, followed move by move. Turned pews, pews by a wall, and new halls, wide and small.
+- The example with speakers that can't be delayed, and across the ranges of the desk, the echo rule, the
+  wanted loudness and the preacher's voice.
+- These were sound: Undo and Print by their keys, Undo with a Korean layout, an entry ended by a service's tab,
+  Output names that begin alike, eight services, printing in dark mode, a file with a byte order mark, and
+  replacing the plan during a clap. So were the timing and the sides of the audible clap, rendered to
+  samples at one seat.
+
+No proved rule was seen to break. Four bugs were seen, each from a fresh example. All four save something
+other than what the hand did. They show on the plan, and Undo takes them back.
+
+### Bugs, worst first
+
+1. **The plan moves under the pointer during a sweep or a drag, and the wrong thing is saved.**
+   - Input: at 1400 × 900, press Choose pews. Drag from the middle of pew 1A to the middle of 23B, move one
+     pixel more, and let go.
+   - Right: all 46 pews are emptied, as they are in a window 800 pixels wide. Emptying the hall and then
+     filling the front rows is a natural way to set up a dawn service.
+   - Seen: once the last pew empties, the seat's panel goes and the plan jumps 98 pixels. At each further move
+     it jumps back or forth, and the seats in use go 0, 161, 0, 161. Letting go saves whichever came last,
+     here with all of block B still in use. It flickers at 1920 × 950 and 1366 × 650 too, with a finger at
+     1180 × 820, and over dawn's five rows.
+   - Filling does it too. At 1920 × 950, empty dawn's ten pews, and drag from 1A to where 5B was when you
+     pressed. The plan shrinks at the press, and only rows 1 to 3 are filled.
+   - So does a drag. At 1024 × 768, drag Front left 2.6 m toward the back and 0.8 m toward the middle. The plan
+     shifts on the way, and the speaker is saved 2.16 m from the left wall. At 1280 × 650 it's rightly 2.96.
+2. **A sweep over turned pews takes in ones that it never reached.**
+   - Input: turn pews 1A to 8A to −30°. Press Choose pews, and drag from the middle of 1A to the middle of 3A.
+   - Right: 1A, 2A and 3A are emptied. The toolbar says to "drag across" the pews that are meant.
+   - Seen: 4A is emptied too. A click on 4A that slips 6 pixels along it, and never leaves it, empties 3A,
+     4A and 5A. With five 8-seat pews at 45°, a meter apart, such a click on the middle one empties all five.
+     Seats that people will sit in then have no say in the settings, and no marks.
+3. **On a phone, a pinch over the pews changes the plan, and doesn't zoom.**
+   - Input: at 390 × 844, put two fingers down together on pews 10A and 13B, and spread them by 50 pixels each.
+   - Right: the plan zooms, as it does when both fingers land on bare floor. Pews are about 7 pixels deep
+     there, so they're just what one zooms in on.
+   - Seen: nothing zooms. Pew 10A is moved over 4 m onto other pews, that's saved, and three speakers' levels
+     change. With Choose pews, the same pinch empties 6A to 10A.
+4. **Sliding Turned away and back moves a pew that's beside a wall.**
+   - Input: a 7-seat pew at 90°, 3.5 m from the front wall and 0.5 m from the left one, as a choir's might be.
+     Slide Turned to 0° and back to 90° without letting go.
+   - Right: nothing changes, since the slide ended where it began, and the pew fits there.
+   - Seen: it's saved 1.93 m from the left wall.
+
+### Gaps, for the owner to decide
+
+- **The search gives up every delay when the rear pair can't take any.** Clear Can be delayed for both. All
+  six speakers get 0.0 ms, 8 seats echo and 4 are too loud, and the page says "Delays don't bring that number
+  down." The advice first blames Middle left, and narrowing that to 70° makes it 12 echoes. Switching the rear
+  pair off clears all 322 seats, which the advice doesn't suggest. By a separate calculation, so does leaving
+  it on at −40 dB, with the front pair at 10.0 ms and −1.5 dB, and the middle pair at 34.5 ms and +2.0 dB.
+- **One speaker that can't be delayed silences its twin.** With Rear left alone, both rear speakers go to
+  −19.0 dB. Every seat is clear, but the advice says that each "could be switched off", and not why.
+- **A pew that's added for Sunday changes dawn's sheet.** README.md says that it starts out in use at every
+  service, but the page doesn't. One Add pew, at the very back, takes dawn's pair from −8.5 to −4.0 dB.
+- **Add pew can put one pew on another.** After a 7-seat pew that's turned to 90°, the new one covers three
+  quarters of it. In the example, the sixth to ninth presses all land on one spot, look like one pew, and
+  count as 28 seats.
+- **Delete can remove a piece other than the one with the focus.** Click Rear left, press Tab to reach Rear
+  right, and press Delete: Rear left goes. Clicking a seat to see what it hears selects its pew, so a later
+  Delete removes that pew from every service, even with the focus on a service's tab. There's no notice.
+- **A wide hall's sheet names pews that can't be found on it.** In a new hall of 22 × 32 m with four 12-seat
+  pews to a row, 43 seats are marked. With print styles at A4's width, the pews' names are about 2 points high.
