@@ -94,6 +94,15 @@ pub fn made_late(take plan: Plan, built_in_delays: [Int]) -> Plan {
   plan
 }
 
+// The same plan, in which the speakers at these positions can't be delayed.
+pub fn without_delay(take plan: Plan, positions: [Int]) -> Plan {
+  for i in positions {
+    plan.put_speaker(Speaker { ..plan.speakers[i], has_delay: false })
+  }
+
+  plan
+}
+
 pub fn open_plan(plan: Plan) -> BrowserTab {
   tab = open_tab("/")
   tab.store(:local, "plan", json.encode(plan))

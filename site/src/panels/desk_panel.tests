@@ -1,8 +1,10 @@
 import test_tabs { BrowserTab, css, open_tab }
 import ../helpers {
   corridor, dawn_with_all_on, delays, headline, incurable_corridor, levels, open_plan,
+  without_delay,
 }
 import ../rules/hall { Pew, Place, Speaker }
+import ../rules/layouts { example }
 import ../rules/plan { Service }
 
 with test_tabs
@@ -137,4 +139,52 @@ test "a speaker that's too faint to notice isn't called spare if a seat needs it
 
   tab.click("Fill is on")
   expect headline(tab) == "No echo, but 1 seat is too quiet or too loud"
+}
+
+fn short_and_spare(name: Str, milliseconds: Int) -> Text {
+  "{name} would need about {milliseconds} ms, which is more delay than it can be given. "
+    + "It isn't noticed at any seat in use, so it could be switched off."
+}
+
+test "a rear pair that can't be delayed is turned right down, and the rest clear the hall" {
+  tab = open_tab("/")
+  rear = ["Rear left", "Rear right"]
+  for name in rear {
+    tab.click(name)
+    tab.click("Can be delayed")
+  }
+
+  expect settings(tab) == on_both_sides(["10.0 ms −1.5 dB", "34.5 ms +2.0 dB", "0.0 ms −40.0 dB"])
+  expect headline(tab) == "One voice at all 322 seats"
+  expect rear.all(name => tab.is_checked("{name} is on"))
+  expect notes(tab) == rear.map(name => short_and_spare(name, 57))
+
+  tab.click("Dawn prayer")
+  expect settings(tab) == on_both_sides(["10.0 ms −8.5 dB", "– Off", "– Off"])
+}
+
+test "so is a middle pair" {
+  tab = open_plan(without_delay(example(), [2, 3]))
+  expect settings(tab) == on_both_sides(["10.0 ms 0.0 dB", "0.0 ms −40.0 dB", "57.0 ms −0.5 dB"])
+  expect headline(tab) == "One voice at all 322 seats"
+}
+
+test "so is a pair that the desk's longest delay is far too short for" {
+  var plan = example()
+  plan.desk.longest_delay = 10_000
+  tab = open_plan(plan)
+  expect settings(tab) == on_both_sides(["7.0 ms −1.5 dB", "10.0 ms +2.0 dB", "0.0 ms −40.0 dB"])
+  expect headline(tab) == "One voice at all 322 seats"
+}
+
+test "a speaker that's short of delay stays up if every seat is clear, but its need is given" {
+  tab = open_plan(without_delay(example(), [4]))
+  expect settings(tab)[4..] == ["0.0 ms −19.0 dB", "57.0 ms −19.0 dB"]
+  expect headline(tab) == "One voice at all 322 seats"
+  expect notes(tab) == [short_and_spare("Rear left", 57)] + unnoticed(["Rear right"])
+}
+
+test "a front pair that can't be delayed isn't short of delay" {
+  tab = open_plan(without_delay(example(), [0, 1]))
+  expect delays(tab) == on_both_sides(["0.0 ms", "34.5 ms", "54.0 ms"]) and notes(tab) == []
 }

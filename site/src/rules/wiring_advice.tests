@@ -1,17 +1,9 @@
-import ../helpers { dawn_with_all_on, drawn_plan, wired }
+import ../helpers { dawn_with_all_on, drawn_plan, wired, without_delay }
 import ./layouts { example }
 import ./proposal { propose }
 
 fn notes_at(plan: Plan, service: Service) -> List<Text> {
   wiring_advice(plan, service, propose(plan, service))
-}
-
-fn without_delay(take plan: Plan, positions: [Int]) -> Plan {
-  for i in positions {
-    plan.put_speaker(Speaker { ..plan.speakers[i], has_delay: false })
-  }
-
-  plan
 }
 
 test "every speaker that holds its output at no delay is named" {
