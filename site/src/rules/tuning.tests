@@ -146,7 +146,7 @@ fn output_faces_nobody(scene: Scene, one: Speaker) -> Bool {
 
 // README.md's rule, put plainly: switch off the outputs that face nobody, tune the rest, and bring
 // them back right down, unless that marks more seats. Delays that add echoes are never kept.
-fn by_the_rule(scene: Scene) -> List<Setting> {
+fn by_the_idle_rule(scene: Scene) -> List<Setting> {
   facing = scene.speakers.filter(it => not output_faces_nobody(scene, it))
   var lowered = balance(Scene { ..scene, speakers: facing })
   for i, it in scene.speakers {
@@ -164,7 +164,83 @@ fn by_the_rule(scene: Scene) -> List<Setting> {
   if seats_not_clear(scene, undelayed) <= allowed { undelayed } else { balanced }
 }
 
-test "in any hall, speakers that face nobody are turned right down unless that marks more seats" (
+// Whether the speaker needs more delay than it can be given, by more than the echo rule's time.
+fn needs_too_much(scene: Scene, one: Speaker) -> Bool {
+  var most = 0
+  if fellows(scene, one).all(it => it.has_delay) {
+    while most + scene.desk.delay_step <= scene.desk.longest_delay { most += scene.desk.delay_step }
+  }
+
+  align_all(scene, scene.listeners())[one.id].delay > most + scene.rule.gap
+}
+
+// What a volunteer could try: switch off the outputs that are short of delay, take the settings
+// that the page then gives, and bring those outputs back right down.
+fn with_short_outputs_down(scene: Scene) -> List<Setting> {
+  short = scene.speakers.filter(it => fellows(scene, it).any(one => needs_too_much(scene, one)))
+  var lowered =
+    by_the_idle_rule(Scene { ..scene, speakers: scene.speakers.filter(it => not short.has(it)) })
+
+  for it in short {
+    lowered.insert(it.id, Setting { trim: 400 % scene.desk.level_step - 400 })
+  }
+
+  undelayed = without_delays(lowered)
+  if echo_count(scene, lowered) <= echo_count(scene, undelayed) { lowered } else { undelayed }
+}
+
+// Both of README.md's rules for turning outputs down.
+fn by_the_rule(scene: Scene) -> List<Setting> {
+  (usual, lowered) = (by_the_idle_rule(scene), with_short_outputs_down(scene))
+  if seats_not_clear(scene, lowered) < seats_not_clear(scene, usual) { lowered } else { usual }
+}
+
+// Rows of pews, and three pairs of speakers along the walls, of which some lack delay.
+fn drawn_church(seed: Int) -> Scene {
+  var rng = random.new(seed)
+  spacing = rng.between(600, 1200)
+  Scene {
+    pulpit: Pulpit { place: Place { x: 200, y: 400 } },
+    speakers: List.filled_by(6, id => Speaker {
+      id,
+      name: "Speaker {id}",
+      place: Place { x: 200 + id / 2 * spacing, y: 50 + id % 2 * 700, angle: 25 - id % 2 * 50 },
+      strength: rng.between(800, 900),
+      has_delay: rng.chance(0.7),
+      output: ["", "", "", "Pair {id / 2}"][rng.below(4)],
+    }),
+    pews: List.filled_by(8, id => Pew {
+      id,
+      name: "Pew",
+      place: Place { x: 600 + id * spacing / 3, y: 400 },
+      seats: 2,
+    }),
+    desk: Desk { longest_delay: [10_000, 40_000, 200_000][rng.below(3)] },
+  }
+}
+
+test "in any church, turning down the outputs that are short of delay would clear no more seats" (
+  seed: u32,
+) {
+  set_time_limit(120s)
+  scene = drawn_church(seed)
+  expect seats_not_clear(scene, tune(scene))
+    <= seats_not_clear(scene, with_short_outputs_down(scene))
+}
+
+test "in any hall, the advice says what a speaker would need just when it's short of delay" (
+  seed: u32,
+) {
+  set_time_limit(120s)
+  scene = each(drawn_church(seed), late_hall(seed))
+  notes = advice(scene, tune(scene))
+  for it in scene.speakers {
+    expect notes.any(note => note.starts_with("{it.name} would need about "))
+      == needs_too_much(scene, it)
+  }
+}
+
+test "in any hall, speakers that face nobody or are short of delay are turned down by the rules" (
   seed: u32,
 ) {
   set_time_limit(120s)
@@ -172,13 +248,13 @@ test "in any hall, speakers that face nobody are turned right down unless that m
   expect tune(scene) == by_the_rule(scene)
 }
 
-test "in any hall, that rule goes by outputs" (seed: u32) {
+test "in any hall, those rules go by outputs" (seed: u32) {
   set_time_limit(120s)
-  scene = wired_hall(seed)
+  scene = each(drawn_church(seed), wired_hall(seed))
   expect tune(scene) == by_the_rule(scene)
 }
 
-test "in any hall, that rule holds with built-in delays too" (seed: u32) {
+test "in any hall, those rules hold with built-in delays too" (seed: u32) {
   set_time_limit(120s)
   scene = late_hall(seed)
   expect tune(scene) == by_the_rule(scene)
