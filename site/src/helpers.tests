@@ -8,6 +8,7 @@ import ./rules/hall { Name, OutputName, Pew, Place, Pulpit, Room, Speaker }
 import ./rules/layouts { Seating, example, lay_out }
 import ./rules/plan { Plan, Service }
 import ./rules/proposal { propose, scene_of }
+import ./rules/shortage { shortage_of }
 import ./rules/survey { survey }
 
 // A hall that's simple enough to work out by hand. Everything stands on one line, both speakers are
@@ -238,9 +239,28 @@ pub fn recorded_services() -> List<(Plan, Service)> {
 }
 
 // Each speaker's delay and level, and the first letter of each seat's mark.
-pub fn outcome(plan: Plan, service: Service) -> Text {
+fn outcome(plan: Plan, service: Service) -> Text {
   settings = propose(plan, service)
   seats = survey(scene_of(plan, service), settings).pews.flat_map(report => report.seats)
   marks = seats.map(seat => seat.verdict.name[..1]).join("")
   "{settings.map(setting => "{setting.delay}/{setting.trim}").join(" ")} [{marks}]"
+}
+
+fn marked_in(record: Str) -> Int {
+  (record.cut('[').1 else panic("a record has marks")).bytes.count(mark => mark is 'e' | 'q' | 'l')
+}
+
+// A service keeps its recorded outcome exactly, unless it now marks fewer seats with the outputs
+// that are short of delay right down.
+pub fn expect_as_recorded(plan: Plan, service: Service, record: Str) {
+  now = outcome(plan, service)
+  scene = scene_of(plan, service)
+  shortage = shortage_of(scene)
+  if marked_in(now) < marked_in(record) and scene.speakers.any(it => shortage.affects(it)) {
+    for i, setting in propose(plan, service) {
+      expect not shortage.affects(scene.speakers[i]) or setting == plan.desk.right_down()
+    }
+  } else {
+    expect now == record
+  }
 }

@@ -2,6 +2,7 @@
 import ./alignment { align_all }
 import ./desk { Setting, highest_trim }
 import ./scene { Scene }
+import ./shortage { lacks_delay }
 import ./survey { survey }
 import ./tuning { is_turned_down }
 
@@ -59,25 +60,31 @@ fn about_speaker(
   textbook: Setting,
 ) -> Text? {
   name = scene.speakers[i].name
+  spare = why_spare(scene, i, effect, settings)
+  if lacks_delay(scene, scene.speakers[i], textbook) {
+    need = "{name} would need about {(textbook.delay + 500) / 1000} ms, which is more delay than it can be given."
+    return if spare is some(reason) { "{need} It {reason}" } else { need }
+  }
+
+  if spare is some(reason) { return "{name} {reason}" }
+
+  if settings[i].trim + scene.desk.level_step > highest_trim {
+    return "{name} is turned all the way up. A speaker closer to its seats would help."
+  }
+
+  none
+}
+
+// The rest of the sentence that calls this speaker spare, if it is.
+fn why_spare(scene: Scene, i: Size, effect: Effect, settings: [Setting]) -> Text? {
   is_idle = scene.is_idle(scene.speakers[i]) and is_turned_down(scene, settings)
   if effect.noticed == 0 and (is_idle or not is_needed(scene, settings, i)) {
-    return "{name} isn't noticed at any seat in use, so it could be switched off."
+    return "isn't noticed at any seat in use, so it could be switched off."
   }
 
   // A strong speaker can be noticed even when it's right down.
   if is_idle {
-    return "{name} faces no seat in use and is turned right down, so it could be switched off."
-  }
-
-  // A speaker that's a little early does no harm, so only a shortfall that could make an echo
-  // counts.
-  longest = if scene.can_delay(scene.speakers[i]) { scene.desk.longest_delay } else { 0 }
-  if textbook.delay - longest > scene.rule.gap {
-    return "{name} would need about {(textbook.delay + 500) / 1000} ms, which is more delay than it can be given."
-  }
-
-  if settings[i].trim + scene.desk.level_step > highest_trim {
-    return "{name} is turned all the way up. A speaker closer to its seats would help."
+    return "faces no seat in use and is turned right down, so it could be switched off."
   }
 
   none

@@ -3,7 +3,7 @@ import ./desk { Setting }
 import ./hall { Pew, Speaker }
 import ./plan { Plan, Service }
 import ./scene { Scene }
-import ./tuning { adds_no_echo, follows_idle_rule, puts_seats_first, tune }
+import ./tuning { adds_no_echo, follows_shortage_rule, puts_seats_first, tune }
 import ./units { decibel }
 import ./wiring { share_output }
 
@@ -50,7 +50,7 @@ pub fn propose(plan: Plan, service: Service) -> List<Setting> {
   }
 
   claim adds_no_echo(scene_of(plan, service), result)
-  claim follows_idle_rule(scene_of(plan, service), result)
+  claim follows_shortage_rule(scene_of(plan, service), result)
   claim puts_seats_first(scene_of(plan, service), result)
 
   tune(scene_of(plan, service))

@@ -5,6 +5,7 @@ import ./alignment { align_outputs, overshoot }
 import ./desk { Setting, can_be_set }
 import ./echo { Arrival, Blend }
 import ./scene { Listener, Scene }
+import ./shortage { Shortage, shortage_of }
 import ./survey { survey }
 import ./sweep { sweep }
 import ./units { Level, Microseconds, decibel, millisecond }
@@ -50,6 +51,25 @@ pub spec fn follows_idle_rule(scene: Scene, settings: [Setting]) -> Bool {
   settings == if marked_count(scene, undelayed) > allowed { balanced } else { undelayed }
 }
 
+// README.md's rule for outputs that are short of delay. Where there are none, or turning them down
+// marks no fewer seats, the rule above has the last word.
+pub spec fn follows_shortage_rule(scene: Scene, settings: [Setting]) -> Bool {
+  usual = tune_by_aim(scene)
+  is_usual = settings == usual and follows_idle_rule(scene, usual)
+  if marked_count(scene, usual) == 0 { return is_usual }
+
+  shortage = shortage_of(scene)
+  if every speaker in scene.speakers { not shortage.affects(speaker) } { return is_usual }
+
+  lowered = turn_down_short(scene, shortage)
+  checked = if adds_no_echo(scene, lowered) { lowered } else { without_delays(lowered) }
+  if marked_count(scene, checked) < marked_count(scene, usual) {
+    settings == checked
+  } else {
+    is_usual
+  }
+}
+
 // Turning speakers down never costs a seat, and one is only ever left playing to nobody for the
 // sake of some seat.
 pub spec fn puts_seats_first(scene: Scene, settings: [Setting]) -> Bool {
@@ -62,6 +82,44 @@ pub spec fn puts_seats_first(scene: Scene, settings: [Setting]) -> Bool {
 
 // Gives the settings in the order of the scene's speakers.
 pub fn tune(scene: Scene) -> List<Setting> {
+  claim suits_equipment(scene, result)
+  claim suits_wiring(scene, result)
+  claim adds_no_echo(scene, result)
+  claim follows_shortage_rule(scene, result)
+  claim puts_seats_first(scene, result)
+
+  usual = tune_by_aim(scene)
+  if survey(scene, usual).marked_count() == 0 { return usual }
+
+  shortage = shortage_of(scene)
+  if not scene.speakers.any(speaker => shortage.affects(speaker)) { return usual }
+
+  checked = drop_harmful_delays(scene, turn_down_short(scene, shortage))
+  if marks_more(scene, usual, checked) { checked } else { usual }
+}
+
+// Turns the outputs that are short of delay right down, and sets the others as if those were off.
+// The search doesn't find this, since each step on the way leaves more seats marked.
+fn turn_down_short(scene: Scene, shortage: Shortage) -> List<Setting> {
+  claim suits_equipment(scene, result) and suits_wiring(scene, result)
+  claim every i, speaker in scene.speakers {
+    result[i]
+      == if shortage.affects(speaker) {
+        scene.desk.right_down()
+      } else {
+        tune_by_aim(shortage.rest_of(scene))[shortage.index_in_rest(scene, i)]
+      }
+  }
+
+  others = tune_by_aim(shortage.rest_of(scene))
+  List.filled_by(scene.speakers.size, i => {
+    if shortage.affects(scene.speakers[i]) { return scene.desk.right_down() }
+    others[shortage.index_in_rest(scene, i)]
+  })
+}
+
+// The settings in which outputs are turned down only for facing nobody.
+fn tune_by_aim(scene: Scene) -> List<Setting> {
   claim suits_equipment(scene, result)
   claim suits_wiring(scene, result)
   claim adds_no_echo(scene, result)

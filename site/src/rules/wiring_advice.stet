@@ -4,6 +4,7 @@ import ./hall { Speaker }
 import ./plan { Plan, Service }
 import ./proposal { scene_of }
 import ./scene { Scene }
+import ./shortage { shortage_of }
 import ./survey { survey }
 import ./tuning { tune }
 import ./wiring { has_sharing, outputs, shown_output }
@@ -17,7 +18,9 @@ pub fn wiring_advice(plan: Plan, service: Service, settings: [Setting]) -> List<
   if cost_of_sharing(scene, settings) is some(note) { notes.push(note) }
   for output in outputs(scene.speakers).filter(output => output.size > 1) {
     speakers = output.map(i => scene.speakers[i])
-    notes += about_output(scene, shown_output(plan.speakers, speakers[0]), speakers)
+    is_silenced =
+      settings[output[0]] == scene.desk.right_down() and shortage_of(scene).affects(speakers[0])
+    notes += about_output(scene, shown_output(plan.speakers, speakers[0]), speakers, is_silenced)
   }
 
   notes
@@ -34,12 +37,14 @@ fn cost_of_sharing(scene: Scene, settings: [Setting]) -> Text? {
   "With every speaker on its own output, {marked_apart.with_noun("seat", "seats")} would be marked in place of {marked.with_commas()}."
 }
 
-fn about_output(scene: Scene, name: Str, speakers: [Speaker]) -> List<Text> {
+fn about_output(scene: Scene, name: Str, speakers: [Speaker], is_silenced: Bool) -> List<Text> {
   var notes = List<Text>()
   undelayable = speakers.filter(speaker => not speaker.has_delay)
   if not undelayable.is_empty() {
     notes.push("{name} gets no delay, because {listed(undelayable)} can't be delayed.")
   }
+
+  if is_silenced { return notes }
 
   aimless = speakers.filter(speaker => scene.faces_nobody(speaker))
   if aimless.size == 1 {

@@ -1,4 +1,5 @@
 import ../helpers { dawn_with_all_on, drawn_plan, wired, without_delay }
+import ./hall { Place }
 import ./layouts { example }
 import ./proposal { propose }
 
@@ -23,6 +24,19 @@ test "speakers that face nobody are said to keep playing only if another on thei
   plan = wired(dawn_with_all_on(), ["Left", "", "Left", "Right", "Left", "Right"])
   expect notes_at(plan, plan.services[1])
     == ["Middle left and Rear left face nobody, but keep playing because they share Left."]
+}
+
+test "nor if their output is turned right down for being short of delay" {
+  var plan = without_delay(wired(example(), ["", "", "", "", "Rear", "Rear"]), [4, 5])
+  place = Place { x: 3000, y: 650 }
+  _ = plan.add_speaker(Speaker { id: 0, name: "Porch", place, output: "Rear" })
+  playing = propose(plan, plan.services[0])
+  expect wiring_advice(plan, plan.services[0], playing).last()
+    == "Porch faces nobody, but keeps playing because it shares Rear."
+
+  lowered = playing[..4] + List.filled(3, plan.desk.right_down())
+  expect wiring_advice(plan, plan.services[0], lowered).last()
+    == "Rear gets no delay, because Rear left and Rear right can't be delayed."
 }
 
 test "an output is spelled as its first speaker has it, even while that one is off" {
