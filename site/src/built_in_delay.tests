@@ -226,3 +226,32 @@ test "a plan from before built-in delays opens with all of them 0, and its old s
   (sunday, dawn) = printed_lines(tab)
   expect sunday == [] and dawn == [] and tab.count(css(".sheet")) == 2
 }
+
+fn notes(tab: BrowserTab) -> List<Text> { tab.texts(css("#desk .advice li")) }
+
+test "an echo that a built-in delay causes is blamed on that, and not on a speaker that waits" {
+  tab = open_tab("/")
+  tab.click("Dawn prayer")
+  give(tab, "30", ["Front right"])
+  expect delays(tab)[..2] == ["26.0 ms", "0.0 ms"] and levels(tab)[..2] == ["−4.0 dB", "−4.0 dB"]
+  expect notes(tab) == [
+    "Front right (30.0 ms) has a built-in delay that's longer than it should wait. 2 seats have an echo, where 0 would without it. Try a quicker link or processor.",
+  ]
+
+  give(tab, "30", ["Front left"])
+  expect notes(tab) == [
+    "Front left (30.0 ms) and Front right (30.0 ms) have built-in delays that are longer than they should wait. 2 seats have an echo, where 0 would without them. Try a quicker link or processor.",
+  ]
+
+  tab.click("Sunday worship")
+  expect headline(tab) == "One voice at all 322 seats" and notes(tab) == []
+}
+
+test "a built-in delay that's shorter than its speaker should wait isn't blamed" {
+  var plan = rear_link
+  plan.rule.gap = 10_000
+  tab = open_plan(plan)
+  expect headline(tab) == "An echo at 8 of 322 seats"
+  expect notes(tab)
+    == ["Front left is the echo at 4 seats. Try aiming it away from them, or narrowing its spread."]
+}
