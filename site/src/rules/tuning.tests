@@ -2,7 +2,7 @@ import random
 import ./advice { advice }
 import ./alignment { align_all }
 import ./desk { Desk }
-import ./hall { Pew, Place, Pulpit, Speaker }
+import ./hall { Pew, Place, Point, Pulpit, Speaker }
 
 fn speaker(x: Int, y: Int, strength: Int = 840) -> Speaker {
   Speaker { id: 0, name: "Speaker", place: Place { x, y }, strength }
@@ -272,6 +272,38 @@ test "in any hall, a built-in delay marks the seats as that much more from the d
   })
 
   expect survey(scene, settings) == survey(wired_hall(seed), in_all)
+}
+
+test "in any hall, built-in delays are blamed just when a quicker link would leave fewer echoes" (
+  seed: u32,
+) {
+  set_time_limit(120s)
+  var scene = each(drawn_church(seed), wired_hall(seed)), rng = random.new(seed + 3)
+  waits = align_all(scene, scene.listeners()).map(setting => setting.delay)
+  var quicker = copy scene, late = List<Text>()
+  for i in 0..waits.size {
+    built_in = if rng.chance(0.5) { 100 * rng.between(1, 1000) } else { 0 }
+    scene.speakers[i].built_in_delay = built_in
+    has_seats_ahead = scene.listeners().any(it => is_ahead(scene.speakers[i], it.seat))
+    if has_seats_ahead and built_in > max(waits[i], 0) {
+      late.push("Speaker {i} ({built_in / 1000}.{built_in / 100 % 10} ms)")
+    } else {
+      quicker.speakers[i].built_in_delay = built_in
+    }
+  }
+
+  (before, after) = (echo_count(scene, tune(scene)), echo_count(quicker, tune(quicker)))
+  notes = advice(scene, tune(scene))
+  expect notes.any(note => note.contains(" is the echo at ")) == (0 < before <= after)
+  expect notes.any(note => note.contains("quicker link")) == (after < before)
+  if after < before {
+    expect notes[0].replace(" and ", ", ").starts_with("{late.join(", ")} ha")
+    expect notes[0].contains(". {before} seat") and notes[0].contains(", where {after} would ")
+  }
+}
+
+fn is_ahead(one: Speaker, seat: Point) -> Bool {
+  one.faces(seat) or one.place.bearing_of(seat).abs() <= 90.0
 }
 
 test "in any hall, an output has one setting, with no delay if one of its speakers can't take any" (
