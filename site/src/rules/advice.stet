@@ -4,7 +4,8 @@ import ./desk { Setting, highest_trim }
 import ./scene { Scene }
 import ./shortage { lacks_delay }
 import ./survey { survey }
-import ./tuning { is_turned_down }
+import ./tuning { is_turned_down, tune }
+import ./wording { listed, time_text }
 
 // How one source's sound is taken at the seats in use.
 type Effect { noticed: Int = 0, echoes: Int = 0 }
@@ -29,7 +30,12 @@ pub fn advice(scene: Scene, settings: [Setting]) -> List<Text> {
   found = effects(scene, settings)
   textbook = align_all(scene, scene.listeners())
   var notes = List<Text>()
-  if worst_echo(scene, found) is some(note) { notes.push(note) }
+  if cost_of_lateness(scene, settings, textbook) is some(note) {
+    notes.push(note)
+  } else if worst_echo(scene, found) is some(note) {
+    notes.push(note)
+  }
+
   for i in 0..settings.size {
     if about_speaker(scene, i, found[i + 1], settings, textbook[i]) is some(note) {
       notes.push(note)
@@ -37,6 +43,36 @@ pub fn advice(scene: Scene, settings: [Setting]) -> List<Text> {
   }
 
   notes
+}
+
+// The others may be made to wait for a speaker that's too late by itself, so the one that's heard
+// as the echo needn't be its cause.
+fn cost_of_lateness(scene: Scene, settings: [Setting], textbook: [Setting]) -> Text? {
+  var quicker = copy scene, late = List<Text>()
+  for i, speaker in scene.speakers {
+    if speaker.built_in_delay > 0 and textbook[i].delay < 0 {
+      late.push("{speaker.name} ({time_text(speaker.built_in_delay)})")
+      quicker.speakers[i].built_in_delay = 0
+    }
+  }
+
+  if late.is_empty() { return none }
+
+  echoes = survey(scene, settings).count(:echo)
+  if echoes == 0 { return none }
+
+  fewer = survey(quicker, tune(quicker)).count(:echo)
+  if fewer >= echoes { return none }
+
+  (fault, them) = if late.size == 1 {
+    ("has a built-in delay that's longer than it should wait", "it")
+  } else {
+    ("have built-in delays that are longer than they should wait", "them")
+  }
+
+  "{listed(late)} {fault}. "
+    + "{echoes.with_noun("seat has", "seats have")} an echo, where {fewer.with_commas()} would without {them}. "
+    + "Try a quicker link or processor."
 }
 
 fn worst_echo(scene: Scene, found: [Effect]) -> Text? {

@@ -8,6 +8,7 @@ import ./shortage { shortage_of }
 import ./survey { survey }
 import ./tuning { tune }
 import ./wiring { has_sharing, outputs, shown_output }
+import ./wording { listed }
 
 // It takes the whole plan, since the speaker that spells an output's name may be off.
 pub fn wiring_advice(plan: Plan, service: Service, settings: [Setting]) -> List<Text> {
@@ -41,25 +42,19 @@ fn about_output(scene: Scene, name: Str, speakers: [Speaker], is_silenced: Bool)
   var notes = List<Text>()
   undelayable = speakers.filter(speaker => not speaker.has_delay)
   if not undelayable.is_empty() {
-    notes.push("{name} gets no delay, because {listed(undelayable)} can't be delayed.")
+    notes.push("{name} gets no delay, because {names_of(undelayable)} can't be delayed.")
   }
 
   if is_silenced { return notes }
 
   aimless = speakers.filter(speaker => scene.faces_nobody(speaker))
   if aimless.size == 1 {
-    notes.push("{listed(aimless)} faces nobody, but keeps playing because it shares {name}.")
+    notes.push("{names_of(aimless)} faces nobody, but keeps playing because it shares {name}.")
   } else if 1 < aimless.size < speakers.size {
-    notes.push("{listed(aimless)} face nobody, but keep playing because they share {name}.")
+    notes.push("{names_of(aimless)} face nobody, but keep playing because they share {name}.")
   }
 
   notes
 }
 
-// Their names, as in "A, B and C".
-fn listed(speakers: [Speaker]) -> Text {
-  require speakers.size > 0
-
-  (names, last) = (speakers.map(speaker => speaker.name), speakers.size - 1)
-  if last == 0 { names[0] } else { "{names[..last].join(", ")} and {names[last]}" }
-}
+fn names_of(speakers: [Speaker]) -> Text { listed(speakers.map(speaker => speaker.name)) }

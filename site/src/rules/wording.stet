@@ -50,6 +50,14 @@ pub fn seat_name(pew: Pew, seat: Int) -> Text { "Pew {pew.name}, seat {seat + 1}
 pub fn time_text(time: Microseconds) -> Text { "{decimal_text((time + 50) / 100, 1, least: 1)} ms" }
 pub fn level_text(level: Level) -> Text { "{decimal_text(level, 1, least: 1)} dB" }
 
+// As in "A, B and C".
+pub fn listed(names: [Text]) -> Text {
+  require names.size > 0
+
+  last = names.size - 1
+  if last == 0 { names[0] } else { "{names[..last].join(", ")} and {names[last]}" }
+}
+
 // Why a seat has its verdict. The loudest sound is always noticed, so there's at least one that is.
 pub fn explanation(hearing: Hearing, target: Level) -> Text {
   noticed =
