@@ -1,6 +1,9 @@
 // The click or tap that ends an entry.
+import json
 import test_tabs { BrowserTab, css, open_tab }
-import ./helpers { saved }
+import ./helpers { saved, wired }
+import ./rules/layouts { example }
+import ./rules/plan { Plan }
 
 with test_tabs
 
@@ -43,4 +46,72 @@ test "a click on Mirror saves a loudness, and adds one twin that has it" {
   tab.type("Loudness at 1 m", "60")
   tab.click("Mirror")
   expect saved(tab).speakers[4..].map(it => it.strength) == [600, 820, 600]
+}
+
+// Each of these moves or redraws some controls when it ends.
+table Entry | opener: Str    | label: Str        | text: Str {
+  new_row   | "Rear left"    | "Output"          | "Rear"
+  other_row | "Rear left"    | "Output"          | "Main"
+  advice    | "Rear left"    | "Loudness at 1 m" | "60"
+  refusal   | "Rear left"    | "Height"          | "tall"
+  wider_tab | "This service" | "Service name"    | "The second service on Sunday morning"
+  summary   | "This service" | "Wanted loudness" | "90"
+}
+
+// A control of each kind that shows beside the entry.
+fn controls_near(entry: Entry) -> List<Text> {
+  if entry.opener == "This service" {
+    return [
+      "Dawn prayer",
+      "Add a service",
+      "Plan",
+      "Without delays",
+      "Add speaker",
+      "Next seat",
+      css("summary b", text: "Your equipment"),
+      "Air temperature",
+    ]
+  }
+
+  [
+    "Rear left is on",
+    "Rear right",
+    css("#details label", text: "Can be delayed"),
+    "Mirror",
+    "Spread",
+    "Built-in delay",
+    "Output",
+  ].filter(control => control != entry.label)
+}
+
+data Outcome { opened: Int, shown: List<Text>, plan: Plan }
+
+// Types the entry in a fresh plan, presses the control, and gives all that comes of it.
+fn outcome(tab: BrowserTab, entry: Entry, after_enter: Bool, press: fn()) -> Outcome {
+  tab.store(:local, "plan", json.encode(wired(example(), ["Main"])))
+  tab.reload()
+  tab.click(css("aside :is(button, summary b)", text: entry.opener))
+  tab.type(entry.label, entry.text)
+  if after_enter { tab.press("enter") }
+
+  press()
+  Outcome {
+    opened: tab.count(css("[aria-expanded=true], details[open]")),
+    shown: tab.texts(css(".app > header, .summary, #seat h3, aside, label:has(:focus)")),
+    plan: saved(tab),
+  }
+}
+
+test "a click or a tap that ends an entry does just what it would after Enter" {
+  set_time_limit(300s)
+  entry = each(Entry.all)
+  (width, height, is_touch) = each((1920, 1080, false), (820, 1180, true))
+  tab = open_example(width, height)
+  for control in controls_near(entry) {
+    [expected, found] = [true, false].map(after_enter => outcome(tab, entry, after_enter, () => {
+      if is_touch { tab.tap(control) } else { tab.click(control) }
+    })) else panic("there are two outcomes")
+
+    expect (control, found) == (control, expected)
+  }
 }
