@@ -41,14 +41,15 @@ h2 { font-family: var(--font-heading) }
 .app > header [role=tablist] { border: 0; box-shadow: none }
 
 .workspace { margin: 0; padding: 0 }
-.hall { display: flex; flex-direction: column; gap: 0.5rem; min-width: 0; padding: 0.9rem 1.25rem; background: var(--paper) }
+.hall, .above-plan, .below-plan { display: flex; flex-direction: column; gap: 0.5rem }
+.hall { min-width: 0; padding: 0.9rem 1.25rem; background: var(--paper) }
 .toolbar { display: flex; flex-wrap: wrap; align-items: center; gap: 0.5rem }
 .toolbar > .end { margin-inline-start: auto }
 .toolbar p { flex: 1 1 14rem; margin: 0 }
 
 /* The zoom buttons move down beside the legend, where they cover no seats. */
 .plan-frame :has(> [aria-label="Zoom in"]) { inset: auto 0 -2.4rem auto }
-.hall > .legend { align-content: center; min-height: 2rem; margin-inline-end: 7.5rem }
+.below-plan > .legend { align-content: center; min-height: 2rem; margin-inline-end: 7.5rem }
 #plan { display: block; width: 100%; height: 100%; user-select: none; touch-action: none }
 
 aside > section { display: grid; grid-template-columns: minmax(0, 1fr); gap: 0.6rem; padding: 1rem; border-bottom: 1px solid var(--border) }
@@ -63,6 +64,9 @@ aside > section > header { display: flex; align-items: center; justify-content: 
 .fields { display: grid; grid-template-columns: repeat(2, minmax(0, 1fr)); gap: 0.7rem 1rem }
 .fields > .whole-row { grid-column: 1 / -1 }
 .fields > .beside-field { align-self: start; margin-top: 1.9rem }
+
+/* While state/layout.stet holds these at their heights, what doesn't fit waits for the release. */
+.held :is(.below-plan, #desk, .fields > *) { overflow: clip; overflow-clip-margin: 0.25rem }
 
 /* In a large window everything is in view at once, and only the side panel scrolls. */
 @media screen and (min-width: 961px) {
@@ -79,6 +83,7 @@ aside > section > header { display: flex; align-items: center; justify-content: 
 @media print, (max-width: 960px) {
   .plan-frame { height: min(70dvh, 20vw + 11rem) }
   aside { display: flex; flex-direction: column }
+  .held aside { overflow: clip }
   #details { order: -1 }
 }
 

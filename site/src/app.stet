@@ -8,7 +8,6 @@ import ./drawing/hall_plan { HallPlan }
 import ./panels/commands { HistoryButtons }
 import ./panels/desk_panel { DeskPanel }
 import ./panels/help { HelpDialog, Hints }
-import ./panels/inputs
 import ./panels/inspector { Inspector }
 import ./panels/new_hall { NewHallDialog }
 import ./panels/plan_menu { PlanMenu, ReplaceDialog, StorageWarning }
@@ -19,7 +18,9 @@ import ./panels/sheet { SheetDialog }
 import ./panels/summary { Legend, Summary }
 import ./panels/toolbar { Toolbar }
 import ./rules/layouts
+import ./state/layout
 import ./state/listening
+import ./state/presses
 import ./state/replacing
 import ./state/session
 import ./state/store
@@ -37,7 +38,8 @@ view Page() {
 
   <div
     class="app"
-    on.mount={inputs.end_entries_at_a_press()}
+    class.held={layout.is_held}
+    on.mount={presses.listen()}
     on.keydown={if @keys.press(event, commands.commands) is some(action) { commands.run(action) }}
   >
     <TopBar/>
@@ -64,12 +66,12 @@ view TopBar() {
 
 view Hall() {
   <section class="hall">
-    <StorageWarning/>
-    <Summary/>
-    <Toolbar/>
+    <div class="above-plan"><StorageWarning/><Summary/><Toolbar/></div>
     <div class="plan-frame"><HallPlan/></div>
-    <Legend seats={session.seats}/>
-    if listening.heard is some(hearing) { <SeatPanel hearing={hearing}/> }
+    <div class="below-plan">
+      <Legend seats={session.seats}/>
+      if listening.heard is some(hearing) { <SeatPanel hearing={hearing}/> }
+    </div>
   </section>
 }
 

@@ -54,34 +54,20 @@ table Entry | opener: Str    | label: Str        | text: Str {
   other_row | "Rear left"    | "Output"          | "Main"
   advice    | "Rear left"    | "Loudness at 1 m" | "60"
   refusal   | "Rear left"    | "Height"          | "tall"
-  wider_tab | "This service" | "Service name"    | "The second service on Sunday morning"
+  wider_tab | "This service" | "Service name"    | "Sunday, second service"
   summary   | "This service" | "Wanted loudness" | "90"
 }
 
-// A control of each kind that shows beside the entry.
-fn controls_near(entry: Entry) -> List<Text> {
-  if entry.opener == "This service" {
-    return [
-      "Dawn prayer",
-      "Add a service",
-      "Plan",
-      "Without delays",
-      "Add speaker",
-      "Next seat",
-      css("summary b", text: "Your equipment"),
-      "Air temperature",
-    ]
+// The controls that each entry moves. With the slider below, there's one of every kind.
+fn moved_by(entry: Entry) -> List<Text> {
+  match entry {
+    :new_row => ["Rear left is on", "Rear right"]
+    :other_row => ["Rear left is on", css("#desk button", text: "Rear left")]
+    :advice => [css("#details label", text: "Can be delayed"), "Mirror", "Output"]
+    :refusal => ["Built-in delay"]
+    :wider_tab => ["Dawn prayer", "Add a service"]
+    :summary => ["Without delays", "Next seat", css("summary b", text: "Your equipment")]
   }
-
-  [
-    "Rear left is on",
-    "Rear right",
-    css("#details label", text: "Can be delayed"),
-    "Mirror",
-    "Spread",
-    "Built-in delay",
-    "Output",
-  ].filter(control => control != entry.label)
 }
 
 data Outcome { opened: Int, shown: List<Text>, plan: Plan }
@@ -107,11 +93,28 @@ test "a click or a tap that ends an entry does just what it would after Enter" {
   entry = each(Entry.all)
   (width, height, is_touch) = each((1920, 1080, false), (820, 1180, true))
   tab = open_example(width, height)
-  for control in controls_near(entry) {
+  for control in moved_by(entry) {
     [expected, found] = [true, false].map(after_enter => outcome(tab, entry, after_enter, () => {
       if is_touch { tab.tap(control) } else { tab.click(control) }
     })) else panic("there are two outcomes")
 
     expect (control, found) == (control, expected)
   }
+}
+
+// A finger on a slider sends no click, so `tap` would call it missed once the page has settled.
+test "a slider that ends an entry stays under the mouse or the finger, and both are saved" {
+  set_time_limit(120s)
+  tab = open_example(1920, 1080)
+  tab.click("Rear left")
+  tab.type("Loudness at 1 m", "40")
+  tab.hover("Spread")
+  box = tab.bounding_box("Spread")
+  is_touch = each(true, false)
+  if is_touch { tab.finger_down("Spread", box.width / 2.0, 8.0) } else { tab.pointer_down() }
+  expect tab.bounding_box("Spread") == box
+
+  if is_touch { tab.finger_up() } else { tab.pointer_up() }
+  expect saved(tab).speakers[4].strength == 400 and saved(tab).speakers[4].spread == 105
+  expect tab.bounding_box("Spread") != box
 }

@@ -15,6 +15,7 @@ pub view DeskPanel() {
       view speaker(row) {
         <div class="channel">
           <input
+            id="switch-{row.id}"
             type="checkbox"
             role="switch"
             aria-label="{row.name} is on"
@@ -23,6 +24,7 @@ pub view DeskPanel() {
           />
           <SpeakerNumber number={row.number} is_on={row.is_on}/>
           <button
+            id="name-{row.id}"
             class="plain"
             aria-pressed={session.selection == :speaker(row.id)}
             on.click={session.select(:speaker(row.id))}

@@ -1,47 +1,8 @@
 // Fields that pass on only values which the plan can hold.
-import browser
 import unicode
 import widgets/combobox
 import ../rules/hall { Name, OutputName, max_name_letters }
 import ../rules/units { decimal_text, read_entry }
-
-// The plan and the sliders act as soon as they're pressed. A mouse's press has ended any entry by
-// then, but a finger's hasn't, and the field could be removed or overruled with its entry unsaved.
-pub fn end_entries_at_a_press() {
-  document.on_pointerdown(
-    press => end_entry(press.target?.as<Element>() else return),
-    capture: true,
-  )
-
-  // A new output moves the desk's rows, and all that's below them. So a press on a control there
-  // takes the focus only when it's let go, or the control would move away and miss its click.
-  document.on_mousedown(
-    press => if control_after_output(press.target?.as<Element>()) is not none {
-      press.prevent_default()
-    },
-    capture: true,
-  )
-
-  document.on_mouseup(
-    release => if control_after_output(release.target?.as<Element>()) is some(control) {
-      control.focus()
-    },
-    capture: true,
-  )
-}
-
-// The side panel's button or checkbox that's being pressed, if the Output field has the focus.
-fn control_after_output(pressed: Element?) -> Element? {
-  _ = try document.query_selector("#output:focus")
-  (try pressed).closest(
-    "aside :is(button:not(.output *), [type=checkbox], label:has([type=checkbox]))"
-  )
-}
-
-fn end_entry(pressed: Element) {
-  if pressed.closest("#plan, input[type=range]") is none { return }
-  if document.query_selector("input.entry:focus") is some(field) { field.blur() }
-}
 
 // The number is a count of small units, of which `places` digits are shown after the point. An
 // entry that's out of range is turned down with a reason, and the field goes back to what it was.

@@ -1,0 +1,29 @@
+// Holds the page's layout still under a drag. What it shows goes on changing, but no part of it may
+// grow or shrink, since that would move the parts around it, or bring a scroll bar.
+import browser
+
+const parts = ".app > header, .hall > *, aside, #desk, #details > header, .fields > *"
+
+// The pointers that are holding it.
+var holders = Set<Int>()
+
+pub live is_held = not @holders.is_empty()
+
+pub fn hold(press: browser.PointerEvent) {
+  // A first finger starts afresh, in case the end of some earlier press was never heard.
+  if press.is_primary { @holders.clear() }
+  _ = @holders.add(press.pointer_id)
+  set_heights(part => "{part.get_bounding_client_rect().height}px")
+}
+
+pub fn let_go(release: browser.PointerEvent) {
+  if @holders.swap_remove(release.pointer_id) and @holders.is_empty() { set_heights(_ => "") }
+}
+
+fn set_heights(height_of: fn(HTMLElement) -> Text) {
+  found = document.query_selector_all(parts).filter_map(part => part.as<HTMLElement>())
+  for i, height in found.map(height_of) {
+    found[i].style.min_height = height
+    found[i].style.max_height = height
+  }
+}

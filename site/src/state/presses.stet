@@ -1,0 +1,78 @@
+// Nothing that the page shows during a press may change what the press acts on. Saving an entry can
+// move or redraw any control, so a press that leaves a field saves its entry only at the release.
+import browser
+import ./layout
+
+// What the mouse's button is down on. A tap sends a mouse's press and release too, as it ends.
+var pressed: Element? = none
+
+// The field that this press has left, whose entry is waiting.
+var unsaved: HTMLInputElement? = none
+
+pub fn listen() {
+  document.on_mousedown(press => begin(press), capture: true)
+  document.on_change(change => hold_back(change), capture: true)
+
+  // By the release, the browser has chosen what was clicked. A disabled button hears only the first
+  // of these, and a tap's press comes between them.
+  document.on_pointerup(release => finish(target_of(release)), capture: true)
+  document.on_mouseup(release => finish(target_of(release)), capture: true)
+
+  // After these, the release may never be heard.
+  document.on_contextmenu(_ => finish(none), capture: true)
+  document.on_dragstart(_ => finish(none), capture: true)
+  document.on_keydown(_ => finish(none), capture: true)
+
+  document.on_pointerdown(press => take_hold(press), capture: true)
+  document.on_pointerup(release => layout.let_go(release), capture: true)
+  document.on_pointercancel(release => layout.let_go(release), capture: true)
+}
+
+fn target_of(event: Event) -> Element? { event.target?.as<Element>() }
+
+fn is_within(event: Event, selector: Str) -> Bool {
+  target_of(event)?.closest(selector) is not none
+}
+
+fn begin(press: MouseEvent) {
+  if press.button == 0 { @pressed = target_of(press) }
+}
+
+fn hold_back(change: Event) {
+  if @pressed is none or not is_within(change, ".entry") { return }
+
+  @unsaved = change.target?.as<HTMLInputElement>()
+  change.stop_propagation()
+}
+
+// The plan and the sliders act as soon as they're pressed, and could remove or overrule a field
+// with its entry unsaved. So it's saved first, and the layout is held instead.
+fn take_hold(press: browser.PointerEvent) {
+  if not is_within(press, "#plan, [type=range]") { return }
+
+  if press.button == 0 and is_within(press, "[type=range]") { layout.hold(press) }
+  finish(none)
+  if document.query_selector("input.entry:focus") is some(field) { field.blur() }
+}
+
+fn finish(released_on: Element?) {
+  control = @pressed.take()?.closest("button, input")
+  field = @unsaved.take() else return
+  save(field, if control?.contains(released_on) == true { control } else { none })
+}
+
+action save(field: HTMLInputElement, clicked: Element?) {
+  overlap if running
+
+  _ = await field.dispatch_event(Event("change", bubbles: true))
+  await next_draw()
+
+  // A new output gives a speaker a new row in the desk's table, and the browser sends no click to a
+  // control that has been replaced. Its successor has the same id.
+  control = clicked else return
+  if control.is_connected { return }
+
+  successor = document.get_element_by_id(control.id)?.as<HTMLElement>() else return
+  successor.focus(prevent_scroll: true)
+  await successor.click()
+}
