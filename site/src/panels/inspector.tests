@@ -114,3 +114,18 @@ test "a slide that the browser interrupts leaves the plan drawn as it's saved" {
   tab.cancel_touch()
   expect tab.value("Direction") == "0" and saved(tab) == corridor()
 }
+
+test "sliding a pew by a wall round and back leaves it where it was" {
+  var plan = corridor()
+  plan.put_pew(Pew { ..plan.pews[0], place: Place { x: 350, y: 50, angle: 90 }, seats: 7 })
+  tab = open_plan(plan)
+  tab.press_in("Pew Back", "enter")
+  width = tab.bounding_box("Turned").width
+  tab.point_at("Turned", 0.73 * width, 8.0)
+  tab.pointer_down()
+  for share in [0.5, 0.73] { tab.point_at("Turned", share * width, 8.0) }
+  expect tab.value("Turned") == "90"
+
+  tab.pointer_up()
+  expect saved(tab) == plan
+}
