@@ -1,6 +1,9 @@
-import test_tabs { BoundingBox, BrowserTab, css, open_tab }
+import json
+import test_tabs { BoundingBox, BrowserTab, css, open_tab, wait }
 import ../helpers { headline, saved }
-import ../rules/hall { Point }
+import ../rules/hall { Place, Point }
+import ../rules/layouts { example }
+import ../rules/plan { Service }
 
 with test_tabs
 
@@ -90,4 +93,74 @@ test "a speaker that's dragged slowly lands where it's put" {
 
   hand.release()
   expect saved(tab).speakers[0].place.x == 460 and saved(tab).speakers[0].place.y == 296
+}
+
+// Each changes what's shown around the plan, at the press or on the way.
+type Gesture = carry | empty_all | fill_some | end_hall_size | end_long_name | outlast_clap
+
+fn prepare(tab: BrowserTab, gesture: Gesture) {
+  match gesture {
+    :carry => {}
+    :empty_all => tab.click("Choose pews")
+    :fill_some => {
+      var plan = example()
+      plan.put_service(Service {
+        ..plan.services[0],
+        pews_empty: Set.of(plan.pews.map(it => it.id)),
+      })
+
+      tab.store(:local, "plan", json.encode(plan))
+      tab.click("Choose pews")
+    }
+    :end_hall_size => {
+      tab.click(css("summary b", text: "The hall"))
+      tab.type("Front to back", "60")
+    }
+    :end_long_name => {
+      tab.click(css("summary b", text: "This service"))
+      tab.type("Service name", "W".repeat(24))
+    }
+    :outlast_clap => {
+      tab.set_frame_rate(1)
+      tab.click("Watch a clap")
+      wait(2s)
+    }
+  }
+}
+
+// Where the middles of two far corners' pews are, to a tenth of a pixel.
+fn landmarks(tab: BrowserTab) -> List<Text> {
+  ["Pew 1B", "Pew 23A"].map(pew => {
+    box = tab.bounding_box(css("[aria-label='{pew}'] .bench"))
+    "{(box.x + box.width / 2.0).to_fixed(1)}, {(box.y + box.height / 2.0).to_fixed(1)}"
+  })
+}
+
+test "from press to release the plan stays still, in any window, by mouse or finger" {
+  set_time_limit(120s)
+  gesture = each(Gesture.all)
+  (width, height, is_finger) = each((1024, 600, false), (1400, 900, false), (390, 1200, true))
+  tab = open_at(width, height)
+  prepare(tab, gesture)
+
+  // A page that's scrolled can be pulled back by whatever shrinks below the plan.
+  tab.hover(css(".summary h2"))
+  tab.scroll_by(css(".summary h2"), 0.0, 100.0)
+  (hand, at_press, before) = (Hand { tab, is_finger }, floor(tab), landmarks(tab))
+  is_sweep = gesture is :empty_all | :fill_some
+  hand.press(if is_sweep { on_screen(at_press, 6.0, 3.98) } else { on_screen(at_press, 2.0, 2.16) })
+  expect landmarks(tab) == before
+
+  if gesture == :outlast_clap { wait(10s) }
+  for (x, y) in [(4.6, 2.96), (15.0, 6.5), (28.0, 9.02)] {
+    hand.move(on_screen(at_press, x, y))
+    expect landmarks(tab) == before
+  }
+
+  hand.release()
+  match gesture {
+    :empty_all => expect seats_in_use(tab) == 0
+    :fill_some => expect seats_in_use(tab) == 322
+    else => expect saved(tab).speakers[0].place == Place { x: 2800, y: 906, angle: 10 }
+  }
 }
