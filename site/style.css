@@ -68,6 +68,9 @@ aside > section > header { display: flex; align-items: center; justify-content: 
 /* While state/layout.stet holds these at their heights, what doesn't fit waits for the release. */
 .held :is(.below-plan, #desk, .fields > *) { overflow: clip; overflow-clip-margin: 0.25rem }
 
+/* Nor may the browser scroll to follow something that moves within one of them. */
+.held, .held :is(.hall, aside, #details) { overflow-anchor: none }
+
 /* In a large window everything is in view at once, and only the side panel scrolls. */
 @media screen and (min-width: 961px) {
   .app { height: 100dvh }

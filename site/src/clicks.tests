@@ -66,11 +66,11 @@ fn moved_by(entry: Entry) -> List<Text> {
     :advice => [css("#details label", text: "Can be delayed"), "Mirror", "Output"]
     :refusal => ["Built-in delay"]
     :wider_tab => ["Dawn prayer", "Add a service"]
-    :summary => ["Without delays", "Next seat", css("summary b", text: "Your equipment")]
+    :summary => ["Without delays", "Zoom in", "Next seat", css("summary b", text: "Your equipment")]
   }
 }
 
-data Outcome { opened: Int, shown: List<Text>, plan: Plan }
+data Outcome { is_zoomed: Bool, opened: Int, shown: List<Text>, plan: Plan }
 
 // Types the entry in a fresh plan, presses the control, and gives all that comes of it.
 fn outcome(tab: BrowserTab, entry: Entry, after_enter: Bool, press: fn()) -> Outcome {
@@ -82,6 +82,7 @@ fn outcome(tab: BrowserTab, entry: Entry, after_enter: Bool, press: fn()) -> Out
 
   press()
   Outcome {
+    is_zoomed: tab.is_enabled("Zoom out"),
     opened: tab.count(css("[aria-expanded=true], details[open]")),
     shown: tab.texts(css(".app > header, .summary, #seat h3, aside, label:has(:focus)")),
     plan: saved(tab),

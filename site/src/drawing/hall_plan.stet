@@ -1,6 +1,7 @@
 // The plan of the hall, as it is for the service that's showing.
 import extra/zoomable { Zoomable }
 import ../state/gestures
+import ../state/layout
 import ../state/listening
 import ../state/session
 import ../state/store
@@ -15,12 +16,12 @@ import ./waves { Waves }
 
 pub view HallPlan() {
   live room = store.plan.room
-  live scale = symbol_scale(@room)
+  live scale = symbol_scale(layout.framed_room)
 
   <Zoomable label="Hall plan" fills={true} most={5.0}>
     <svg
       id="plan"
-      viewBox={view_box(@room)}
+      viewBox={view_box(layout.framed_room)}
       role="group"
       aria-label="The hall from above"
       on.pointermove={gestures.follow(event)}

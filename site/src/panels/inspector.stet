@@ -1,6 +1,6 @@
 // The details of the piece that's selected on the plan.
 import icons { Icon }
-import ../rules/edits { Piece, apply }
+import ../rules/edits { Piece, apply, place_of }
 import ../rules/hall { Pew, Place, Pulpit, Speaker, built_in_step }
 import ../rules/wiring { output_names, shown_output }
 import ../state/pieces
@@ -149,6 +149,12 @@ view PewDetails(pew: Pew) {
 view PlaceFields(piece: Piece, place: Place, angle_label: Str) {
   fn move_to(to: Place) { store.change(plan => apply(edit plan, :move(piece, to))) }
 
+  // A wall may have pushed the place that's shown, so each turn starts from the one that's saved.
+  fn turn_to(angle: Int) {
+    from = place_of(store.saved, piece) else return
+    store.show_preview(:move(piece, Place { ..from, angle }))
+  }
+
   <NumberField
     label="From the front wall"
     unit="m"
@@ -172,7 +178,7 @@ view PlaceFields(piece: Piece, place: Place, angle_label: Str) {
     degrees={place.angle}
     low={-180}
     high={180}
-    on.slide={store.show_preview(:move(piece, Place { ..place, angle: value }))}
+    on.slide={turn_to(value)}
     on.release={store.keep_preview()}
     on.interrupt={store.show_preview(none)}
   />

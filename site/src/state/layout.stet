@@ -1,23 +1,34 @@
 // Holds the page's layout still under a drag. What it shows goes on changing, but no part of it may
 // grow or shrink, since that would move the parts around it, or bring a scroll bar.
 import browser
+import ../rules/hall { Room }
+import ./store
 
 const parts = ".app > header, .hall > *, aside, #desk, #details > header, .fields > *"
 
 // The pointers that are holding it.
 var holders = Set<Int>()
 
-pub live is_held = not @holders.is_empty()
+var room_at_press: Room? = none
+
+pub live is_held = @room_at_press is not none
+
+// The hall that the plan's frame is fitted to. A press can end an entry that moves a wall.
+pub live framed_room = @room_at_press else store.plan.room
 
 pub fn hold(press: browser.PointerEvent) {
   // A first finger starts afresh, in case the end of some earlier press was never heard.
   if press.is_primary { @holders.clear() }
   _ = @holders.add(press.pointer_id)
+  @room_at_press = @framed_room
   set_heights(part => "{part.get_bounding_client_rect().height}px")
 }
 
 pub fn let_go(release: browser.PointerEvent) {
-  if @holders.swap_remove(release.pointer_id) and @holders.is_empty() { set_heights(_ => "") }
+  if not @holders.swap_remove(release.pointer_id) or not @holders.is_empty() { return }
+
+  @room_at_press = none
+  set_heights(_ => "")
 }
 
 fn set_heights(height_of: fn(HTMLElement) -> Text) {

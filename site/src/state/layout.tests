@@ -1,7 +1,7 @@
 import json
 import test_tabs { BoundingBox, BrowserTab, css, open_tab, wait }
 import ../helpers { headline, saved }
-import ../rules/hall { Place, Point }
+import ../rules/hall { Pew, Place, Point, whole }
 import ../rules/layouts { example }
 import ../rules/plan { Service }
 
@@ -158,9 +158,32 @@ test "from press to release the plan stays still, in any window, by mouse or fin
   }
 
   hand.release()
+  expect (saved(tab).room.depth == 6000) == (gesture == :end_hall_size)
+  expect saved(tab).services[0].name.starts_with("W") == (gesture == :end_long_name)
   match gesture {
     :empty_all => expect seats_in_use(tab) == 0
     :fill_some => expect seats_in_use(tab) == 322
     else => expect saved(tab).speakers[0].place == Place { x: 2800, y: 906, angle: 10 }
   }
+}
+
+test "a tap on the plan doesn't also press a button that then comes under the finger" {
+  set_time_limit(120s)
+  tab = open_at(1920, 950)
+  button = tab.bounding_box("Next seat")
+  prepare(tab, :fill_some)
+
+  // The only pew stands where that button will be, once the tap has brought the seat's panel back.
+  (spot, at_press) = (Point { x: button.x + 16.0, y: button.y + 8.0 }, floor(tab))
+  scale = 3000.0 / at_press.width
+  var plan = saved(tab)
+  place = Place { x: whole((spot.x - at_press.x) * scale), y: whole((spot.y - at_press.y) * scale) }
+  plan.put_pew(Pew { ..plan.pews[45], place, seats: 3 })
+  tab.store(:local, "plan", json.encode(plan))
+
+  hand = Hand { tab, is_finger: true }
+  hand.press(spot)
+  hand.release()
+  expect seats_in_use(tab) == 3 and tab.bounding_box("Next seat") == button
+  expect tab.texts(css("#seat h3")) == ["Pew 23B, seat 2"]
 }

@@ -9,6 +9,8 @@ var pressed: Element? = none
 // The field that this press has left, whose entry is waiting.
 var unsaved: HTMLInputElement? = none
 
+var is_tap_on_plan = false
+
 pub fn listen() {
   document.on_mousedown(press => begin(press), capture: true)
   document.on_change(change => hold_back(change), capture: true)
@@ -26,6 +28,8 @@ pub fn listen() {
   document.on_pointerdown(press => take_hold(press), capture: true)
   document.on_pointerup(release => layout.let_go(release), capture: true)
   document.on_pointercancel(release => layout.let_go(release), capture: true)
+  document.on_mousedown(press => ignore_if_stray(press), capture: true)
+  document.on_click(click => ignore_if_stray(click), capture: true)
 }
 
 fn target_of(event: Event) -> Element? { event.target?.as<Element>() }
@@ -39,7 +43,10 @@ fn begin(press: MouseEvent) {
 }
 
 fn hold_back(change: Event) {
-  if @pressed is none or not is_within(change, ".entry") { return }
+  if layout.is_held or not change.is_trusted or not is_within(change, ".entry") { return }
+
+  // In the plan's frame, Stet leaves the field before any listener hears of a mouse's press.
+  if @pressed is none and document.query_selector(".plan-frame:active") is none { return }
 
   @unsaved = change.target?.as<HTMLInputElement>()
   change.stop_propagation()
@@ -48,11 +55,21 @@ fn hold_back(change: Event) {
 // The plan and the sliders act as soon as they're pressed, and could remove or overrule a field
 // with its entry unsaved. So it's saved first, and the layout is held instead.
 fn take_hold(press: browser.PointerEvent) {
-  if not is_within(press, "#plan, [type=range]") { return }
+  @is_tap_on_plan = press.pointer_type != "mouse" and is_within(press, "#plan")
+  if press.button != 0 or not is_within(press, "#plan, [type=range]") { return }
 
-  if press.button == 0 and is_within(press, "[type=range]") { layout.hold(press) }
+  layout.hold(press)
   finish(none)
   if document.query_selector("input.entry:focus") is some(field) { field.blur() }
+}
+
+// A tap's click is aimed after the finger lifts, when something else may have taken the plan's place.
+// One that a key sends has a `detail` of 0.
+fn ignore_if_stray(event: MouseEvent) {
+  if not @is_tap_on_plan or event.detail == 0 or is_within(event, "#plan") { return }
+
+  event.prevent_default()
+  event.stop_propagation()
 }
 
 fn finish(released_on: Element?) {
