@@ -1,0 +1,79 @@
+// What the page says of a number that it turns down.
+import test_tabs { BrowserTab, css, open_tab }
+
+with test_tabs
+
+fn notices(tab: BrowserTab) -> List<Text> { tab.texts(css("[data-kind=warning]")) }
+fn reasons(tab: BrowserTab) -> List<Text> { tab.texts(css("aside [role=alert]")) }
+
+const late_notice = `Rear left: Built-in delay can't be "30 ms", so it wasn't changed. Enter 0 to 100, in steps of 0.1.`
+
+fn half_typed(width: Int = 1400, height: Int = 900) -> BrowserTab {
+  tab = open_tab("/")
+  tab.resize(width, height)
+  expect tab.bounding_box(css("#desk")).width > 0.0
+  tab.click("Rear left")
+  tab.type("Built-in delay", "30 ms")
+  tab
+}
+
+test "a bad entry that's ended by a click on another speaker gets a notice" {
+  set_time_limit(120s)
+  tab = half_typed()
+  tab.click("Rear right")
+  expect notices(tab) == [late_notice]
+  expect tab.value("Name") == "Rear right" and tab.is_disabled("Undo")
+
+  tab.click("Rear left")
+  expect tab.value("Built-in delay") == "0" and notices(tab) == [late_notice]
+}
+
+test "so does one that's ended by closing the details, or by Mirror" {
+  set_time_limit(120s)
+  tab = half_typed()
+  (control, title) = each(("Close the details", ""), ("Mirror", "Speaker 7"))
+  tab.click(control)
+  expect notices(tab) == [late_notice] and tab.texts(css("#details h2")).join("") == title
+}
+
+test "so does one that's ended by a tap on another speaker on a phone" {
+  set_time_limit(120s)
+  tab = half_typed(width: 390, height: 844)
+  tab.tap("Speaker Front right")
+  expect notices(tab) == [late_notice] and tab.value("Name") == "Front right"
+  box = tab.bounding_box(css("[data-kind=warning]"))
+  expect box.x >= 0.0 and box.x + box.width <= 390.0 and box.y + box.height <= 844.0
+}
+
+test "after Print settings, the notice can be read over the sheets, and isn't printed" {
+  set_time_limit(120s)
+  tab = half_typed()
+  if each(true, false) { tab.click("Print settings") } else { tab.press("ctrl+p") }
+  expect notices(tab) == [late_notice] and tab.count(css(".sheet")) == 2
+
+  // This fails if anything covers it.
+  tab.point_at(css("[data-kind=warning]"), 20.0, 20.0)
+  tab.set_printing(true)
+  expect notices(tab) == []
+}
+
+test "a bad delay step that's ended by a click on the plan gets a notice" {
+  set_time_limit(120s)
+  tab = open_tab("/")
+  tab.click(css("summary b", text: "Your equipment"))
+  tab.type("Delay step", "2 ms")
+  tab.click("Speaker Front left")
+  expect tab.value("Name") == "Front left"
+  expect notices(tab)
+    == [`Delay step can't be "2 ms", so it wasn't changed. Enter 0.01 to 20, in steps of 0.001.`]
+}
+
+test "a bad entry that's ended by Enter has its reason under the field, and no notice" {
+  set_time_limit(120s)
+  tab = half_typed()
+  tab.press("enter")
+  expect reasons(tab) == ["Enter 0 to 100, in steps of 0.1."] and notices(tab) == []
+
+  tab.click("Rear right")
+  expect notices(tab) == []
+}
