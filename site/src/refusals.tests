@@ -1,5 +1,6 @@
 // What the page says of a number that it turns down.
 import test_tabs { BrowserTab, css, open_tab }
+import ./helpers { corridor, open_plan, saved }
 
 with test_tabs
 
@@ -76,4 +77,65 @@ test "a bad entry that's ended by Enter has its reason under the field, and no n
 
   tab.click("Rear right")
   expect notices(tab) == []
+}
+
+// Every panel that has numbers, and whose they are.
+table Panel | opener: Str              | owner: Str {
+  speaker   | "Speaker Fill"           | "Fill: "
+  pew       | "Pew Back"               | "Pew Back: "
+  pulpit    | "Pulpit"                 | "Pulpit: "
+  service   | "This service"           | "Sunday worship: "
+  equipment | "Your equipment"         | ""
+  echo      | "What counts as an echo" | ""
+  hall      | "The hall"               | ""
+}
+
+fn Panel.is_folding(self) -> Bool { self is not :speaker | :pew | :pulpit }
+
+fn Panel.open(self, tab: BrowserTab) {
+  tab.reload()
+  if @is_folding() {
+    tab.click(css("summary b", text: @opener))
+  } else {
+    tab.press_in(@opener, "enter")
+  }
+}
+
+// The ways in which a field can go, or be covered.
+type Exit = close | other_piece | dialog | keys
+
+fn Exit.leave(self, tab: BrowserTab, panel: Panel) {
+  match self {
+    :close if panel.is_folding() => tab.click(css("summary b", text: panel.opener))
+    :close => tab.tap("Close the details")
+    :other_piece => tab.click("Main")
+    :dialog => {
+      tab.click("Plan")
+      tab.click("Start a new hall…")
+    }
+    :keys => {
+      tab.press("tab")
+      tab.press_in("Speaker Main", "enter")
+    }
+  }
+}
+
+test "every number field that goes with a bad entry leaves one notice, which names it" {
+  set_time_limit(120s)
+  panel = each(Panel.all)
+  tab = open_plan(corridor())
+  panel.open(tab)
+  numbers = ":is(#details, [open]) .fields > :has([inputmode])"
+  count = tab.count(css(numbers))
+  expect count >= 2
+  for i in 0..max(count, Exit.all.size) {
+    panel.open(tab)
+    field = css("{numbers}:nth-child({i % count + 1} of :has([inputmode])) input")
+    (name, typed) = (tab.name_of(field), ["9999", "x", "1,000"][i % 3])
+    tab.type(field, typed)
+    Exit.all[i % Exit.all.size].leave(tab, panel)
+    expect notices(tab).size == 1 and saved(tab) == corridor()
+    expect notices(tab)[0]
+      .starts_with("{panel.owner}{name} can't be \"{typed}\", so it wasn't changed. Enter ")
+  }
 }
