@@ -48,6 +48,23 @@ test "a click on Mirror saves a loudness, and adds one twin that has it" {
   expect saved(tab).speakers[4..].map(it => it.strength) == [600, 820, 600]
 }
 
+test "entry after entry in one field is saved by a click, whatever came of the one before" {
+  set_time_limit(120s)
+  tab = open_example(1400, 900)
+  tab.click("Rear left")
+  for (typed, microseconds) in [("5", 5000), ("x", 5000), ("7", 7000), ("7.0", 7000), ("9", 9000)] {
+    tab.type("Built-in delay", typed)
+    tab.click("With delays")
+    expect saved(tab).speakers[4].built_in_delay == microseconds
+  }
+
+  for (typed, name) in [(" ", "Rear left"), ("Porch ", "Porch"), ("Vestry", "Vestry")] {
+    tab.type("Name", typed)
+    tab.click("With delays")
+    expect saved(tab).speakers[4].name == name
+  }
+}
+
 // Each of these moves or redraws some controls when it ends.
 table Entry | opener: Str    | label: Str        | text: Str {
   new_row   | "Rear left"    | "Output"          | "Rear"

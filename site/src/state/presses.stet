@@ -6,8 +6,11 @@ import ./layout
 // What the mouse's button is down on. A tap sends a mouse's press and release too, as it ends.
 var pressed: Element? = none
 
-// The field that this press has left, whose entry is waiting.
-var unsaved: HTMLInputElement? = none
+// The entry of the field that this press has left. Its text is kept here, since Stet may put the
+// saved value back in the field meanwhile.
+type Unsaved { field: HTMLInputElement, typed: Text }
+
+var unsaved: Unsaved? = none
 
 var is_tap_on_plan = false
 
@@ -48,7 +51,8 @@ fn hold_back(change: Event) {
   // In the plan's frame, Stet leaves the field before any listener hears of a mouse's press.
   if @pressed is none and document.query_selector(".plan-frame:active") is none { return }
 
-  @unsaved = change.target?.as<HTMLInputElement>()
+  field = change.target?.as<HTMLInputElement>() else return
+  @unsaved = Unsaved { field, typed: field.value }
   change.stop_propagation()
 }
 
@@ -63,8 +67,8 @@ fn take_hold(press: browser.PointerEvent) {
   if document.query_selector("input.entry:focus") is some(field) { field.blur() }
 }
 
-// A tap's click is aimed after the finger lifts, when something else may have taken the plan's place.
-// One that a key sends has a `detail` of 0.
+// A tap's click is aimed after the finger lifts, when something else may have taken the plan's
+// place. One that a key sends has a `detail` of 0.
 fn ignore_if_stray(event: MouseEvent) {
   if not @is_tap_on_plan or event.detail == 0 or is_within(event, "#plan") { return }
 
@@ -74,14 +78,15 @@ fn ignore_if_stray(event: MouseEvent) {
 
 fn finish(released_on: Element?) {
   control = @pressed.take()?.closest("button, input")
-  field = @unsaved.take() else return
-  save(field, if control?.contains(released_on) == true { control } else { none })
+  entry = @unsaved.take() else return
+  save(entry, if control?.contains(released_on) == true { control } else { none })
 }
 
-action save(field: HTMLInputElement, clicked: Element?) {
+action save(entry: Unsaved, clicked: Element?) {
   overlap if running
 
-  _ = await field.dispatch_event(Event("change", bubbles: true))
+  entry.field.value = entry.typed
+  _ = await entry.field.dispatch_event(Event("change", bubbles: true))
   await next_draw()
 
   // A new output gives a speaker a new row in the desk's table, and the browser sends no click to a
