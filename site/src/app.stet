@@ -21,6 +21,7 @@ import ./rules/layouts
 import ./state/layout
 import ./state/listening
 import ./state/presses
+import ./state/refusals
 import ./state/replacing
 import ./state/session
 import ./state/store
@@ -39,7 +40,10 @@ view Page() {
   <div
     class="app"
     class.held={layout.is_held}
-    on.mount={presses.listen()}
+    on.mount={
+      presses.listen()
+      refusals.listen()
+    }
     on.keydown={if @keys.press(event, commands.commands) is some(action) { commands.run(action) }}
   >
     <TopBar/>

@@ -1,10 +1,14 @@
 // What the page says of a number that it turns down.
 import test_tabs { BrowserTab, css, open_tab }
-import ./helpers { corridor, open_plan, saved }
+import ./helpers { corridor, enter, open_plan, saved }
 
 with test_tabs
 
-fn notices(tab: BrowserTab) -> List<Text> { tab.texts(css("[data-kind=warning]")) }
+// Each ends with the button that dismisses it.
+fn notices(tab: BrowserTab) -> List<Text> {
+  tab.texts(css("[data-kind=warning]")).map(text => text.replace(" ×", ""))
+}
+
 fn reasons(tab: BrowserTab) -> List<Text> { tab.texts(css("aside [role=alert]")) }
 
 const late_notice = `Rear left: Built-in delay can't be "30 ms", so it wasn't changed. Enter 0 to 100, in steps of 0.1.`
@@ -138,4 +142,51 @@ test "every number field that goes with a bad entry leaves one notice, which nam
     expect notices(tab)[0]
       .starts_with("{panel.owner}{name} can't be \"{typed}\", so it wasn't changed. Enter ")
   }
+}
+
+test "a bad entry whose reason stays in view gets no notice, and none once it's put right" {
+  set_time_limit(120s)
+  tab = half_typed()
+  tab.click("Without delays")
+  expect reasons(tab) == ["Enter 0 to 100, in steps of 0.1."] and notices(tab) == []
+
+  tab.type("Built-in delay", "30")
+  tab.click("Rear right")
+  expect saved(tab).speakers[4].built_in_delay == 30_000 and notices(tab) == []
+}
+
+test "a reason that's scrolled out of view gets a notice, and Enter brings one into view" {
+  set_time_limit(120s)
+  tab = half_typed(width: 390, height: 700)
+  tab.tap("Without delays")
+  expect notices(tab) == [late_notice]
+
+  tab.type("Height", "")
+  tab.hover("Mirror")
+  tab.scroll_by("Mirror", 0.0, -2000.0)
+  tab.press("enter")
+  reason = tab.bounding_box(css("[role=alert]", text: "Enter 0.5 to 15, in steps of 0.01."))
+  expect reason.y >= 0.0 and reason.y + reason.height <= 701.0
+}
+
+test "a click that takes the reason away, by changing that number, gets a notice" {
+  set_time_limit(120s)
+  tab = half_typed()
+  enter(tab, "Built-in delay", "5")
+  tab.type("Built-in delay", " ")
+  tab.click("Undo")
+  expect tab.value("Built-in delay") == "0" and reasons(tab) == []
+  expect notices(tab) == [late_notice.replace(`"30 ms"`, "blank")]
+}
+
+test "a size that a pew is in the way of is named too, once its field has gone" {
+  set_time_limit(120s)
+  tab = open_plan(corridor())
+  tab.click(css("summary b", text: "The hall"))
+  tab.type("Front to back", "25")
+  tab.click("Main")
+  expect notices(tab).sorted() == [
+    `Front to back can't be "25", so it wasn't changed. Enter a size that leaves everything within the walls.`,
+    "Something is in the way of that wall. Move it or remove it first.",
+  ]
 }

@@ -1,13 +1,17 @@
 // Fields that pass on only values which the plan can hold.
+import browser
 import unicode
 import widgets/combobox
 import ../rules/hall { Name, OutputName, max_name_letters }
 import ../rules/units { decimal_text, read_entry }
+import ../state/refusals
 
 // The number is a count of small units, of which `places` digits are shown after the point. An
 // entry that's out of range is turned down with a reason, and the field goes back to what it was.
+// `owner` is whose number it is, for a notice that outlasts the field.
 pub view NumberField(
   label: Str,
+  owner: Str = "",
   unit: Str,
   number: Int,
   low: Int,
@@ -16,6 +20,7 @@ pub view NumberField(
   hint: Str = "",
   on.change: Int,
 ) {
+  var input: Element? = none
   var refused: Text? = none
 
   task forget_refusal {
@@ -24,12 +29,21 @@ pub view NumberField(
     @refused = none
   }
 
+  fn allowed(text: Str) -> Text {
+    "Enter {decimal_text(low, places)} to {decimal_text(high, places)}, in steps of {decimal_text(1, places)}"
+      + if text.has(',') { ", with no comma." } else { "." }
+  }
+
   fn enter(text: Str) {
-    entered = read_entry(text, places)
-    @refused = text
-    if entered is some(units) and low <= units <= high {
+    field = @input else panic("a field is drawn before it's typed in")
+    subject = if owner.is_empty() { "{label}" } else { "{owner}: {label}" }
+    refusals.begin(refusals.Entry { field, subject, typed: text })
+    if read_entry(text, places) is some(units) and low <= units <= high {
       @refused = none
       on.change(units)
+    } else {
+      @refused = text
+      refusals.turn_down(allowed(text))
     }
   }
 
@@ -41,15 +55,13 @@ pub view NumberField(
         aria-label={label}
         inputmode={if low < 0 { "text" } else { "decimal" }}
         value={decimal_text(number, places)}
+        on.mount={@input = element}
         on.change={enter(value)}
       />
       <span class="unit">{unit}</span>
     </span>
     if @refused is some(text) {
-      <small class="danger" role="alert">
-        "Enter {decimal_text(low, places)} to {decimal_text(high, places)}, in steps of {decimal_text(1, places)}"
-        if text.has(',') { ", with no comma." } else { "." }
-      </small>
+      <small class="danger" role="alert">{allowed(text)}</small>
     } else if not hint.is_empty() {
       <small>{hint}</small>
     }

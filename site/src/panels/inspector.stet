@@ -36,9 +36,10 @@ view Details(title: Str, children: view()) {
 
 view PulpitDetails(pulpit: Pulpit) {
   <Details title="Pulpit">
-    <PlaceFields piece={:pulpit} place={pulpit.place} angle_label="Facing"/>
+    <PlaceFields piece={:pulpit} owner="Pulpit" place={pulpit.place} angle_label="Facing"/>
     <NumberField
       label="Voice at 1 m"
+      owner="Pulpit"
       unit="dB"
       number={pulpit.voice}
       low={400}
@@ -61,6 +62,7 @@ view SpeakerDetails(speaker: Speaker) {
     />
     <NumberField
       label="Height"
+      owner={speaker.name}
       unit="m"
       number={speaker.height}
       low={50}
@@ -68,7 +70,12 @@ view SpeakerDetails(speaker: Speaker) {
       places={2}
       on.change={put(Speaker { ..speaker, height: value })}
     />
-    <PlaceFields piece={:speaker(speaker.id)} place={speaker.place} angle_label="Direction"/>
+    <PlaceFields
+      piece={:speaker(speaker.id)}
+      owner={speaker.name}
+      place={speaker.place}
+      angle_label="Direction"
+    />
     <DegreeSlider
       label="Spread"
       degrees={speaker.spread}
@@ -80,6 +87,7 @@ view SpeakerDetails(speaker: Speaker) {
     />
     <NumberField
       label="Loudness at 1 m"
+      owner={speaker.name}
       unit="dB"
       number={speaker.strength}
       low={400}
@@ -95,6 +103,7 @@ view SpeakerDetails(speaker: Speaker) {
     />
     <NumberField
       label="Built-in delay"
+      owner={speaker.name}
       unit="ms"
       number={speaker.built_in_delay / built_in_step}
       low={0}
@@ -121,19 +130,22 @@ view SpeakerDetails(speaker: Speaker) {
 }
 
 view PewDetails(pew: Pew) {
+  live title = "Pew {pew.name}"
+
   fn put(changed: Pew) { store.change(plan => plan.put_pew(changed)) }
 
-  <Details title="Pew {pew.name}">
+  <Details title={@title}>
     <NameField label="Name" name={pew.name} on.change={put(Pew { ..pew, name: value })}/>
     <NumberField
       label="Seats"
+      owner={@title}
       unit=""
       number={pew.seats}
       low={1}
       high={12}
       on.change={put(Pew { ..pew, seats: value })}
     />
-    <PlaceFields piece={:pew(pew.id)} place={pew.place} angle_label="Turned"/>
+    <PlaceFields piece={:pew(pew.id)} owner={@title} place={pew.place} angle_label="Turned"/>
     <label class="beside-field">
       <input
         type="checkbox"
@@ -146,7 +158,7 @@ view PewDetails(pew: Pew) {
   </Details>
 }
 
-view PlaceFields(piece: Piece, place: Place, angle_label: Str) {
+view PlaceFields(piece: Piece, owner: Str, place: Place, angle_label: Str) {
   fn move_to(to: Place) { store.change(plan => apply(edit plan, :move(piece, to))) }
 
   // A wall may have pushed the place that's shown, so each turn starts from the one that's saved.
@@ -157,6 +169,7 @@ view PlaceFields(piece: Piece, place: Place, angle_label: Str) {
 
   <NumberField
     label="From the front wall"
+    owner={owner}
     unit="m"
     number={place.x}
     low={0}
@@ -166,6 +179,7 @@ view PlaceFields(piece: Piece, place: Place, angle_label: Str) {
   />
   <NumberField
     label="From the left wall"
+    owner={owner}
     unit="m"
     number={place.y}
     low={0}

@@ -7,6 +7,7 @@ import ../rules/hall { Room, longest_side }
 import ../rules/plan { Service }
 import ../rules/scene { allowed_above, allowed_below }
 import ../rules/units { decibel, decimal_text, meter, millisecond }
+import ../state/refusals
 import ../state/session
 import ../state/store
 import ./inputs { NameField, NumberField }
@@ -61,6 +62,7 @@ view ServiceFields(service: Service) {
     </div>
     <NumberField
       label="Wanted loudness"
+      owner={service.name}
       unit="dB"
       number={service.target}
       low={50 * decibel}
@@ -71,6 +73,7 @@ view ServiceFields(service: Service) {
     />
     <NumberField
       label="Air temperature"
+      owner={service.name}
       unit="°C"
       number={service.air}
       low={-10}
@@ -163,6 +166,11 @@ view HallFields(room: Room) {
       toasts.show(
         "Something is in the way of that wall. Move it or remove it first.",
         kind: :warning,
+      )
+
+      refusals.turn_down(
+        "Enter a size that leaves everything within the walls.",
+        is_explained: true,
       )
     }
   }
