@@ -1,6 +1,6 @@
 // The click or tap that ends an entry.
 import json
-import test_tabs { BrowserTab, css, open_tab }
+import test_tabs { BrowserTab, css, open_tab, wait }
 import ./helpers { saved, wired }
 import ./rules/layouts { example }
 import ./rules/plan { Plan }
@@ -135,4 +135,14 @@ test "a slider that ends an entry stays under the mouse or the finger, and both 
   if is_touch { tab.finger_up() } else { tab.pointer_up() }
   expect saved(tab).speakers[4].strength == 400 and saved(tab).speakers[4].spread == 105
   expect tab.bounding_box("Spread") != box
+}
+
+test "the end of a clap moves no control from under a click" {
+  set_time_limit(120s)
+  tab = open_example(1024, 768)
+  tab.set_frame_rate(1)
+  at_rest = tab.bounding_boxes(css(".hall button"))
+  tab.click("Watch a clap")
+  wait(3s)
+  expect tab.is_visible(css(".stopwatch")) and tab.bounding_boxes(css(".hall button")) == at_rest
 }

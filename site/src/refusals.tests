@@ -190,3 +190,17 @@ test "a size that a pew is in the way of is named too, once its field has gone" 
     "Something is in the way of that wall. Move it or remove it first.",
   ]
 }
+
+test "a notice waits for a click to end, so that it can't come between" {
+  set_time_limit(120s)
+  tab = half_typed(width: 390, height: 700)
+  tab.press("tab")
+  tab.hover("Without delays")
+  expect notices(tab) == []
+
+  tab.pointer_down()
+  expect notices(tab) == []
+
+  tab.pointer_up()
+  expect notices(tab) == [late_notice]
+}
