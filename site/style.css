@@ -44,8 +44,11 @@ h2 { font-family: var(--font-heading) }
 .hall, .above-plan, .below-plan { display: flex; flex-direction: column; gap: 0.5rem }
 .hall { min-width: 0; padding: 0.9rem 1.25rem; background: var(--paper) }
 .toolbar { display: flex; flex-wrap: wrap; align-items: center; gap: 0.5rem }
-.toolbar > .end { margin-inline-start: auto }
+.toolbar > .end { position: relative; margin-inline-start: auto }
 .toolbar p { flex: 1 1 14rem; margin: 0 }
+
+/* It takes no room, so that nothing moves when a clap ends. */
+.stopwatch { position: absolute; inset-inline-end: 100%; padding: 0.4rem 0.5rem; background: var(--paper); white-space: nowrap; pointer-events: none }
 
 /* The zoom buttons move down beside the legend, where they cover no seats. */
 .plan-frame :has(> [aria-label="Zoom in"]) { inset: auto 0 -2.4rem auto }

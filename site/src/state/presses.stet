@@ -14,6 +14,8 @@ var unsaved: Unsaved? = none
 
 var is_tap_on_plan = false
 
+pub live is_under_way = @pressed is not none or layout.is_held
+
 pub fn listen() {
   document.on_mousedown(press => begin(press), capture: true)
   document.on_change(change => hold_back(change), capture: true)

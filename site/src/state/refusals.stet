@@ -3,6 +3,7 @@
 import browser
 import widgets/toasts
 import ./layout
+import ./presses
 
 // `subject` names the field, and whatever it belongs to.
 pub data Entry { field: Element, subject: Text, typed: Text }
@@ -73,7 +74,7 @@ action look() {
   if @watched.is_empty() { return }
 
   await next_draw()
-  if layout.is_held { return }
+  if presses.is_under_way { return }
 
   for refusal in replace(edit @watched, []) {
     reason = reason_under(refusal.field)
