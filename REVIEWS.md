@@ -1,5 +1,8 @@
 # Reviews
 
+Since these were written, all three bugs of the first have been fixed, and so have bugs 1 and 4 of the second,
+and its first gap. The second's bugs 2 and 3 are still open.
+
 ## 2027-01-09, of b6b23e6 (after built-in delays)
 
 Tried in Chromium, with a mouse and a finger, in windows from 390 to 1920 pixels wide:

@@ -12,6 +12,7 @@ type Unsaved { field: HTMLInputElement, typed: Text }
 
 var unsaved: Unsaved? = none
 
+// Whether the latest press was a finger's or a pen's, on the plan.
 var is_tap_on_plan = false
 
 pub live is_under_way = @pressed is not none or layout.is_held
@@ -30,6 +31,7 @@ pub fn listen() {
   document.on_dragstart(_ => finish(none), capture: true)
   document.on_keydown(_ => finish(none), capture: true)
 
+  // These are for the plan and the sliders.
   document.on_pointerdown(press => take_hold(press), capture: true)
   document.on_pointerup(release => layout.let_go(release), capture: true)
   document.on_pointercancel(release => layout.let_go(release), capture: true)

@@ -25,7 +25,8 @@ pub fn begin(take entry: Entry) {
   @latest = entry
 }
 
-// Turns down the latest entry. `allowed` says what could be entered.
+// Turns down the latest entry. `allowed` says what could be entered. With `is_explained`, the
+// caller has given its own reason, and none goes under the field.
 pub fn turn_down(allowed: Str, is_explained: Bool = false) {
   entry = @latest.take() else panic("an entry has begun")
 
