@@ -1,7 +1,6 @@
 import test_tabs { css, open_tab }
-import ./helpers {
-  corridor, delays, headline, largest_plan, made_late, levels, marks, open_plan, wired,
-}
+import ./testing/driving { delays, headline, levels, marks, open_plan }
+import ./testing/sample_plans { corridor, largest_plan, made_late, wired }
 
 with test_tabs
 

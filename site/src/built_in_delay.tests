@@ -1,10 +1,11 @@
 // The cases of the ticket on built-in delays, and what else the page does with them.
 import test_tabs { BrowserTab, css, open_tab, role, wait }
-import ./helpers {
-  delays, enter, headline, levels, made_late, marks, open, open_plan, pick, saved, wired,
-}
 import ./rules/hall { Speaker }
 import ./rules/layouts { example }
+import ./testing/driving {
+  delays, enter, headline, levels, marks, on_both_sides, open, open_plan, pick, saved,
+}
+import ./testing/sample_plans { made_late, wired }
 
 with test_tabs
 
@@ -16,10 +17,6 @@ fn give(tab: BrowserTab, milliseconds: Str, speakers: [Str]) {
     tab.click(name)
     enter(tab, field, milliseconds)
   }
-}
-
-fn on_both_sides(pairs: [Str]) -> List<Text> {
-  List.filled_by(2 * pairs.size, i => "{pairs[i / 2]}")
 }
 
 // What the chart says of the rear pair, as in "Rear right: 84.2 ms, 63.1 dB".
@@ -202,29 +199,6 @@ test "the line is under the table, and the longest name fits a phone and the pap
   table = tab.bounding_box(css(".sheet:nth-of-type(1) table"))
   expect tab.bounding_box(css(".allowance")).y >= table.y + table.height
   expect not tab.overflows_horizontally(css(".allowance"))
-}
-
-const old_file: [u8] = embed "rules/example_before_built_in_delays.json"
-
-test "a plan from before built-in delays opens with all of them 0, and its old settings" {
-  tab = open_plan(rear_link)
-  if each(true, false) {
-    open(tab, old_file)
-    tab.click("Replace")
-  } else {
-    tab.store(:local, "plan", old_file.utf8_lossy())
-    tab.reload()
-  }
-
-  expect not tab.is_visible(role(:alert)) and saved(tab) == example()
-  expect delays(tab) == on_both_sides(["10.0 ms", "34.5 ms", "57.0 ms"])
-  for speaker in example().speakers {
-    tab.click(speaker.name)
-    expect tab.value(field) == "0"
-  }
-
-  (sunday, dawn) = printed_lines(tab)
-  expect sunday == [] and dawn == [] and tab.count(css(".sheet")) == 2
 }
 
 fn notes(tab: BrowserTab) -> List<Text> { tab.texts(css("#desk .advice li")) }

@@ -1,9 +1,10 @@
 // The click or tap that ends an entry.
 import json
 import test_tabs { BrowserTab, css, open_tab, wait }
-import ./helpers { saved, wired }
 import ./rules/layouts { example }
 import ./rules/plan { Plan }
+import ./testing/driving { saved }
+import ./testing/sample_plans { wired }
 
 with test_tabs
 

@@ -1,10 +1,11 @@
 // The cases of the ticket on shared outputs, and what else the page does with them.
 import test_tabs { BrowserTab, css, open_tab, role }
-import ./helpers {
-  delays, enter, headline, levels, open, open_plan, pick, saved, table_rows, wired,
-}
 import ./rules/hall { Speaker }
 import ./rules/layouts { example }
+import ./testing/driving {
+  delays, enter, headline, levels, open, open_plan, pick, saved, table_rows,
+}
+import ./testing/sample_plans { wired }
 
 with test_tabs
 
@@ -226,25 +227,4 @@ test "a click that ends the entry of an output still does its job, though the de
   if is_touch { tab.tap(control) } else { tab.click(control) }
   expect tab.is_checked("Middle left is on") != tab.is_checked("Can be delayed")
   expect saved(tab).speakers.map(it => it.output) == ["Front", "Front", "", "", "Rear", "Rear"]
-}
-
-const old_file: [u8] = embed "rules/example_before_outputs.json"
-
-test "a plan from before outputs had names opens with every Output blank, and its old settings" {
-  tab = open_wired(["Main", "Main"])
-  if each(true, false) {
-    open(tab, old_file)
-    tab.click("Replace")
-  } else {
-    tab.store(:local, "plan", old_file.utf8_lossy())
-    tab.reload()
-  }
-
-  expect not tab.is_visible(role(:alert)) and saved(tab) == example()
-  expect delays(tab) == ["10.0 ms", "10.0 ms", "34.5 ms", "34.5 ms", "57.0 ms", "57.0 ms"]
-  expect levels(tab) == ["−2.0 dB", "−2.0 dB", "−1.0 dB", "−1.0 dB", "−1.0 dB", "−1.0 dB"]
-  for speaker in example().speakers {
-    tab.click(speaker.name)
-    expect tab.value("Output") == ""
-  }
 }

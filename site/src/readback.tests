@@ -1,13 +1,14 @@
 // The rules are proved as far as the desk's rows and the survey. These tests cover the rest of the
 // way, to the screen and the paper.
 import test_tabs { BrowserTab, css }
-import ./helpers { drawn_plan, open_plan, table_rows, wired }
 import ./rules/channels { channels, desk_rows }
 import ./rules/plan { Plan, Service }
 import ./rules/proposal { propose, scene_of }
 import ./rules/scene { Verdict }
 import ./rules/survey { Survey, survey }
 import ./rules/tuning { without_delays }
+import ./testing/driving { open_plan, table_rows }
+import ./testing/sample_plans { drawn_plan, wired }
 
 with test_tabs
 

@@ -1,6 +1,7 @@
 // What the page says of a number that it turns down.
 import test_tabs { BrowserTab, css, open_tab }
-import ./helpers { corridor, enter, open_plan, saved }
+import ./testing/driving { enter, open_plan, saved }
+import ./testing/sample_plans { corridor }
 
 with test_tabs
 

@@ -1,11 +1,10 @@
 // Replacing the whole plan: with the example, with a file, or with a new hall.
 import json
 import test_tabs { BrowserTab, css, open_tab, role, wait }
-import ./helpers {
-  corridor, delays, drawn_plan, enter, levels, marks, open, open_plan, pick, saved,
-}
-import ./rules/layouts { example }
 import ./rules/hall
+import ./rules/layouts { example }
+import ./testing/driving { delays, enter, levels, marks, open, open_plan, pick, saved }
+import ./testing/sample_plans { corridor, drawn_plan }
 
 with test_tabs
 

@@ -1,7 +1,8 @@
 import test_tabs { BrowserTab, css, open_tab }
-import ../helpers { corridor, dawn_with_all_on, open_plan, wired }
 import ../rules/hall { Place, Speaker, whole }
 import ../rules/layouts { example }
+import ../testing/driving { open_plan }
+import ../testing/sample_plans { corridor, dawn_with_all_on, wired }
 
 with test_tabs
 

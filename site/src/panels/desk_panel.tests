@@ -1,11 +1,9 @@
 import test_tabs { BrowserTab, css, open_tab }
-import ../helpers {
-  corridor, dawn_with_all_on, delays, headline, incurable_corridor, levels, open_plan,
-  without_delay,
-}
 import ../rules/hall { Pew, Place, Speaker }
 import ../rules/layouts { example }
 import ../rules/plan { Service }
+import ../testing/driving { delays, headline, levels, on_both_sides, open_plan }
+import ../testing/sample_plans { corridor, dawn_with_all_on, incurable_corridor, without_delay }
 
 with test_tabs
 
@@ -14,10 +12,6 @@ fn notes(tab: BrowserTab) -> List<Text> { tab.texts(css("#desk .advice li")) }
 fn settings(tab: BrowserTab) -> List<Text> {
   (times, trims) = (delays(tab), levels(tab))
   List.filled_by(times.size, i => "{times[i]} {trims[i]}")
-}
-
-fn on_both_sides(pairs: [Str]) -> List<Text> {
-  List.filled_by(2 * pairs.size, i => "{pairs[i / 2]}")
 }
 
 fn unnoticed(names: [Str]) -> List<Text> {

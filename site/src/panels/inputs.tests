@@ -1,6 +1,7 @@
 import test_tabs { BrowserTab, css }
-import ../helpers { corridor, open_plan, saved }
 import ../rules/plan { Plan }
+import ../testing/driving { open_plan, saved }
+import ../testing/sample_plans { corridor }
 
 with test_tabs
 

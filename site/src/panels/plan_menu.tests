@@ -1,6 +1,7 @@
 import test_tabs { css, open_tab, role }
-import ../helpers { corridor, delays, headline, open, open_plan, pick, saved }
 import ../rules/hall
+import ../testing/driving { delays, headline, open, open_plan, pick, saved }
+import ../testing/sample_plans { corridor }
 
 with test_tabs
 

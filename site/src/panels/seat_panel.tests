@@ -1,5 +1,6 @@
 import test_tabs { BrowserTab, css, open_tab }
-import ../helpers { corridor, dawn_with_all_on, open_plan, point_to, unamplified_hall }
+import ../testing/driving { open_plan, point_to }
+import ../testing/sample_plans { corridor, dawn_with_all_on, unamplified_hall }
 
 with test_tabs
 

@@ -1,5 +1,6 @@
 import test_tabs { BrowserTab, css, open_tab, role }
-import ../helpers { corridor, delays, enter, headline, levels, open_plan, saved }
+import ../testing/driving { delays, enter, headline, levels, open_plan, saved }
+import ../testing/sample_plans { corridor }
 
 with test_tabs
 

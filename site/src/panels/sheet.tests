@@ -1,8 +1,7 @@
 import test_tabs { BrowserTab, css, open_tab, role }
-import ../helpers {
-  dawn_with_all_on, delays, incurable_corridor, levels, open_plan, unamplified_hall,
-}
 import ../rules/hall { Pew, Place }
+import ../testing/driving { delays, levels, open_plan }
+import ../testing/sample_plans { dawn_with_all_on, incurable_corridor, unamplified_hall }
 
 with test_tabs
 

@@ -1,4 +1,4 @@
-import ../helpers { corridor, made_late }
+import ../testing/sample_plans { corridor, made_late }
 import ./hall { Pew, Speaker, whole }
 import ./hearing { hear }
 import ./plan { Plan }

@@ -1,4 +1,4 @@
-import ../helpers { made_late, wired }
+import ../testing/sample_plans { made_late, wired }
 import ./advice { advice }
 import ./clap { taps }
 import ./desk { Desk }

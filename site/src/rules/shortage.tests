@@ -1,4 +1,4 @@
-import ../helpers { corridor, wired, without_delay }
+import ../testing/sample_plans { corridor, wired, without_delay }
 import ./plan { Plan }
 import ./proposal { scene_of }
 

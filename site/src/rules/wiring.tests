@@ -1,8 +1,6 @@
-import json
-import ../helpers { wired }
+import ../testing/sample_plans { wired }
 import ./additions { add_speaker, mirror_speaker }
 import ./layouts { example }
-import ./plan { read_plan }
 
 fn speakers_on(names: [Str]) -> List<Speaker> { wired(example(), names).speakers[..names.size] }
 
@@ -26,13 +24,4 @@ test "a mirrored twin keeps its original's output, and an added speaker has none
   _ = mirror_speaker(edit plan, copy plan.speakers[4])
   _ = add_speaker(edit plan)
   expect outputs(plan.speakers) == [[0, 1, 2, 3, 4, 5, 6], [7]]
-}
-
-const old_file: Str = embed "example_before_outputs.json"
-
-test "a file from before outputs had names opens with none, and a new one keeps them" {
-  expect read_plan(old_file) == example() and output_names(example().speakers) == []
-
-  plan = wired(example(), ["Main", "main", "", "옆"])
-  expect read_plan(json.encode(plan)) == plan
 }

@@ -1,4 +1,4 @@
-import ../helpers { dawn_with_all_on, drawn_plan, wired, without_delay }
+import ../testing/sample_plans { dawn_with_all_on, drawn_plan, wired, without_delay }
 import ./hall { Place }
 import ./layouts { example }
 import ./proposal { propose }

@@ -1,8 +1,9 @@
 import json
 import test_tabs { BrowserTab, css, open_tab }
-import ../helpers { corridor, delays, headline, marks, open_plan, point_to, saved }
 import ../rules/hall { Place }
 import ../rules/layouts
+import ../testing/driving { delays, headline, marks, open_plan, point_to, saved }
+import ../testing/sample_plans { corridor }
 
 with test_tabs
 

@@ -1,9 +1,9 @@
 import json
 import test_tabs { BoundingBox, BrowserTab, css, open_tab, wait }
-import ../helpers { headline, saved }
 import ../rules/hall { Pew, Place, Point, whole }
 import ../rules/layouts { example }
 import ../rules/plan { Service }
+import ../testing/driving { headline, saved }
 
 with test_tabs
 

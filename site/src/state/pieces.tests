@@ -1,7 +1,8 @@
 import test_tabs { css }
-import ../helpers { corridor, delays, enter, open_plan, saved }
 import ../rules/hall { Place, Speaker }
 import ../rules/layouts
+import ../testing/driving { delays, enter, open_plan, saved }
+import ../testing/sample_plans { corridor }
 
 with test_tabs
 

@@ -1,5 +1,6 @@
 import test_tabs { css, wait }
-import ../helpers { corridor, open_plan }
+import ../testing/driving { open_plan }
+import ../testing/sample_plans { corridor }
 
 with test_tabs
 

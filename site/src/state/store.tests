@@ -1,6 +1,7 @@
 import json
 import test_tabs { BrowserTab, css }
-import ../helpers { corridor, delays, enter, open_plan, saved }
+import ../testing/driving { delays, enter, open_plan, saved }
+import ../testing/sample_plans { corridor }
 
 with test_tabs
 

@@ -1,15 +1,10 @@
-// What the page tests share.
-import json
+// Sample plans for the tests, and ways to vary one.
 import random
-import test_tabs { BrowserTab, css, open_tab }
-import ./rules/desk { Desk }
-import ./rules/echo { EchoRule }
-import ./rules/hall { Name, OutputName, Pew, Place, Pulpit, Room, Speaker }
-import ./rules/layouts { Seating, example, lay_out }
-import ./rules/plan { Plan, Service }
-import ./rules/proposal { propose, scene_of }
-import ./rules/shortage { shortage_of }
-import ./rules/survey { survey }
+import ../rules/desk { Desk }
+import ../rules/echo { EchoRule }
+import ../rules/hall { Name, OutputName, Pew, Place, Pulpit, Room, Speaker }
+import ../rules/layouts { Seating, example, lay_out }
+import ../rules/plan { Plan, Service }
 
 // A hall that's simple enough to work out by hand. Everything stands on one line, both speakers are
 // at ear height, and sound covers a meter in 2.9136 ms.
@@ -104,62 +99,6 @@ pub fn without_delay(take plan: Plan, positions: [Int]) -> Plan {
   plan
 }
 
-pub fn open_plan(plan: Plan) -> BrowserTab {
-  tab = open_tab("/")
-  tab.store(:local, "plan", json.encode(plan))
-  tab.reload()
-  tab
-}
-
-pub fn headline(tab: BrowserTab) -> Text { tab.texts(css(".summary h2")).join("|") }
-pub fn delays(tab: BrowserTab) -> List<Text> { tab.texts(css("#desk td.delay")) }
-pub fn levels(tab: BrowserTab) -> List<Text> { tab.texts(css("#desk td.level")) }
-
-// Each row of a desk's table, as in "Sides: 3 Middle left, 5 Rear left Off | 44.0 ms | −9.0 dB".
-pub fn table_rows(tab: BrowserTab, within: Str = "#desk") -> List<Text> {
-  List.filled_by(tab.count(css("{within} td.delay")), i => {
-    row = "{within} tbody tr:nth-of-type({i + 1})"
-    first_cell = match tab.texts(css("{row} .output-name")) {
-      [name] => "{name}: {tab.texts(css("{row} li")).join(", ")}"
-      else => tab.texts(css("{row} .channel")).join(", ")
-    }
-
-    ([first_cell] + tab.texts(css("{row} :is(.delay, .level)"))).join(" | ")
-  })
-}
-
-pub fn marks(tab: BrowserTab, verdict: Str) -> Int {
-  tab.count(css("#plan .seat[data-verdict={verdict}]"))
-}
-
-// Everything that's saved, as the page would read it after a reload.
-pub fn saved(tab: BrowserTab) -> Plan {
-  json.try_decode<Plan>(tab.stored(:local, "plan") else "") else panic("no plan is saved")
-}
-
-// Moves the pointer to a spot in the hall, given in meters.
-pub fn point_to(tab: BrowserTab, x: F64, y: F64) {
-  tab.point_at(css("#plan"), 100.0 * x, 100.0 * y)
-}
-
-// Types into a field, and leaves it.
-pub fn enter(tab: BrowserTab, label: Str, text: Str) {
-  tab.type(label, text)
-  tab.press("tab")
-}
-
-// Chooses an item of the Plan menu.
-pub fn pick(tab: BrowserTab, item: Str) {
-  tab.click("Plan")
-  tab.click(item)
-}
-
-// Opens a file that has these contents.
-pub fn open(tab: BrowserTab, contents: [u8]) {
-  tab.add_file("plan.json", "application/json", contents)
-  tab.type("Plan file", "plan.json")
-}
-
 // As many seats and speakers as a plan can have, with the speakers scattered and aimed anyhow.
 pub fn largest_plan() -> Plan {
   var plan = lay_out(
@@ -223,44 +162,4 @@ fn drawn_service(edit rng: random.Rng, name: Name) -> Service {
 
 fn anywhere(edit rng: random.Rng) -> Place {
   Place { x: rng.between(0, 4000), y: rng.between(0, 1200), angle: rng.between(-180, 180) }
-}
-
-// Drawn halls, and then the example at dawn with nine rows in use and its switches set every way.
-pub fn recorded_services() -> List<(Plan, Service)> {
-  drawn = List.filled_by(60, seed => drawn_plan(seed))
-  church = dawn_with_all_on(rows: 9)
-  switched = List.filled_by(64, bits => Service {
-    ..church.services[1],
-    speakers_off: Set.of([1, 2, 3, 4, 5, 6].filter(id => (bits >> (id - 1)) % 2 == 1)),
-  })
-
-  drawn.flat_map(plan => plan.services.map(service => (plan, service)))
-    + switched.map(service => (church, service))
-}
-
-// Each speaker's delay and level, and the first letter of each seat's mark.
-fn outcome(plan: Plan, service: Service) -> Text {
-  settings = propose(plan, service)
-  seats = survey(scene_of(plan, service), settings).pews.flat_map(report => report.seats)
-  marks = seats.map(seat => seat.verdict.name[..1]).join("")
-  "{settings.map(setting => "{setting.delay}/{setting.trim}").join(" ")} [{marks}]"
-}
-
-fn marked_in(record: Str) -> Int {
-  (record.cut('[').1 else panic("a record has marks")).bytes.count(mark => mark is 'e' | 'q' | 'l')
-}
-
-// A service keeps its recorded outcome exactly, unless it now marks fewer seats with the outputs
-// that are short of delay right down.
-pub fn expect_as_recorded(plan: Plan, service: Service, record: Str) {
-  now = outcome(plan, service)
-  scene = scene_of(plan, service)
-  shortage = shortage_of(scene)
-  if marked_in(now) < marked_in(record) and scene.speakers.any(it => shortage.affects(it)) {
-    for i, setting in propose(plan, service) {
-      expect not shortage.affects(scene.speakers[i]) or setting == plan.desk.right_down()
-    }
-  } else {
-    expect now == record
-  }
 }
