@@ -1,5 +1,5 @@
 import test_tabs { css, open_tab }
-import ./testing/driving { delays, headline, levels, marks, open_plan }
+import ./testing/driving { delays, headline, levels, marks, notes, open_plan }
 import ./testing/sample_plans { corridor, largest_plan, made_late, wired }
 
 with test_tabs
@@ -80,29 +80,21 @@ test "the page fits a phone" {
     and tab.bounding_box(css("#floor")).width > 300.0
 }
 
-test "the largest plan is drawn and counted in full" {
+test "the largest plan is drawn and counted in full, even with sharing or a late front pair" {
   set_time_limit(120s)
-  tab = open_plan(largest_plan())
-  counts = ["clear", "echo", "quiet", "loud"].map(verdict => marks(tab, verdict))
-  expect counts.sum() == 1800 and delays(tab).size == 16
-  expect tab.texts(css(".legend b")) == counts.map(count => "{count}")
-}
+  (plan, rows) = each(
+    (largest_plan(), 16),
+    (wired(largest_plan(), List.filled_by(16, i => ["A", "B", "C"][i / 6])), 3),
+    (made_late(largest_plan(), [100_000, 100_000]), 16),
+  )
 
-test "so is the largest plan with its speakers on three outputs" {
-  set_time_limit(120s)
-  tab = open_plan(wired(largest_plan(), List.filled_by(16, i => ["A", "B", "C"][i / 6])))
+  tab = open_plan(plan)
   counts = ["clear", "echo", "quiet", "loud"].map(verdict => marks(tab, verdict))
-  expect counts.sum() == 1800 and delays(tab).size == 3 and tab.count(css("#desk .channel")) == 16
-  expect tab.texts(css("#desk .advice li"))[0]
-    .ends_with(" in place of {counts[1..].sum().with_commas()}.")
-}
-
-test "so is the largest plan with its front pair as late as can be" {
-  set_time_limit(120s)
-  tab = open_plan(made_late(largest_plan(), [100_000, 100_000]))
-  counts = ["clear", "echo", "quiet", "loud"].map(verdict => marks(tab, verdict))
-  expect counts.sum() == 1800 and delays(tab).size == 16
-  expect tab.texts(css(".legend b")) == counts.map(count => "{count}")
+  expect counts.sum() == 1800 and tab.texts(css(".legend b")) == counts.map(count => "{count}")
+  expect delays(tab).size == rows and tab.count(css("#desk .channel")) == 16
+  if rows < 16 {
+    expect notes(tab)[0].ends_with(" in place of {counts[1..].sum().with_commas()}.")
+  }
 }
 
 test "random clicks and keys break nothing" {

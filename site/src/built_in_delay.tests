@@ -3,7 +3,8 @@ import test_tabs { BrowserTab, css, open_tab, role, wait }
 import ./rules/hall { Speaker }
 import ./rules/layouts { example }
 import ./testing/driving {
-  delays, enter, headline, levels, marks, on_both_sides, open, open_plan, pick, saved,
+  delays, enter, headline, levels, marks, notes, on_both_sides, open, open_plan, open_window, pick,
+  saved,
 }
 import ./testing/sample_plans { made_late, wired }
 
@@ -105,9 +106,7 @@ test "a mirrored twin keeps its original's built-in delay, and an added speaker 
 
 test "a built-in delay that's still being typed when Mirror is pressed goes to the twin too" {
   set_time_limit(120s)
-  tab = open_tab("/")
-  tab.resize(1400, 1100)
-  expect tab.bounding_box(css("#desk")).width > 0.0
+  tab = open_window(1400, 1100)
   tab.click("Rear left")
   tab.type(field, "30")
   if each(true, false) { tab.tap("Mirror") } else { tab.click("Mirror") }
@@ -200,8 +199,6 @@ test "the line is under the table, and the longest name fits a phone and the pap
   expect tab.bounding_box(css(".allowance")).y >= table.y + table.height
   expect not tab.overflows_horizontally(css(".allowance"))
 }
-
-fn notes(tab: BrowserTab) -> List<Text> { tab.texts(css("#desk .advice li")) }
 
 test "an echo that a built-in delay causes is blamed on that, and not on a speaker that waits" {
   tab = open_tab("/")

@@ -1,24 +1,16 @@
 // The click or tap that ends an entry.
 import json
-import test_tabs { BrowserTab, css, open_tab, wait }
+import test_tabs { BrowserTab, css, wait }
 import ./rules/layouts { example }
 import ./rules/plan { Plan }
-import ./testing/driving { saved }
+import ./testing/driving { open_window, saved }
 import ./testing/sample_plans { wired }
 
 with test_tabs
 
-// Asking for a size moves the test to Chromium, where a control can move away from a click.
-fn open_example(width: Int, height: Int) -> BrowserTab {
-  tab = open_tab("/")
-  tab.resize(width, height)
-  expect tab.bounding_box(css("#desk")).width > 0.0
-  tab
-}
-
 fn open_large() -> BrowserTab {
   (width, height) = each((1400, 900), (1920, 1080))
-  open_example(width, height)
+  open_window(width, height)
 }
 
 test "a click on a speaker's switch saves its new output, and switches it off" {
@@ -51,7 +43,7 @@ test "a click on Mirror saves a loudness, and adds one twin that has it" {
 
 test "entry after entry in one field is saved by a click, whatever came of the one before" {
   set_time_limit(120s)
-  tab = open_example(1400, 900)
+  tab = open_window(1400, 900)
   tab.click("Rear left")
   for (typed, microseconds) in [("5", 5000), ("x", 5000), ("7", 7000), ("7.0", 7000), ("9", 9000)] {
     tab.type("Built-in delay", typed)
@@ -111,7 +103,7 @@ test "a click or a tap that ends an entry does just what it would after Enter" {
   set_time_limit(300s)
   entry = each(Entry.all)
   (width, height, is_touch) = each((1920, 1080, false), (820, 1180, true))
-  tab = open_example(width, height)
+  tab = open_window(width, height)
   for control in moved_by(entry) {
     [expected, found] = [true, false].map(after_enter => outcome(tab, entry, after_enter, () => {
       if is_touch { tab.tap(control) } else { tab.click(control) }
@@ -124,7 +116,7 @@ test "a click or a tap that ends an entry does just what it would after Enter" {
 // A finger on a slider sends no click, so `tap` would call it missed once the page has settled.
 test "a slider that ends an entry stays under the mouse or the finger, and both are saved" {
   set_time_limit(120s)
-  tab = open_example(1920, 1080)
+  tab = open_window(1920, 1080)
   tab.click("Rear left")
   tab.type("Loudness at 1 m", "40")
   tab.hover("Spread")
@@ -140,7 +132,7 @@ test "a slider that ends an entry stays under the mouse or the finger, and both 
 
 test "the end of a clap moves no control from under a click" {
   set_time_limit(120s)
-  tab = open_example(1024, 768)
+  tab = open_window(1024, 768)
   tab.set_frame_rate(1)
   at_rest = tab.bounding_boxes(css(".hall button"))
   tab.click("Watch a clap")

@@ -3,7 +3,8 @@ import test_tabs { BrowserTab, css, open_tab, role }
 import ./rules/hall { Speaker }
 import ./rules/layouts { example }
 import ./testing/driving {
-  delays, enter, headline, levels, open, open_plan, pick, saved, table_rows,
+  delays, enter, headline, levels, move_to_chromium, notes, open, open_plan, open_window, pick,
+  saved, table_rows,
 }
 import ./testing/sample_plans { wired }
 
@@ -12,8 +13,6 @@ with test_tabs
 const sunday_sheet = ".sheet:nth-of-type(1)"
 const dawn_sheet = ".sheet:nth-of-type(2)"
 const side_speakers = ["Middle left", "Middle right", "Rear left", "Rear right"]
-
-fn notes(tab: BrowserTab) -> List<Text> { tab.texts(css("#desk .advice li")) }
 
 // The example, with its first speakers on these outputs.
 fn open_wired(outputs: [Str]) -> BrowserTab { open_plan(wired(example(), outputs)) }
@@ -190,9 +189,7 @@ test "the field offers the names in use, and picking one is one step to undo" {
   set_time_limit(120s)
   before = wired(example(), ["Main", "main", "", "", "옆"])
   tab = open_plan(before)
-
-  // Asking for a size moves the test to Chromium, whose fields send `change` in their own way.
-  expect tab.bounding_box(css("#desk")).width > 0.0
+  move_to_chromium(tab)
   tab.click("Rear right")
   tab.type("Output", "Ma")
   expect tab.texts(role(:option)) == ["Main", "옆"]
@@ -212,9 +209,7 @@ test "the field offers the names in use, and picking one is one step to undo" {
 
 test "a click that ends the entry of an output still does its job, though the desk's rows move" {
   set_time_limit(120s)
-  tab = open_tab("/")
-  tab.resize(1400, 1100)
-  expect tab.bounding_box(css("#desk")).width > 0.0
+  tab = open_window(1400, 1100)
   is_touch = each(true, false)
   for name in ["Front left", "Front right", "Rear right", "Rear left"] {
     if is_touch { tab.tap(name) } else { tab.click(name) }

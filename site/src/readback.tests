@@ -1,12 +1,13 @@
 // The rules are proved as far as the desk's rows and the survey. These tests cover the rest of the
 // way, to the screen and the paper.
 import test_tabs { BrowserTab, css }
-import ./rules/channels { channels, desk_rows }
+import ./rules/channels { DeskRow, channels, desk_rows }
 import ./rules/plan { Plan, Service }
 import ./rules/proposal { propose, scene_of }
 import ./rules/scene { Verdict }
 import ./rules/survey { Survey, survey }
 import ./rules/tuning { without_delays }
+import ./rules/wiring { has_sharing }
 import ./testing/driving { open_plan, table_rows }
 import ./testing/sample_plans { drawn_plan, wired }
 
@@ -32,9 +33,23 @@ fn seats_at(plan: Plan, service: Service) -> Survey {
 
 fn expect_settings(tab: BrowserTab, within: Str, plan: Plan, service: Service) {
   rows = desk_rows(channels(plan, service, propose(plan, service)), plan.desk)
+  if has_sharing(plan.speakers) { return expect_shared_rows(tab, within, rows) }
+
   expect tab.texts(css("{within} .channel")) == rows.map(row => "{row.number} {row.name}")
   expect tab.texts(css("{within} td.delay")) == rows.map(row => row.delay)
   expect tab.texts(css("{within} td.level")) == rows.map(row => row.level)
+}
+
+// Horns 0 and 2 are on one output, and horns 1 and 3 on another.
+fn expect_shared_rows(tab: BrowserTab, within: Str, rows: [DeskRow]) {
+  shown = table_rows(tab, within: within)
+  expect tab.texts(css("{within} .output-name")) == ["Even", "Odd"]
+  for i, row in rows {
+    expect shown[i % 2].contains("{row.number} {row.name}")
+    if row.is_on or not rows[(i + 2) % 4].is_on {
+      expect shown[i % 2].ends_with(" | {row.delay} | {row.level}")
+    }
+  }
 }
 
 // `find_pew` gives the selector for the drawing of one of the plan's pews.
@@ -49,29 +64,16 @@ fn expect_marks(tab: BrowserTab, plan: Plan, seats: Survey, find_pew: fn(Int) ->
   }
 }
 
-test "in drawn halls, the screen shows each service's own settings and marks" {
-  set_time_limit(120s)
-  plan = drawn_plan(each(0..halls))
-  tab = open_plan(plan)
-  for service in plan.services {
-    (scene, proposal) = (scene_of(plan, service), propose(plan, service))
-    tab.click(service.name)
-    for (button, heard) in [
-      ("With delays", proposal),
-      ("Without delays", without_delays(proposal)),
-    ] {
-      tab.click(button)
-      expect_settings(tab, "#desk", plan, service)
-      expect_marks(tab, plan, survey(scene, heard), i => "[aria-label='Pew {plan.pews[i].name}']")
-    }
+fn expect_screen(tab: BrowserTab, plan: Plan, service: Service) {
+  (scene, proposal) = (scene_of(plan, service), propose(plan, service))
+  for (button, heard) in [("With delays", proposal), ("Without delays", without_delays(proposal))] {
+    tab.click(button)
+    expect_settings(tab, "#desk", plan, service)
+    expect_marks(tab, plan, survey(scene, heard), i => "[aria-label='Pew {plan.pews[i].name}']")
   }
 }
 
-test "in drawn halls, each sheet has its own service's settings and marks" {
-  set_time_limit(120s)
-  plan = drawn_plan(each(0..halls))
-  tab = open_plan(plan)
-  tab.click("Without delays")
+fn expect_sheets(tab: BrowserTab, plan: Plan) {
   tab.click("Print settings")
   for i, service in plan.services {
     sheet = ".sheet:nth-of-type({i + 1})"
@@ -81,47 +83,20 @@ test "in drawn halls, each sheet has its own service's settings and marks" {
     seats = seats_at(plan, service)
     expect_marks(tab, plan, seats, pew => "{sheet} .still-plan > g:nth-of-type({pew + 2})")
   }
+
+  tab.click("Close")
 }
 
-// Horns 0 and 2 are on one output, and horns 1 and 3 on another.
-fn expect_shared_settings(tab: BrowserTab, within: Str, plan: Plan, service: Service) {
-  rows = desk_rows(channels(plan, service, propose(plan, service)), plan.desk)
-  shown = table_rows(tab, within: within)
-  expect tab.texts(css("{within} .output-name")) == ["Even", "Odd"]
-  for i, row in rows {
-    expect shown[i % 2].contains("{row.number} {row.name}")
-    if row.is_on or not rows[(i + 2) % 4].is_on {
-      expect shown[i % 2].ends_with(" | {row.delay} | {row.level}")
-    }
-  }
-}
-
-test "in drawn halls with shared outputs, the seats are marked for the settings that are shown" {
+test "in drawn halls, shared or not, the screen and the sheets have each service's settings and marks" {
   set_time_limit(120s)
-  plan = wired(drawn_plan(each(0..halls)), ["Even", "Odd", "even", "ODD"])
+  drawn = drawn_plan(each(0..halls))
+  plan = each(drawn, wired(drawn, ["Even", "Odd", "even", "ODD"]))
   tab = open_plan(plan)
   for service in plan.services {
-    (scene, proposal) = (scene_of(plan, service), propose(plan, service))
     tab.click(service.name)
-    for (button, heard) in [
-      ("With delays", proposal),
-      ("Without delays", without_delays(proposal)),
-    ] {
-      tab.click(button)
-      expect_shared_settings(tab, "#desk", plan, service)
-      expect_marks(tab, plan, survey(scene, heard), i => "[aria-label='Pew {plan.pews[i].name}']")
-    }
-  }
+    expect_screen(tab, plan, service)
 
-  tab.click("Print settings")
-  for i, service in plan.services {
-    sheet = ".sheet:nth-of-type({i + 1})"
-    expect_shared_settings(tab, sheet, plan, service)
-    expect_marks(
-      tab,
-      plan,
-      seats_at(plan, service),
-      pew => "{sheet} .still-plan > g:nth-of-type({pew + 2})",
-    )
+    // The screen is now without delays, which the sheets mustn't follow.
+    expect_sheets(tab, plan)
   }
 }

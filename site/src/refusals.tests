@@ -1,6 +1,6 @@
 // What the page says of a number that it turns down.
 import test_tabs { BrowserTab, css, open_tab }
-import ./testing/driving { enter, open_plan, saved }
+import ./testing/driving { enter, open_plan, open_window, saved }
 import ./testing/sample_plans { corridor }
 
 with test_tabs
@@ -15,9 +15,7 @@ fn reasons(tab: BrowserTab) -> List<Text> { tab.texts(css("aside [role=alert]"))
 const late_notice = `Rear left: Built-in delay can't be "30 ms", so it wasn't changed. Enter 0 to 100, in steps of 0.1.`
 
 fn half_typed(width: Int = 1400, height: Int = 900) -> BrowserTab {
-  tab = open_tab("/")
-  tab.resize(width, height)
-  expect tab.bounding_box(css("#desk")).width > 0.0
+  tab = open_window(width, height)
   tab.click("Rear left")
   tab.type("Built-in delay", "30 ms")
   tab

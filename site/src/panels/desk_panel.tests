@@ -1,13 +1,11 @@
-import test_tabs { BrowserTab, css, open_tab }
+import test_tabs { BrowserTab, open_tab }
 import ../rules/hall { Pew, Place, Speaker }
 import ../rules/layouts { example }
 import ../rules/plan { Service }
-import ../testing/driving { delays, headline, levels, on_both_sides, open_plan }
-import ../testing/sample_plans { corridor, dawn_with_all_on, incurable_corridor, without_delay }
+import ../testing/driving { delays, headline, levels, notes, on_both_sides, open_plan }
+import ../testing/sample_plans { corridor, dawn_with_all_on, incurable_corridor, made_undelayable }
 
 with test_tabs
-
-fn notes(tab: BrowserTab) -> List<Text> { tab.texts(css("#desk .advice li")) }
 
 fn settings(tab: BrowserTab) -> List<Text> {
   (times, trims) = (delays(tab), levels(tab))
@@ -158,7 +156,7 @@ test "a rear pair that can't be delayed is turned right down, and the rest clear
 }
 
 test "so is a middle pair" {
-  tab = open_plan(without_delay(example(), [2, 3]))
+  tab = open_plan(made_undelayable(example(), [2, 3]))
   expect settings(tab) == on_both_sides(["10.0 ms 0.0 dB", "0.0 ms −40.0 dB", "57.0 ms −0.5 dB"])
   expect headline(tab) == "One voice at all 322 seats"
 }
@@ -172,13 +170,13 @@ test "so is a pair that the desk's longest delay is far too short for" {
 }
 
 test "a speaker that's short of delay stays up if every seat is clear, but its need is given" {
-  tab = open_plan(without_delay(example(), [4]))
+  tab = open_plan(made_undelayable(example(), [4]))
   expect settings(tab)[4..] == ["0.0 ms −19.0 dB", "57.0 ms −19.0 dB"]
   expect headline(tab) == "One voice at all 322 seats"
   expect notes(tab) == [short_and_spare("Rear left", 57)] + unnoticed(["Rear right"])
 }
 
 test "a front pair that can't be delayed isn't short of delay" {
-  tab = open_plan(without_delay(example(), [0, 1]))
+  tab = open_plan(made_undelayable(example(), [0, 1]))
   expect delays(tab) == on_both_sides(["0.0 ms", "34.5 ms", "54.0 ms"]) and notes(tab) == []
 }

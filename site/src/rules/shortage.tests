@@ -1,4 +1,4 @@
-import ../testing/sample_plans { corridor, wired, without_delay }
+import ../testing/sample_plans { corridor, made_undelayable, wired }
 import ./plan { Plan }
 import ./proposal { scene_of }
 
@@ -28,7 +28,7 @@ test "what a speaker can be given is a whole number of steps" {
 }
 
 test "a built-in delay makes up for what the desk lacks" {
-  var plan = without_delay(corridor(), [0, 1])
+  var plan = made_undelayable(corridor(), [0, 1])
   expect short_of_delay(plan) == ["Fill"]
 
   plan.put_speaker(Speaker { ..plan.speakers[1], built_in_delay: 40_000 })
@@ -36,7 +36,7 @@ test "a built-in delay makes up for what the desk lacks" {
 }
 
 test "one speaker makes its whole output short, but only while it's on" {
-  var plan = without_delay(wired(corridor(), ["Amp", "Amp"]), [0])
+  var plan = made_undelayable(wired(corridor(), ["Amp", "Amp"]), [0])
   expect short_of_delay(plan) == ["Main", "Fill"]
 
   var service = copy plan.services[0]

@@ -1,4 +1,4 @@
-import ../testing/sample_plans { dawn_with_all_on, drawn_plan, wired, without_delay }
+import ../testing/sample_plans { dawn_with_all_on, drawn_plan, made_undelayable, wired }
 import ./hall { Place }
 import ./layouts { example }
 import ./proposal { propose }
@@ -8,13 +8,13 @@ fn notes_at(plan: Plan, service: Service) -> List<Text> {
 }
 
 test "every speaker that holds its output at no delay is named" {
-  plan = without_delay(wired(example(), ["", "", "Sides", "Sides", "Sides", "Sides"]), [2, 3, 5])
+  plan = made_undelayable(wired(example(), ["", "", "Sides", "Sides", "Sides", "Sides"]), [2, 3, 5])
   expect notes_at(plan, plan.services[0])
     == ["Sides gets no delay, because Middle left, Middle right and Rear right can't be delayed."]
 }
 
 test "a speaker that can't be delayed isn't blamed while it's off, or alone on its output" {
-  plan = without_delay(wired(example(), ["Main", "Main", "", "", "Rear", "Rear"]), [4])
+  plan = made_undelayable(wired(example(), ["Main", "Main", "", "", "Rear", "Rear"]), [4])
   var service = copy plan.services[0]
   service.set_speaker(each(5, 6), false)
   expect notes_at(plan, service) == []
@@ -27,7 +27,7 @@ test "speakers that face nobody are said to keep playing only if another on thei
 }
 
 test "nor if their output is turned right down for being short of delay" {
-  var plan = without_delay(wired(example(), ["", "", "", "", "Rear", "Rear"]), [4, 5])
+  var plan = made_undelayable(wired(example(), ["", "", "", "", "Rear", "Rear"]), [4, 5])
   place = Place { x: 3000, y: 650 }
   _ = plan.add_speaker(Speaker { id: 0, name: "Porch", place, output: "Rear" })
   playing = propose(plan, plan.services[0])
@@ -40,7 +40,7 @@ test "nor if their output is turned right down for being short of delay" {
 }
 
 test "an output is spelled as its first speaker has it, even while that one is off" {
-  plan = without_delay(wired(example(), ["", "", "", "AUX", "aux", "Aux"]), [5])
+  plan = made_undelayable(wired(example(), ["", "", "", "AUX", "aux", "Aux"]), [5])
   var service = copy plan.services[0]
   service.set_speaker(4, false)
   expect notes_at(plan, service).last() == "AUX gets no delay, because Rear right can't be delayed."

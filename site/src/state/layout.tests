@@ -1,17 +1,11 @@
 import json
-import test_tabs { BoundingBox, BrowserTab, css, open_tab, wait }
+import test_tabs { BoundingBox, BrowserTab, css, wait }
 import ../rules/hall { Pew, Place, Point, whole }
 import ../rules/layouts { example }
 import ../rules/plan { Service }
-import ../testing/driving { headline, saved }
+import ../testing/driving { headline, open_window, saved }
 
 with test_tabs
-
-fn open_at(width: Int, height: Int) -> BrowserTab {
-  tab = open_tab("/")
-  tab.resize(width, height)
-  tab
-}
 
 fn floor(tab: BrowserTab) -> BoundingBox { tab.bounding_box(css("#floor")) }
 fn seats_in_use(tab: BrowserTab) -> Int { tab.count(css("#plan .seat")) }
@@ -47,7 +41,7 @@ fn Hand.release(self) {
 test "a sweep over every pew leaves them all empty, however it ends" {
   set_time_limit(120s)
   (width, height) = each((1400, 900), (1920, 950))
-  tab = open_at(width, height)
+  tab = open_window(width, height)
   tab.click("Choose pews")
   (hand, at_press) = (Hand { tab }, floor(tab))
   hand.press(on_screen(at_press, 6.0, 3.98))
@@ -66,7 +60,7 @@ test "a sweep over every pew leaves them all empty, however it ends" {
 
 test "a sweep in an empty hall fills the pews that were under it at the press" {
   set_time_limit(120s)
-  tab = open_at(1920, 950)
+  tab = open_window(1920, 950)
   tab.click("Dawn prayer")
   tab.click("Choose pews")
   for row in 1..=5 {
@@ -83,7 +77,7 @@ test "a sweep in an empty hall fills the pews that were under it at the press" {
 
 test "a speaker that's dragged slowly lands where it's put" {
   set_time_limit(120s)
-  tab = open_at(1024, 768)
+  tab = open_window(1024, 768)
   (hand, at_press) = (Hand { tab }, floor(tab))
   hand.press(on_screen(at_press, 2.0, 2.16))
   for step in 1..=20 {
@@ -140,7 +134,7 @@ test "from press to release the plan stays still, in any window, by mouse or fin
   set_time_limit(120s)
   gesture = each(Gesture.all)
   (width, height, is_finger) = each((1024, 600, false), (1400, 900, false), (390, 1200, true))
-  tab = open_at(width, height)
+  tab = open_window(width, height)
   prepare(tab, gesture)
 
   // A page that's scrolled can be pulled back by whatever shrinks below the plan.
@@ -169,7 +163,7 @@ test "from press to release the plan stays still, in any window, by mouse or fin
 
 test "a tap on the plan doesn't also press a button that then comes under the finger" {
   set_time_limit(120s)
-  tab = open_at(1920, 950)
+  tab = open_window(1920, 950)
   button = tab.bounding_box("Next seat")
   prepare(tab, :fill_some)
 

@@ -10,9 +10,22 @@ pub fn open_plan(plan: Plan) -> BrowserTab {
   tab
 }
 
+// A test runs in a simulated browser until it asks for a size, so this asks for one. Only in
+// Chromium can a control move away from a click, and its fields send `change` in their own way.
+pub fn move_to_chromium(tab: BrowserTab) { expect tab.bounding_box(css("#desk")).width > 0.0 }
+
+// The example church, in a Chromium window of this size.
+pub fn open_window(width: Int, height: Int) -> BrowserTab {
+  tab = open_tab("/")
+  tab.resize(width, height)
+  move_to_chromium(tab)
+  tab
+}
+
 pub fn headline(tab: BrowserTab) -> Text { tab.texts(css(".summary h2")).join("|") }
 pub fn delays(tab: BrowserTab) -> List<Text> { tab.texts(css("#desk td.delay")) }
 pub fn levels(tab: BrowserTab) -> List<Text> { tab.texts(css("#desk td.level")) }
+pub fn notes(tab: BrowserTab) -> List<Text> { tab.texts(css("#desk .advice li")) }
 
 // What a column of the example's desk reads, when each pair of speakers has the same entry.
 pub fn on_both_sides(pairs: [Str]) -> List<Text> {

@@ -91,7 +91,7 @@ pub fn made_late(take plan: Plan, built_in_delays: [Int]) -> Plan {
 }
 
 // The same plan, in which the speakers at these positions can't be delayed.
-pub fn without_delay(take plan: Plan, positions: [Int]) -> Plan {
+pub fn made_undelayable(take plan: Plan, positions: [Int]) -> Plan {
   for i in positions {
     plan.put_speaker(Speaker { ..plan.speakers[i], has_delay: false })
   }
