@@ -3,8 +3,8 @@ import json
 import test_tabs { BrowserTab, css, wait }
 import ./rules/layouts { example }
 import ./rules/plan { Plan }
-import ./testing/driving { open_window, saved }
-import ./testing/sample_plans { wired }
+import ./testing/driving { open_plan, open_window, saved }
+import ./testing/sample_plans { corridor, wired }
 
 with test_tabs
 
@@ -41,6 +41,32 @@ test "a click on Mirror saves a loudness, and adds one twin that has it" {
   expect saved(tab).speakers[4..].map(it => it.strength) == [600, 820, 600]
 }
 
+test "a built-in delay that's still being typed when Mirror is pressed goes to the twin too" {
+  set_time_limit(120s)
+  tab = open_window(1400, 1100)
+  tab.click("Rear left")
+  tab.type("Built-in delay", "30")
+  if each(true, false) { tab.tap("Mirror") } else { tab.click("Mirror") }
+  expect saved(tab).speakers[4..].map(it => it.built_in_delay) == [30_000, 0, 30_000]
+}
+
+test "a click that ends the entry of an output still does its job, though the desk's rows move" {
+  set_time_limit(120s)
+  tab = open_window(1400, 1100)
+  is_touch = each(true, false)
+  for name in ["Front left", "Front right", "Rear right", "Rear left"] {
+    if is_touch { tab.tap(name) } else { tab.click(name) }
+    expect tab.value("Name") == name
+    tab.type("Output", name.cut(' ').0)
+  }
+
+  control =
+    each(css("[aria-label='Middle left is on']"), css("#details label", text: "Can be delayed"))
+  if is_touch { tab.tap(control) } else { tab.click(control) }
+  expect tab.is_checked("Middle left is on") != tab.is_checked("Can be delayed")
+  expect saved(tab).speakers.map(it => it.output) == ["Front", "Front", "", "", "Rear", "Rear"]
+}
+
 test "entry after entry in one field is saved by a click, whatever came of the one before" {
   set_time_limit(120s)
   tab = open_window(1400, 900)
@@ -56,6 +82,65 @@ test "entry after entry in one field is saved by a click, whatever came of the o
     tab.click("With delays")
     expect saved(tab).speakers[4].name == name
   }
+}
+
+test "a half-typed entry goes to the piece that it was typed for" {
+  tab = open_plan(corridor())
+  tab.press_in("Speaker Fill", "enter")
+  tab.type("Name", "Balcony")
+  tab.click("Pew Back")
+  expect saved(tab).speakers[1].name == "Balcony" and tab.value("Name") == "Back"
+}
+
+test "a half-typed entry is kept when a finger picks another piece" {
+  tab = open_plan(corridor())
+  tab.press_in("Speaker Fill", "enter")
+  tab.type("Name", "Balcony")
+  tab.tap("Pew Back")
+  expect saved(tab).speakers[1].name == "Balcony" and tab.value("Name") == "Back"
+}
+
+// A field of each kind, in each of the panels that can be taken away.
+table Field | opener: Str      | label: Str            | text: Str {
+  name      | "Fill"           | "Name"                | "Balcony"
+  place     | "Fill"           | "From the front wall" | "10"
+  output    | "Fill"           | "Output"              | "Aux 1"
+  step      | "Your equipment" | "Delay step"          | "7"
+}
+
+table is_kept(field: Field, plan: Plan) -> Bool {
+  :name   | _ => plan.speakers[1].name == "Balcony"
+  :place  | _ => plan.speakers[1].place.x == 1000
+  :output | _ => plan.speakers[1].output == "Aux 1"
+  :step   | _ => plan.desk.delay_step == 7000
+}
+
+fn half_typed(field: Field) -> BrowserTab {
+  tab = open_plan(corridor())
+  tab.click(css("aside :is(button, summary b)", text: field.opener))
+  tab.type(field.label, field.text)
+  tab
+}
+
+test "a half-typed entry is kept whatever is pressed next, by a mouse or a finger" {
+  set_time_limit(120s)
+  (field, target) = each(
+    (Field.name, "Pew Back"),
+    (Field.name, "Close the details"),
+    (Field.name, "Main"),
+    (Field.place, "Direction"),
+    (Field.place, "Pew Back"),
+    (Field.place, "Add pew"),
+    (Field.output, "Pew Back"),
+    (Field.output, "Main"),
+    (Field.step, "Speaker Fill"),
+    (Field.step, "Add a service"),
+    (Field.step, "Print settings"),
+  )
+
+  tab = half_typed(field)
+  if each(true, false) { tab.tap(target) } else { tab.click(target) }
+  expect is_kept(field, saved(tab))
 }
 
 // Each of these moves or redraws some controls when it ends.

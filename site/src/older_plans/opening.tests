@@ -5,7 +5,7 @@ import ../rules/layouts { example }
 import ../rules/plan { read_plan }
 import ../rules/wiring { output_names }
 import ../testing/driving { delays, levels, on_both_sides, open, open_plan, saved }
-import ../testing/sample_plans { made_late, wired }
+import ../testing/sample_plans { rear_pair_on_link, wired }
 
 const before_outputs: Str = embed "example_before_outputs.json"
 const before_built_in_delays: Str = embed "example_before_built_in_delays.json"
@@ -42,7 +42,7 @@ test "a plan from before outputs had names opens with every Output blank, and it
 
 test "a plan from before built-in delays opens with all of them 0, and its old settings"
     with test_tabs {
-  tab = open_plan(made_late(example(), [0, 0, 0, 0, 30_000, 30_000]))
+  tab = open_plan(rear_pair_on_link())
   open_by_file_or_storage(tab, before_built_in_delays)
   expect not tab.is_visible(role(:alert)) and saved(tab) == example()
   expect delays(tab) == on_both_sides(["10.0 ms", "34.5 ms", "57.0 ms"])

@@ -1,9 +1,11 @@
-import test_tabs { BrowserTab, open_tab }
+import test_tabs { BrowserTab, css, open_tab }
 import ../rules/hall { Pew, Place, Speaker }
 import ../rules/layouts { example }
 import ../rules/plan { Service }
-import ../testing/driving { delays, headline, levels, notes, on_both_sides, open_plan }
-import ../testing/sample_plans { corridor, dawn_with_all_on, incurable_corridor, made_undelayable }
+import ../testing/driving { delays, enter_for, headline, levels, notes, on_both_sides, open_plan }
+import ../testing/sample_plans {
+  corridor, dawn_with_all_on, incurable_corridor, made_undelayable, rear_pair_on_link, wired,
+}
 
 with test_tabs
 
@@ -179,4 +181,58 @@ test "a speaker that's short of delay stays up if every seat is clear, but its n
 test "a front pair that can't be delayed isn't short of delay" {
   tab = open_plan(made_undelayable(example(), [0, 1]))
   expect delays(tab) == on_both_sides(["0.0 ms", "34.5 ms", "54.0 ms"]) and notes(tab) == []
+}
+
+test "one setting for the four side speakers clears every seat" {
+  tab = open_plan(wired(example(), ["Main", "Main", "Sides", "Sides", "Sides", "Sides"]))
+  expect headline(tab) == "One voice at all 322 seats" and delays(tab).size == 2
+  expect notes(tab) == []
+}
+
+test "all six speakers on one output have one setting, and the advice says what that costs" {
+  tab = open_plan(wired(example(), List.filled(6, "Amp")))
+  expect delays(tab).size == 1 and levels(tab).size == 1
+  expect tab.texts(css(".legend li"))[0] == "Clear 162"
+  expect notes(tab)[0]
+    == "With every speaker on its own output, 0 seats would be marked in place of 160."
+}
+
+test "a built-in delay is allowed for at every service" {
+  tab = open_tab("/")
+  enter_for(tab, "Built-in delay", "4", ["Front left", "Front right"])
+  expect delays(tab) == on_both_sides(["6.0 ms", "34.5 ms", "57.0 ms"])
+  expect levels(tab) == on_both_sides(["−2.0 dB", "−1.0 dB", "−1.0 dB"])
+  expect headline(tab) == "One voice at all 322 seats"
+
+  tab.click("Dawn prayer")
+  expect delays(tab) == on_both_sides(["6.0 ms", "–", "–"])
+  expect levels(tab) == on_both_sides(["−8.5 dB", "Off", "Off"])
+  expect headline(tab) == "One voice at all 70 seats"
+}
+
+test "an echo that a built-in delay causes is blamed on that, and not on a speaker that waits" {
+  tab = open_tab("/")
+  tab.click("Dawn prayer")
+  enter_for(tab, "Built-in delay", "30", ["Front right"])
+  expect delays(tab)[..2] == ["26.0 ms", "0.0 ms"] and levels(tab)[..2] == ["−4.0 dB", "−4.0 dB"]
+  expect notes(tab) == [
+    "Front right (30.0 ms) has a built-in delay that's longer than it should wait. 2 seats have an echo, where 0 would without it. Try a quicker link or processor.",
+  ]
+
+  enter_for(tab, "Built-in delay", "30", ["Front left"])
+  expect notes(tab) == [
+    "Front left (30.0 ms) and Front right (30.0 ms) have built-in delays that are longer than they should wait. 2 seats have an echo, where 0 would without them. Try a quicker link or processor.",
+  ]
+
+  tab.click("Sunday worship")
+  expect headline(tab) == "One voice at all 322 seats" and notes(tab) == []
+}
+
+test "a built-in delay that's shorter than its speaker should wait isn't blamed" {
+  var plan = rear_pair_on_link()
+  plan.rule.gap = 10_000
+  tab = open_plan(plan)
+  expect headline(tab) == "An echo at 8 of 322 seats"
+  expect notes(tab)
+    == ["Front left is the echo at 4 seats. Try aiming it away from them, or narrowing its spread."]
 }

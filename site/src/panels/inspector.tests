@@ -1,6 +1,10 @@
-import test_tabs { BrowserTab, css, role }
-import ../testing/driving { delays, enter, headline, levels, open_plan, saved }
-import ../testing/sample_plans { corridor }
+import test_tabs { BrowserTab, css, open_tab, role }
+import ../rules/layouts { example }
+import ../testing/driving {
+  delays, enter, enter_for, headline, levels, move_to_chromium, open, open_plan, pick, saved,
+  table_rows,
+}
+import ../testing/sample_plans { corridor, rear_pair_on_link, wired }
 
 with test_tabs
 
@@ -59,13 +63,6 @@ test "a blank name is turned down" {
   expect tab.value("Name") == "Fill" and saved(tab) == corridor()
 }
 
-test "a half-typed entry goes to the piece that it was typed for" {
-  tab = inspect("Speaker Fill")
-  tab.type("Name", "Balcony")
-  tab.click("Pew Back")
-  expect saved(tab).speakers[1].name == "Balcony" and tab.value("Name") == "Back"
-}
-
 test "a speaker that can't be delayed gets no delay" {
   tab = inspect("Speaker Main")
   tab.click("Can be delayed")
@@ -99,13 +96,6 @@ test "a refusal goes once the number has been changed another way" {
   expect tab.count(role(:alert)) == 0 and tab.value("From the front wall") == "20.1"
 }
 
-test "a half-typed entry is kept when a finger picks another piece" {
-  tab = inspect("Speaker Fill")
-  tab.type("Name", "Balcony")
-  tab.tap("Pew Back")
-  expect saved(tab).speakers[1].name == "Balcony" and tab.value("Name") == "Back"
-}
-
 test "a slide that the browser interrupts leaves the plan drawn as it's saved" {
   tab = inspect("Speaker Fill")
   tab.finger_down("Direction", 20.0, 8.0)
@@ -129,4 +119,121 @@ test "sliding a pew by a wall round and back leaves it where it was" {
 
   tab.pointer_up()
   expect saved(tab) == plan
+}
+
+// The first cell of each row of the desk.
+fn wiring(tab: BrowserTab) -> List<Text> { table_rows(tab).map(row => "{row.cut_text(" | ").0}") }
+
+test "a typed name is matched loosely, and shown as the first speaker spells it" {
+  tab = open_tab("/")
+  enter_for(tab, "Output", "Left", ["Front left"])
+  enter_for(tab, "Output", " left ", ["Rear left"])
+  expect tab.value("Output") == "Left"
+  expect wiring(tab) == [
+    "Left: 1 Front left, 5 Rear left",
+    "2 Front right",
+    "3 Middle left",
+    "4 Middle right",
+    "6 Rear right",
+  ]
+}
+
+test "the wiring follows a mirror and an undo, and is kept in the browser and in a file" {
+  set_time_limit(120s)
+  tab = open_tab("/")
+  enter_for(tab, "Output", "Sides", ["Middle left", "Middle right", "Rear left", "Rear right"])
+  tab.click("Remove")
+  tab.click("Rear left")
+  tab.click("Mirror")
+  expect tab.value("Name") == "Rear right" and tab.value("Output") == "Sides"
+
+  tab.click("Add speaker")
+  expect tab.value("Name") == "Speaker 7" and tab.value("Output") == ""
+
+  enter_for(tab, "Output", "", ["Middle left"])
+  expect wiring(tab)[2..4] == ["3 Middle left", "Sides: 4 Middle right, 5 Rear left, 6 Rear right"]
+
+  tab.click("Undo")
+  expect tab.value("Output") == "Sides"
+
+  kept = wiring(tab)
+  expect kept[2..]
+    == ["Sides: 3 Middle left, 4 Middle right, 5 Rear left, 6 Rear right", "7 Speaker 7"]
+
+  tab.reload()
+  pick(tab, "Save as a file")
+  other = open_tab("/", browser: "vestry")
+  open(other, tab.downloads()[0].body)
+  expect wiring(tab) == kept and wiring(other) == kept
+}
+
+test "the Output field offers the names in use, and picking one is one step to undo" {
+  set_time_limit(120s)
+  before = wired(example(), ["Main", "main", "", "", "옆"])
+  tab = open_plan(before)
+  move_to_chromium(tab)
+  tab.click("Rear right")
+  tab.type("Output", "Ma")
+  expect tab.texts(role(:option)) == ["Main", "옆"]
+
+  if each(true, false) {
+    tab.click(role(:option, "Main"))
+  } else {
+    tab.press("down")
+    tab.press("enter")
+  }
+
+  expect tab.value("Output") == "Main" and saved(tab).speakers[5].output == "Main"
+
+  tab.click("Undo")
+  expect saved(tab) == before and tab.value("Output") == "" and tab.is_disabled("Undo")
+}
+
+test "a bad built-in delay is turned down, and a good one is one step to undo, and is kept" {
+  set_time_limit(120s)
+  tab = open_tab("/")
+  enter_for(tab, "Built-in delay", "12.5", ["Middle left"])
+  expect delays(tab)[2] == "22.0 ms" and tab.count(role(:alert)) == 0
+
+  for entry in ["−1", "-1", "100.1", "2.55", "abc", ""] {
+    enter(tab, "Built-in delay", entry)
+    expect tab.texts(role(:alert)) == ["Enter 0 to 100, in steps of 0.1."]
+    expect tab.value("Built-in delay") == "12.5"
+  }
+
+  tab.click("Undo")
+  expect tab.value("Built-in delay") == "0"
+    and delays(tab)[2] == "34.5 ms"
+    and tab.is_disabled("Undo")
+
+  tab.click("Redo")
+  expect tab.value("Built-in delay") == "12.5"
+
+  tab.reload()
+  pick(tab, "Save as a file")
+  other = open_tab("/", browser: "vestry")
+  open(other, tab.downloads()[0].body)
+  for it in [tab, other] {
+    it.click("Middle left")
+    expect it.value("Built-in delay") == "12.5" and delays(it)[2] == "22.0 ms"
+  }
+}
+
+test "the Built-in delay field takes both ends of its range" {
+  tab = open_plan(rear_pair_on_link())
+  (entry, microseconds) = each(("0", 0), ("0.1", 100), ("100", 100_000))
+  enter_for(tab, "Built-in delay", entry, ["Rear left"])
+  expect saved(tab).speakers[4].built_in_delay == microseconds
+}
+
+test "the Built-in delay field fits a phone, and so does its refusal" {
+  tab = open_tab("/")
+  tab.resize(each(320, 360), 740)
+  tab.click("Rear left")
+  for entry in ["99.9", "abc"] {
+    enter(tab, "Built-in delay", entry)
+    (box, panel) = (tab.bounding_box("Built-in delay"), tab.bounding_box(css("#details")))
+    expect box.width >= 60.0 and panel.x <= box.x and box.x + box.width <= panel.x + panel.width
+    expect not tab.overflows_horizontally(css("html"))
+  }
 }

@@ -1,6 +1,8 @@
 import test_tabs { BrowserTab, css, open_tab }
-import ../testing/driving { open_plan, point_to }
-import ../testing/sample_plans { corridor, dawn_with_all_on, unamplified_hall }
+import ../testing/driving {
+  delays, enter_for, headline, levels, marks, on_both_sides, open_plan, point_to, saved,
+}
+import ../testing/sample_plans { corridor, dawn_with_all_on, rear_pair_on_link, unamplified_hall }
 
 with test_tabs
 
@@ -156,4 +158,45 @@ test "the figures list every source in the order that it arrives" {
     "Main | 87.4 ms | 65.0 dB | Echo",
     "Pulpit | 87.4 ms | 38.5 dB | Too faint",
   ]
+}
+
+// What the chart says of the rear pair, as in "Rear right: 84.2 ms, 63.1 dB".
+fn rear_dots(tab: BrowserTab) -> List<Text> {
+  ["6", "5"].map(number => tab.attribute(css(".dot", text: number), "data-tip") else "")
+}
+
+// When the rear pair arrives, by the seat's figures.
+fn rear_figures(tab: BrowserTab) -> List<Text> {
+  tab.click("Figures")
+  rows = tab.texts(css(".arrivals td")).chunks(4).map(row => "{row[0]} {row[1]}")
+  tab.press("escape")
+  rows.filter(row => row.starts_with("Rear"))
+}
+
+test "a rear pair on a 30 ms link gets that much less from the desk, and arrives as it did" {
+  tab = open_tab("/")
+  dots = rear_dots(tab)
+  enter_for(tab, "Built-in delay", "30", ["Rear left", "Rear right"])
+  expect saved(tab) == rear_pair_on_link()
+  expect delays(tab) == on_both_sides(["10.0 ms", "34.5 ms", "27.0 ms"])
+  expect levels(tab) == on_both_sides(["−2.0 dB", "−1.0 dB", "−1.0 dB"])
+  expect headline(tab) == "One voice at all 322 seats" and marks(tab, "clear") == 322
+  expect tab.texts(css("#seat h3")) == ["Pew 23B, seat 4"] and rear_dots(tab) == dots
+  expect rear_figures(tab) == ["Rear right 84.2 ms", "Rear left 92.3 ms"]
+}
+
+test "Without delays takes away only the desk's, and says so" {
+  tab = open_tab("/")
+  tab.click("Without delays")
+  expect marks(tab, "echo") == 152 and tab.is_visible("This is the hall with every delay at zero.")
+
+  enter_for(tab, "Built-in delay", "30", ["Rear left", "Rear right"])
+  expect marks(tab, "echo") == 64 and headline(tab) == "An echo at 64 of 322 seats"
+  expect tab.is_visible("This is the hall with the desk's delays at zero. Built-in delays remain.")
+  expect rear_figures(tab) == ["Rear right 57.2 ms", "Rear left 65.3 ms"]
+  expect rear_dots(tab).map(tip => "{tip.cut(',').0}")
+    == ["Rear right: 57.2 ms", "Rear left: 65.3 ms"]
+
+  tab.click("Dawn prayer")
+  expect tab.is_visible("This is the hall with every delay at zero.")
 }

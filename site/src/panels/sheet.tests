@@ -1,7 +1,10 @@
 import test_tabs { BrowserTab, css, open_tab, role }
-import ../rules/hall { Pew, Place }
+import ../rules/hall { Pew, Place, Speaker }
+import ../rules/layouts { example }
 import ../testing/driving { delays, levels, open_plan }
-import ../testing/sample_plans { dawn_with_all_on, incurable_corridor, unamplified_hall }
+import ../testing/sample_plans {
+  dawn_with_all_on, incurable_corridor, made_late, rear_pair_on_link, unamplified_hall, wired,
+}
 
 with test_tabs
 
@@ -71,4 +74,42 @@ test "paper gets the sheets, and not the buttons or the page behind" {
   tab.resize(700, 1000)
   expect tab.count(css(".sheet")) == 2 and not tab.overflows_horizontally(css("html"))
   expect not tab.is_visible(role(:button, "Print")) and not tab.is_visible(css("#desk"))
+}
+
+// The lines on built-in delay that each of the example's two sheets has.
+fn printed_lines(tab: BrowserTab) -> (List<Text>, List<Text>) {
+  tab.click("Print settings")
+  (on_sheet(tab, 1, ".allowance"), on_sheet(tab, 2, ".allowance"))
+}
+
+test "a sheet says which built-in delays are allowed for, unless those speakers are off" {
+  tab = open_plan(rear_pair_on_link())
+  (sunday, dawn) = printed_lines(tab)
+  expect sunday == ["Built-in delay is already allowed for: Rear left 30.0 ms, Rear right 30.0 ms."]
+  expect dawn == []
+  expect tab.texts(css(".sheet:nth-of-type(1) td.delay"))[4..] == ["27.0 ms", "27.0 ms"]
+}
+
+test "the line on built-in delays goes by the speakers' order, and not by their outputs'" {
+  set_time_limit(120s)
+  plan = wired(made_late(example(), [0, 100, 12_500, 0, 100_000]), ["Left", "", "", "", "Left"])
+  (sunday, dawn) = printed_lines(open_plan(plan))
+  expect sunday == [
+    "Built-in delay is already allowed for: Front right 0.1 ms, Middle left 12.5 ms, Rear left 100.0 ms.",
+  ]
+
+  expect dawn == ["Built-in delay is already allowed for: Front right 0.1 ms."]
+}
+
+test "the line on built-in delays is under the table, and the longest name fits a phone and the paper" {
+  var plan = rear_pair_on_link()
+  plan.put_speaker(Speaker { ..plan.speakers[4], name: "W".repeat(40) })
+  tab = open_plan(plan)
+  tab.click("Print settings")
+  is_paper = each(true, false)
+  tab.set_printing(is_paper)
+  tab.resize(if is_paper { 700 } else { 320 }, 1000)
+  table = tab.bounding_box(css(".sheet:nth-of-type(1) table"))
+  expect tab.bounding_box(css(".allowance")).y >= table.y + table.height
+  expect not tab.overflows_horizontally(css(".allowance"))
 }

@@ -1,4 +1,4 @@
-import ../testing/sample_plans { made_late, wired }
+import ../testing/sample_plans { made_late, rear_pair_on_link, wired }
 import ./advice { advice }
 import ./clap { taps }
 import ./desk { Desk }
@@ -83,7 +83,7 @@ test "a speaker that's late by itself needs that much less from the desk" {
 }
 
 test "settings that leave out the rear pair's 30 ms link give 132 seats an echo" {
-  scene = scene_of(made_late(church, [0, 0, 0, 0, 30_000, 30_000]), sunday)
+  scene = scene_of(rear_pair_on_link(), sunday)
   expect survey(scene, propose(church, sunday)).count(:echo) == 132
 }
 

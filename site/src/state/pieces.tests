@@ -1,7 +1,7 @@
-import test_tabs { css }
+import test_tabs { css, open_tab }
 import ../rules/hall { Place, Speaker }
 import ../rules/layouts
-import ../testing/driving { delays, enter, open_plan, saved }
+import ../testing/driving { delays, enter, enter_for, open_plan, saved }
 import ../testing/sample_plans { corridor }
 
 with test_tabs
@@ -82,4 +82,20 @@ test "the seventeenth speaker is turned down, with the reason" {
   tab = open_plan(corridor())
   for _ in 0..15 { tab.click("Add speaker") }
   expect saved(tab).speakers.size == 16 and tab.is_visible("A plan can have up to 16 speakers.")
+}
+
+test "a mirrored twin keeps its original's built-in delay, and an added speaker has none" {
+  tab = open_tab("/")
+  enter_for(tab, "Built-in delay", "30", ["Rear left"])
+  expect delays(tab)[4..] == ["27.0 ms", "57.0 ms"]
+
+  tab.click("Rear right")
+  tab.click("Remove")
+  tab.click("Rear left")
+  tab.click("Mirror")
+  expect tab.value("Name") == "Rear right" and tab.value("Built-in delay") == "30"
+  expect delays(tab)[4..] == ["27.0 ms", "27.0 ms"]
+
+  tab.click("Add speaker")
+  expect tab.value("Name") == "Speaker 7" and tab.value("Built-in delay") == "0"
 }

@@ -1,6 +1,6 @@
 import test_tabs { css, wait }
 import ../testing/driving { open_plan }
-import ../testing/sample_plans { corridor }
+import ../testing/sample_plans { corridor, rear_pair_on_link }
 
 with test_tabs
 
@@ -28,6 +28,20 @@ test "without delays they all set out together, and a speaker can be switched of
 
   tab.click("Fill is on")
   expect tab.count(css(".wave")) == 2
+}
+
+test "without delays, the rear pair's clap sets out 30 ms after the front pair's" {
+  tab = open_plan(rear_pair_on_link())
+  tab.click("Without delays")
+  tab.click("Watch a clap")
+
+  // 1.2 s on the screen are 30 ms in the hall.
+  wait(100ms)
+  expect tab.count(css(".wave")) == 5
+  wait(1050ms)
+  expect tab.count(css(".wave")) == 5
+  wait(100ms)
+  expect tab.count(css(".wave")) == 7
 }
 
 test "a second clap can't be played over the first" {

@@ -65,6 +65,14 @@ pub fn enter(tab: BrowserTab, label: Str, text: Str) {
   tab.press("tab")
 }
 
+// Opens each of these speakers' details in turn, and makes the same entry there.
+pub fn enter_for(tab: BrowserTab, label: Str, text: Str, speakers: [Str]) {
+  for name in speakers {
+    tab.click(name)
+    enter(tab, label, text)
+  }
+}
+
 // Chooses an item of the Plan menu.
 pub fn pick(tab: BrowserTab, item: Str) {
   tab.click("Plan")

@@ -72,6 +72,9 @@ pub fn dawn_with_all_on(rows: Int = 5) -> Plan {
   plan
 }
 
+// The example church, with its rear pair on a link that takes 30 ms.
+pub fn rear_pair_on_link() -> Plan { made_late(example(), [0, 0, 0, 0, 30_000, 30_000]) }
+
 // The same plan, with its first speakers on these outputs.
 pub fn wired(take plan: Plan, outputs: [Str]) -> Plan {
   for i, output in outputs {
