@@ -1,4 +1,5 @@
 import ../testing/sample_plans { made_late, rear_pair_on_link, wired }
+import ../testing/sample_scenes { seats_not_clear }
 import ./advice { advice }
 import ./clap { taps }
 import ./desk { Desk }
@@ -14,16 +15,12 @@ import ./wording { explanation }
 const church = example()
 const sunday = church.services[0]
 const dawn = church.services[1]
-
-fn seats_not_clear(service: Service, settings: [Setting]) -> Int {
-  scene = scene_of(church, service)
-  scene.listeners().count(listener => scene.verdict(listener.arrivals(settings)) != :clear)
-}
+const sunday_scene = scene_of(church, sunday)
 
 test "every seat of the example is clear at both services" {
-  expect seats_not_clear(sunday, propose(church, sunday)) == 0
-  expect seats_not_clear(dawn, propose(church, dawn)) == 0
-  expect seats_not_clear(sunday, without_delays(propose(church, sunday))) > 100
+  expect seats_not_clear(sunday_scene, propose(church, sunday)) == 0
+  expect seats_not_clear(scene_of(church, dawn), propose(church, dawn)) == 0
+  expect seats_not_clear(sunday_scene, without_delays(propose(church, sunday))) > 100
 }
 
 test "moving what dawn prayer leaves out doesn't change its settings" (to: Place, pew_to: Place) {
@@ -47,12 +44,12 @@ test "moving what a service uses does change its settings" {
 
 test "the side speakers' separate settings leave echoes when shared, but a common one doesn't" {
   separate = propose(church, sunday)
-  expect seats_not_clear(sunday, separate[..2] + List.filled(4, separate[2])) == 16
-  expect seats_not_clear(sunday, separate[..2] + List.filled(4, separate[4])) == 100
+  expect seats_not_clear(sunday_scene, separate[..2] + List.filled(4, separate[2])) == 16
+  expect seats_not_clear(sunday_scene, separate[..2] + List.filled(4, separate[4])) == 100
 
   common = propose(wired(church, ["Main", "Main", "Sides", "Sides", "Sides", "Sides"]), sunday)
   expect common == List.filled(2, common[0]) + List.filled(4, common[2])
-  expect seats_not_clear(sunday, common) == 0
+  expect seats_not_clear(sunday_scene, common) == 0
 }
 
 // The front pair can serve the whole hall alone, so each of these has a cure.
@@ -62,17 +59,17 @@ test "the example is cleared however its side speakers are wired" {
   sides =
     each("AAAA AAAB AABA AABB AABC ABAA ABAB ABAC ABBA ABBB ABBC ABCA ABCB ABCC".words().list())
   plan = wired(church, [front, front, sides[0..1], sides[1..2], sides[2..3], sides[3..4]])
-  expect seats_not_clear(sunday, propose(plan, sunday)) == 0
+  expect seats_not_clear(sunday_scene, propose(plan, sunday)) == 0
 }
 
 test "a hall that's wired the same on both sides gets settings that are, if they clear it" {
   settings = propose(wired(church, ["", "", "Sides", "Sides", "Sides", "Sides"]), sunday)
-  expect settings[0] == settings[1] and seats_not_clear(sunday, settings) == 0
+  expect settings[0] == settings[1] and seats_not_clear(sunday_scene, settings) == 0
 }
 
 test "all six speakers on one output leave 160 seats marked" {
   settings = propose(wired(church, List.filled(6, "Amp")), sunday)
-  expect settings == List.filled(6, settings[0]) and seats_not_clear(sunday, settings) == 160
+  expect settings == List.filled(6, settings[0]) and seats_not_clear(sunday_scene, settings) == 160
 }
 
 test "a speaker that's late by itself needs that much less from the desk" {

@@ -120,7 +120,8 @@ pub fn largest_plan() -> Plan {
 // A small hall that's laid out anyhow, with two services that each leave some of it out.
 pub fn drawn_plan(seed: Int) -> Plan {
   var rng = random.new(seed)
-  var plan = Plan("Drawn", Room { depth: 4000, width: 1200 })
+  room = Room { depth: 4000, width: 1200 }
+  var plan = Plan("Drawn", room)
   plan.desk = Desk {
     delay_step: rng.between(10, 5000),
     longest_delay: rng.between(0, 100_000),
@@ -128,12 +129,12 @@ pub fn drawn_plan(seed: Int) -> Plan {
   }
 
   plan.rule = EchoRule { gap: rng.between(10_000, 40_000), margin: rng.between(30, 200) }
-  plan.put_pulpit(Pulpit { place: anywhere(edit rng), voice: rng.between(600, 1000) })
+  plan.put_pulpit(Pulpit { place: anywhere(edit rng, room), voice: rng.between(600, 1000) })
   for i in 0..4 {
     _ = plan.add_speaker(Speaker {
       id: 0,
       name: "Horn {i}",
-      place: anywhere(edit rng),
+      place: anywhere(edit rng, room),
       spread: rng.between(30, 180),
       strength: rng.between(700, 1000),
       has_delay: rng.chance(0.7),
@@ -142,7 +143,7 @@ pub fn drawn_plan(seed: Int) -> Plan {
     _ = plan.add_pew(Pew {
       id: 0,
       name: "P{i}",
-      place: anywhere(edit rng),
+      place: anywhere(edit rng, room),
       seats: rng.between(1, 4),
     })
   }
@@ -163,6 +164,10 @@ fn drawn_service(edit rng: random.Rng, name: Name) -> Service {
   }
 }
 
-fn anywhere(edit rng: random.Rng) -> Place {
-  Place { x: rng.between(0, 4000), y: rng.between(0, 1200), angle: rng.between(-180, 180) }
+pub fn anywhere(edit rng: random.Rng, room: Room) -> Place {
+  Place {
+    x: rng.between(0, room.depth),
+    y: rng.between(0, room.width),
+    angle: rng.between(-180, 180),
+  }
 }

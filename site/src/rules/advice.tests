@@ -1,0 +1,81 @@
+import random
+import ../testing/sample_scenes {
+  drawn_church, late_hall, scattered_hall, seats_not_clear, seats_with_echo, wired_hall,
+}
+import ./hall { Point, Speaker }
+import ./units { decibel }
+
+test "in any hall, the advice says what a speaker would need just when it's short of delay" (
+  seed: u32,
+) {
+  set_time_limit(120s)
+  scene = each(drawn_church(seed), late_hall(seed))
+  notes = advice(scene, tune(scene))
+  for it in scene.speakers {
+    expect notes.any(note => note.starts_with("{it.name} would need about "))
+      == tuning.needs_too_much(scene, it)
+  }
+}
+
+test "in any hall, built-in delays are blamed just when a quicker link would leave fewer echoes" (
+  seed: u32,
+) {
+  set_time_limit(120s)
+  var scene = each(drawn_church(seed), wired_hall(seed)), rng = random.new(seed + 3)
+  waits = align_all(scene, scene.listeners()).map(setting => setting.delay)
+  var quicker = copy scene, late = List<Text>()
+  for i in 0..waits.size {
+    built_in = if rng.chance(0.5) { 100 * rng.between(1, 1000) } else { 0 }
+    scene.speakers[i].built_in_delay = built_in
+    has_seats_ahead = scene.listeners().any(it => is_ahead(scene.speakers[i], it.seat))
+    if has_seats_ahead and built_in > max(waits[i], 0) {
+      late.push("Speaker {i} ({built_in / 1000}.{built_in / 100 % 10} ms)")
+    } else {
+      quicker.speakers[i].built_in_delay = built_in
+    }
+  }
+
+  (before, after) = (seats_with_echo(scene, tune(scene)), seats_with_echo(quicker, tune(quicker)))
+  notes = advice(scene, tune(scene))
+  expect notes.any(note => note.contains(" is the echo at ")) == (0 < before <= after)
+  expect notes.any(note => note.contains("quicker link")) == (after < before)
+  if after < before {
+    expect notes[0].replace(" and ", ", ").starts_with("{late.join(", ")} ha")
+    expect notes[0].contains(". {before} seat") and notes[0].contains(", where {after} would ")
+  }
+}
+
+fn is_ahead(one: Speaker, seat: Point) -> Bool {
+  one.faces(seat) or one.place.bearing_of(seat).abs() <= 90.0
+}
+
+test "in any hall, the advice names each speaker that's turned down for facing nobody" (seed: u32) {
+  set_time_limit(120s)
+  scene = scattered_hall(seed)
+  settings = tune(scene)
+  if not is_turned_down(scene, settings) { return }
+
+  notes = advice(scene, settings).filter(note => note.ends_with("it could be switched off."))
+  for idle in scene.speakers.filter(it => scene.faces_nobody(it)) {
+    expect notes.any(note => note.starts_with(idle.name))
+  }
+}
+
+// A speaker that's turned down for facing nobody is always named, as README.md says.
+test "in any hall, no other speaker is called spare if switching it off at the desk costs a seat" (
+  seed: u32,
+) {
+  set_time_limit(120s)
+  var scene = scattered_hall(seed)
+  (scene.rule.margin, scene.target) = (30, scene.target + 150)
+  settings = tune(scene)
+  notes = advice(scene, settings).filter(note => note.ends_with("it could be switched off."))
+  for i, named in scene.speakers {
+    if not notes.any(note => note.starts_with(named.name)) { continue }
+    if scene.faces_nobody(named) and is_turned_down(scene, settings) { continue }
+
+    var muted = copy settings
+    muted[i].trim = -100 * decibel
+    expect seats_not_clear(scene, muted) <= seats_not_clear(scene, settings)
+  }
+}
