@@ -1,18 +1,14 @@
 // What the page says of a number that it turns down.
-import test_tabs { BrowserTab, css, open_tab }
-import ./testing/driving { enter, open_plan, open_window, saved }
+import test_tabs { BrowserTab, css, open_tab, wait }
+import ./testing/driving { enter, notices, open_plan, open_window, saved, toggle_part }
 import ./testing/sample_plans { corridor }
 
 with test_tabs
 
-// Each ends with the button that dismisses it.
-fn notices(tab: BrowserTab) -> List<Text> {
-  tab.texts(css("[data-kind=warning]")).map(text => text.replace(" ×", ""))
-}
-
 fn reasons(tab: BrowserTab) -> List<Text> { tab.texts(css("aside [role=alert]")) }
 
 const late_notice = `Rear left: Built-in delay can't be "30 ms", so it wasn't changed. Enter 0 to 100, in steps of 0.1.`
+const wall_notice = "Something is in the way of that wall. Move it or remove it first."
 
 fn half_typed(width: Int = 1400, height: Int = 900) -> BrowserTab {
   tab = open_window(width, height)
@@ -64,7 +60,7 @@ test "after Print settings, the notice can be read over the sheets, and isn't pr
 test "a bad delay step that's ended by a click on the plan gets a notice" {
   set_time_limit(120s)
   tab = open_tab("/")
-  tab.click(css("summary b", text: "Your equipment"))
+  toggle_part(tab, "Your equipment")
   tab.type("Delay step", "2 ms")
   tab.click("Speaker Front left")
   expect tab.value("Name") == "Front left"
@@ -97,11 +93,7 @@ fn Panel.is_folding(self) -> Bool { self is not :speaker | :pew | :pulpit }
 
 fn Panel.open(self, tab: BrowserTab) {
   tab.reload()
-  if @is_folding() {
-    tab.click(css("summary b", text: @opener))
-  } else {
-    tab.press_in(@opener, "enter")
-  }
+  if @is_folding() { toggle_part(tab, @opener) } else { tab.press_in(@opener, "enter") }
 }
 
 // The ways in which a field can go, or be covered.
@@ -109,7 +101,7 @@ type Exit = close | other_piece | dialog | keys
 
 fn Exit.leave(self, tab: BrowserTab, panel: Panel) {
   match self {
-    :close if panel.is_folding() => tab.click(css("summary b", text: panel.opener))
+    :close if panel.is_folding() => toggle_part(tab, panel.opener)
     :close => tab.tap("Close the details")
     :other_piece => tab.click("Main")
     :dialog => {
@@ -181,13 +173,59 @@ test "a click that takes the reason away, by changing that number, gets a notice
 test "a size that a pew is in the way of is named too, once its field has gone" {
   set_time_limit(120s)
   tab = open_plan(corridor())
-  tab.click(css("summary b", text: "The hall"))
+  toggle_part(tab, "The hall")
   tab.type("Front to back", "25")
   tab.click("Main")
   expect notices(tab).sorted() == [
     `Front to back can't be "25", so it wasn't changed. Enter a size that leaves everything within the walls.`,
-    "Something is in the way of that wall. Move it or remove it first.",
+    wall_notice,
   ]
+}
+
+test "a size that a pew is in the way of, ended by Enter, has just the notice about the wall" {
+  set_time_limit(120s)
+  tab = open_window(1400, 900)
+  toggle_part(tab, "The hall")
+  tab.type("Front to back", "25")
+  tab.press("enter")
+  expect tab.value("Front to back") == "30" and reasons(tab) == [] and notices(tab) == [wall_notice]
+
+  tab.click("Rear left")
+  expect notices(tab) == [wall_notice]
+}
+
+test "a size that a pew is in the way of isn't named while its field stays in view" {
+  set_time_limit(120s)
+  tab = open_window(1400, 900)
+  toggle_part(tab, "The hall")
+  enter(tab, "Front to back", "far")
+  enter(tab, "Front to back", "25")
+  expect reasons(tab) == [] and notices(tab) == [wall_notice]
+
+  tab.click("Rear left")
+  expect notices(tab) == [wall_notice]
+}
+
+test "two bad entries get a notice each, which lasts 12 s and quotes up to 120 letters" {
+  set_time_limit(120s)
+  tab = open_window(1400, 900)
+  tab.click("Rear left")
+  enter(tab, "Height", "x".repeat(130))
+  enter(tab, "Loudness at 1 m", "200")
+  allowed: List<Text> = ["Enter 0.5 to 15, in steps of 0.01.", "Enter 40 to 110, in steps of 0.1."]
+  expect reasons(tab) == allowed and notices(tab) == []
+
+  tab.click("Close the details")
+  both: List<Text> = [
+    "Rear left: Height can't be \"{"x".repeat(120)}…\", so it wasn't changed. {allowed[0]}",
+    "Rear left: Loudness at 1 m can't be \"200\", so it wasn't changed. {allowed[1]}",
+  ]
+
+  expect notices(tab).sorted() == both
+  wait(11s)
+  expect notices(tab).sorted() == both
+  wait(2s)
+  expect notices(tab) == []
 }
 
 test "a notice waits for a click to end, so that it can't come between" {

@@ -3,7 +3,7 @@ import json
 import test_tabs { BrowserTab, css, open_tab, role, wait }
 import ./rules/hall
 import ./rules/layouts { example }
-import ./testing/driving { delays, enter, levels, marks, open, open_plan, pick, saved }
+import ./testing/driving { delays, enter, levels, marks, open, open_plan, pick, saved, toggle_part }
 import ./testing/sample_plans { corridor, drawn_plan }
 
 with test_tabs
@@ -144,7 +144,7 @@ test "a bad file gets no question, and a good one asks again after Cancel" {
 
 test "the example is a plan of one's own once its delay step is changed" {
   tab = open_tab("/")
-  tab.click(css("summary b", text: "Your equipment"))
+  toggle_part(tab, "Your equipment")
   enter(tab, "Delay step", "1")
   pick(tab, "Load the example")
   expect question(tab) == "Replace Saebit Church with Saebit Church?"

@@ -2,7 +2,9 @@ import test_tabs { BrowserTab, css, open_tab }
 import ../rules/hall { Pew, Place, Speaker }
 import ../rules/layouts { example }
 import ../rules/plan { Service }
-import ../testing/driving { delays, enter_for, headline, levels, notes, on_both_sides, open_plan }
+import ../testing/driving {
+  delays, enter, enter_for, headline, levels, notes, on_both_sides, open_plan, toggle_part,
+}
 import ../testing/sample_plans {
   corridor, dawn_with_all_on, incurable_corridor, made_undelayable, rear_pair_on_link, wired,
 }
@@ -135,9 +137,12 @@ test "a speaker that's too faint to notice isn't called spare if a seat needs it
   expect headline(tab) == "No echo, but 1 seat is too quiet or too loud"
 }
 
+fn needs_more(name: Str, milliseconds: Int) -> Text {
+  "{name} would need about {milliseconds} ms, which is more delay than it can be given."
+}
+
 fn short_and_spare(name: Str, milliseconds: Int) -> Text {
-  "{name} would need about {milliseconds} ms, which is more delay than it can be given. "
-    + "It isn't noticed at any seat in use, so it could be switched off."
+  "{needs_more(name, milliseconds)} It isn't noticed at any seat in use, so it could be switched off."
 }
 
 test "a rear pair that can't be delayed is turned right down, and the rest clear the hall" {
@@ -181,6 +186,37 @@ test "a speaker that's short of delay stays up if every seat is clear, but its n
 test "a front pair that can't be delayed isn't short of delay" {
   tab = open_plan(made_undelayable(example(), [0, 1]))
   expect delays(tab) == on_both_sides(["0.0 ms", "34.5 ms", "54.0 ms"]) and notes(tab) == []
+}
+
+test "both rules for turning down can apply at once, and the advice goes in the speakers' order" {
+  set_time_limit(120s)
+  tab = open_plan(made_undelayable(example(), [4, 5]))
+  enter_for(tab, "Direction", "-90", ["Middle left"])
+  (front, down) = ("10.0 ms 0.0 dB", "0.0 ms −40.0 dB")
+  expect settings(tab) == [front, front, down, "34.5 ms +3.0 dB", down, down]
+  expect headline(tab) == "One voice at all 322 seats"
+  expect notes(tab)
+    == unnoticed(["Middle left"])
+      + ["Rear left", "Rear right"].map(name => short_and_spare(name, 57))
+}
+
+test "the preacher's own voice is named as the echo, ahead of the speakers that come too early" {
+  set_time_limit(120s)
+  tab = open_tab("/")
+  for name in ["Front left", "Front right"] { tab.click("{name} is on") }
+  toggle_part(tab, "Your equipment")
+  enter(tab, "Longest delay", "0")
+  tab.press_in("Pulpit", "enter")
+  enter(tab, "Voice at 1 m", "85")
+  expect levels(tab) == on_both_sides(["Off", "+3.0 dB", "+5.0 dB"])
+  expect tab.texts(css(".legend li")) == ["Clear 278", "Echo 40", "Too quiet 0", "Too loud 4"]
+  expect notes(tab) == [
+    "The preacher's own voice is the echo at 34 seats, because a speaker gets there too early.",
+    needs_more("Middle left", 34),
+    needs_more("Middle right", 34),
+    needs_more("Rear left", 57),
+    needs_more("Rear right", 57),
+  ]
 }
 
 test "one setting for the four side speakers clears every seat" {

@@ -1,5 +1,7 @@
 import test_tabs { css }
-import ../testing/driving { open_plan, saved }
+import ../testing/driving {
+  delays, notices, on_both_sides, open_plan, open_window, saved, toggle_part,
+}
 import ../testing/sample_plans { corridor }
 
 with test_tabs
@@ -21,4 +23,21 @@ test "however a slide ends, the page shows what it would after a reload" {
   tab.reload()
   tab.press_in(piece, "enter")
   expect tab.texts(css(".hall, aside")) == shown
+}
+
+test "Escape drops what's typed in a piece's details, but not in the other fields" {
+  set_time_limit(120s)
+  tab = open_window(1400, 900)
+  tab.click("Rear left")
+  tab.type("Built-in delay", "30")
+  tab.press("escape")
+  expect tab.count(css("#details")) == 0 and notices(tab) == [] and tab.is_disabled("Undo")
+
+  toggle_part(tab, "Your equipment")
+  tab.type("Delay step", "7")
+  tab.press("escape")
+  expect tab.value("Delay step") == "7" and tab.is_disabled("Undo")
+
+  tab.click("With delays")
+  expect delays(tab) == on_both_sides(["7 ms", "35 ms", "56 ms"])
 }

@@ -58,7 +58,14 @@ test "a new hall that's half filled in, or doesn't fit, is turned down with the 
   (label, entry, reason) = each(
     ("Name of the church", " ", "Give the church a name."),
     ("Side to side, in m", "", "Each side of the hall has to be from 8 to 80 m."),
+    ("Rows", "51", "There can be 1 to 50 rows."),
     ("Pews in a row", "5", "A row can have 1 to 4 pews."),
+    ("Seats in a pew", "13", "A pew can have 1 to 12 seats."),
+    (
+      "Seats in a pew",
+      "10",
+      "A row doesn't fit across the hall. A seat takes 55 cm, and an aisle 1.2 m.",
+    ),
     (
       "Rows",
       "19",
@@ -72,6 +79,15 @@ test "a new hall that's half filled in, or doesn't fit, is turned down with the 
 
   tab.click("Cancel")
   expect saved(tab) == corridor()
+}
+
+test "the longest pews that fit across a new hall are laid out" {
+  tab = open_tab("/")
+  pick(tab, "Start a new hall…")
+  tab.type("Name of the church", "Grace")
+  tab.type("Seats in a pew", "9")
+  tab.click("Lay it out")
+  expect headline(tab) == "One voice at all 270 seats"
 }
 
 test "when the browser can't save, the page says so and keeps working" {

@@ -1,12 +1,12 @@
-import test_tabs { BrowserTab, css, open_tab, role }
-import ../testing/driving { delays, enter, headline, levels, open_plan, saved }
+import test_tabs { BrowserTab, open_tab, role }
+import ../testing/driving { delays, enter, headline, levels, open_plan, saved, toggle_part }
 import ../testing/sample_plans { corridor }
 
 with test_tabs
 
 fn unfold(part: Str) -> BrowserTab {
   tab = open_plan(corridor())
-  tab.click(css("summary b", text: part))
+  toggle_part(tab, part)
   tab
 }
 
@@ -72,6 +72,14 @@ test "a new service starts as a copy of the one that's showing" {
   tab.click("Remove this service")
   expect tab.texts(role(:tab)) == ["Sunday worship", "Dawn prayer"]
   expect headline(tab) == "One voice at all 322 seats"
+}
+
+test "services can be added until there are eight" {
+  set_time_limit(120s)
+  tab = open_tab("/")
+  for _ in 0..6 { tab.click("Add a service") }
+  expect tab.texts(role(:tab))[2..] == List.filled_by(6, i => "Service {i + 3}")
+  expect tab.is_disabled("Add a service")
 }
 
 test "the only service can't be removed" {

@@ -3,7 +3,7 @@ import test_tabs { BoundingBox, BrowserTab, css, wait }
 import ../rules/hall { Pew, Place, Point, whole }
 import ../rules/layouts { example }
 import ../rules/plan { Service }
-import ../testing/driving { headline, open_window, saved }
+import ../testing/driving { headline, open_window, saved, toggle_part }
 
 with test_tabs
 
@@ -107,11 +107,11 @@ fn prepare(tab: BrowserTab, gesture: Gesture) {
       tab.click("Choose pews")
     }
     :end_hall_size => {
-      tab.click(css("summary b", text: "The hall"))
+      toggle_part(tab, "The hall")
       tab.type("Front to back", "60")
     }
     :end_long_name => {
-      tab.click(css("summary b", text: "This service"))
+      toggle_part(tab, "This service")
       tab.type("Service name", "W".repeat(24))
     }
     :outlast_clap => {

@@ -1,7 +1,7 @@
 import test_tabs { css, open_tab }
 import ../rules/hall { Place, Speaker }
 import ../rules/layouts
-import ../testing/driving { delays, enter, enter_for, open_plan, saved }
+import ../testing/driving { delays, enter, enter_for, notices, open_plan, pick, saved }
 import ../testing/sample_plans { corridor }
 
 with test_tabs
@@ -82,6 +82,22 @@ test "the seventeenth speaker is turned down, with the reason" {
   tab = open_plan(corridor())
   for _ in 0..15 { tab.click("Add speaker") }
   expect saved(tab).speakers.size == 16 and tab.is_visible("A plan can have up to 16 speakers.")
+}
+
+test "so is the 151st pew" {
+  set_time_limit(120s)
+  tab = open_tab("/")
+  pick(tab, "Start a new hall…")
+  tab.type("Name of the church", "Grace")
+  tab.type("Front to back, in m", "60")
+  tab.type("Rows", "50")
+  tab.type("Pews in a row", "3")
+  tab.type("Seats in a pew", "1")
+  tab.click("Lay it out")
+  full = saved(tab)
+  tab.click("Add pew")
+  expect notices(tab) == ["A plan can have up to 150 pews."]
+  expect saved(tab) == full and full.pews.size == 150
 }
 
 test "a mirrored twin keeps its original's built-in delay, and an added speaker has none" {

@@ -1,5 +1,5 @@
 import json
-import test_tabs { BrowserTab, css }
+import test_tabs { BrowserTab, css, open_tab }
 import ../testing/driving { delays, enter, open_plan, saved }
 import ../testing/sample_plans { corridor }
 
@@ -60,4 +60,20 @@ test "changes that couldn't be saved build on each other, and are saved once the
   tab.set_storage_full(false)
   tab.press_in("Pulpit", "right")
   expect saved(tab).pulpit.place.x == 30
+}
+
+test "the last 200 changes can be undone, and no more" {
+  set_time_limit(300s)
+  tab = open_tab("/")
+  tab.click("Dawn prayer")
+  for i in 0..201 {
+    tab.press_in("Pew 23A", if i % 2 == 0 { "right" } else { "left" })
+  }
+
+  for _ in 0..200 {
+    expect tab.is_enabled("Undo")
+    tab.click("Undo")
+  }
+
+  expect tab.is_disabled("Undo") and tab.value("From the front wall") == "28.1"
 }

@@ -49,6 +49,11 @@ pub fn marks(tab: BrowserTab, verdict: Str) -> Int {
   tab.count(css("#plan .seat[data-verdict={verdict}]"))
 }
 
+// Each ends with the button that dismisses it.
+pub fn notices(tab: BrowserTab) -> List<Text> {
+  tab.texts(css("[data-kind=warning]")).map(text => text.replace(" ×", ""))
+}
+
 // Everything that's saved, as the page would read it after a reload.
 pub fn saved(tab: BrowserTab) -> Plan {
   json.try_decode<Plan>(tab.stored(:local, "plan") else "") else panic("no plan is saved")
@@ -72,6 +77,9 @@ pub fn enter_for(tab: BrowserTab, label: Str, text: Str, speakers: [Str]) {
     enter(tab, label, text)
   }
 }
+
+// Folds or unfolds a part of the side panel, such as "Your equipment".
+pub fn toggle_part(tab: BrowserTab, title: Str) { tab.click(css("summary b", text: title)) }
 
 // Chooses an item of the Plan menu.
 pub fn pick(tab: BrowserTab, item: Str) {
