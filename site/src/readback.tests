@@ -2,11 +2,11 @@
 // way, to the screen and the paper.
 import test_tabs { BrowserTab, css }
 import ./rules/channels { DeskRow, channels, desk_rows }
+import ./rules/desk { without_delays }
 import ./rules/plan { Plan, Service }
 import ./rules/proposal { propose, scene_of }
 import ./rules/scene { Verdict }
 import ./rules/survey { Survey, survey }
-import ./rules/tuning { without_delays }
 import ./rules/wiring { has_sharing }
 import ./testing/driving { open_plan, table_rows }
 import ./testing/sample_plans { drawn_plan, wired }

@@ -1,4 +1,4 @@
-// The textbook settings, which the search in tuning.stet starts from.
+// The textbook settings, which search.stet starts from.
 import ./acoustics { combined_level }
 import ./desk { Setting, highest_trim, lowest_trim }
 import ./hall { Point, Speaker }

@@ -23,6 +23,13 @@ pub fn Setting.distance_to(self, other: Setting) -> Int {
   (@delay - other.delay).abs() / 100 + 2 * (@trim - other.trim).abs()
 }
 
+pub fn without_delays(settings: [Setting]) -> List<Setting> {
+  claim result.size == settings.size
+  claim every i, setting in result { setting.delay == 0 and setting.trim == settings[i].trim }
+
+  settings.map(setting => Setting { ..setting, delay: 0 })
+}
+
 pub spec fn can_be_set(desk: Desk, setting: Setting) -> Bool {
   0 <= setting.delay <= desk.longest_delay
     and setting.delay % desk.delay_step == 0

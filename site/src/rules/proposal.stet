@@ -2,8 +2,9 @@
 import ./desk { Setting }
 import ./hall { Pew, Speaker }
 import ./plan { Plan, Service }
+import ./safeguards { adds_no_echo }
 import ./scene { Scene }
-import ./tuning { adds_no_echo, follows_shortage_rule, puts_seats_first, tune }
+import ./tuning { follows_shortage_rule, puts_seats_first, tune }
 import ./units { decibel }
 import ./wiring { share_output }
 

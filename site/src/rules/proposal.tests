@@ -2,14 +2,13 @@ import ../testing/sample_plans { made_late, rear_pair_on_link, wired }
 import ../testing/sample_scenes { seats_not_clear }
 import ./advice { advice }
 import ./clap { taps }
-import ./desk { Desk }
+import ./desk { Desk, without_delays }
 import ./echo { EchoRule }
 import ./hall { Place, Pulpit, Room }
 import ./hearing { hear }
 import ./layouts { example }
 import ./scene { Verdict }
 import ./survey { survey }
-import ./tuning { without_delays }
 import ./wording { explanation }
 
 const church = example()

@@ -2,11 +2,11 @@
 import widgets/toasts
 import ../rules/advice { advice }
 import ../rules/channels { channels }
+import ../rules/desk { without_delays }
 import ../rules/edits { Piece, place_of }
 import ../rules/plan { Plan, Service }
 import ../rules/proposal { propose, scene_of }
 import ../rules/survey { survey }
-import ../rules/tuning { without_delays }
 import ../rules/wiring_advice { wiring_advice }
 import ./store
 
