@@ -4,7 +4,7 @@ import ./desk { Setting, highest_trim }
 import ./scene { Scene }
 import ./shortage { lacks_delay }
 import ./survey { survey }
-import ./tuning { is_turned_down, tune }
+import ./tuning { has_idle_down, tune }
 import ./wording { listed, time_text }
 
 // How one source's sound is taken at the seats in use.
@@ -113,7 +113,7 @@ fn about_speaker(
 
 // The rest of the sentence that calls this speaker spare, if it is.
 fn why_spare(scene: Scene, i: Size, effect: Effect, settings: [Setting]) -> Text? {
-  is_idle = scene.is_idle(scene.speakers[i]) and is_turned_down(scene, settings)
+  is_idle = scene.is_idle(scene.speakers[i]) and has_idle_down(scene, settings)
   if effect.noticed == 0 and (is_idle or not is_needed(scene, settings, i)) {
     return "isn't noticed at any seat in use, so it could be switched off."
   }

@@ -53,7 +53,7 @@ test "in any hall, the advice names each speaker that's turned down for facing n
   set_time_limit(120s)
   scene = scattered_hall(seed)
   settings = tune(scene)
-  if not is_turned_down(scene, settings) { return }
+  if not has_idle_down(scene, settings) { return }
 
   notes = advice(scene, settings).filter(note => note.ends_with("it could be switched off."))
   for idle in scene.speakers.filter(it => scene.faces_nobody(it)) {
@@ -72,7 +72,7 @@ test "in any hall, no other speaker is called spare if switching it off at the d
   notes = advice(scene, settings).filter(note => note.ends_with("it could be switched off."))
   for i, named in scene.speakers {
     if not notes.any(note => note.starts_with(named.name)) { continue }
-    if scene.faces_nobody(named) and is_turned_down(scene, settings) { continue }
+    if scene.faces_nobody(named) and has_idle_down(scene, settings) { continue }
 
     var muted = copy settings
     muted[i].trim = -100 * decibel

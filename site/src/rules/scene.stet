@@ -75,23 +75,6 @@ pub fn Scene.can_delay(self, speaker: Speaker) -> Bool {
     and not @speakers.any(other => not other.has_delay and share_output(other, speaker))
 }
 
-// The same service, with the outputs that face nobody switched off.
-pub fn Scene.facing_only(self) -> Scene {
-  claim result.speakers == @speakers.filter(speaker => not @is_idle(speaker))
-  claim Scene { ..result, speakers: @speakers } == self
-
-  Scene { ..self, speakers: @speakers.filter(speaker => not @is_idle(speaker)) }
-}
-
-// Where speaker `i`, whose output faces someone, comes among the speakers of `facing_only`.
-pub fn Scene.facing_index(self, i: Size) -> Size {
-  proved require i < @speakers.size and not @is_idle(@speakers[i])
-  claim result < @facing_only().speakers.size and @facing_only().speakers[result] == @speakers[i]
-
-  proof position_in_filter(@speakers, i, speaker => not @is_idle(speaker))
-  @speakers[..i].count(speaker => not @is_idle(speaker))
-}
-
 pub proof fn position_in_filter<T: Exact>(items: [T], i: Size, keep: fn(T) -> Bool) {
   require i < items.size and keep(items[i])
   claim items[..i].count(keep) < items.filter(keep).size

@@ -4,6 +4,7 @@ import ./desk { Setting, without_delays }
 import ./safeguards { adds_no_echo, drop_harmful_delays, suits_equipment, suits_wiring }
 import ./scene { Scene }
 import ./search { balance }
+import ./setting_aside { is_set_aside, set_aside }
 import ./shortage { Shortage, shortage_of }
 import ./survey { survey }
 
@@ -15,7 +16,7 @@ spec fn marked_count(scene: Scene, settings: [Setting]) -> Int {
 // README.md's rule for outputs that face nobody. It makes its own comparisons, so that a slip in
 // one of `tune`'s helpers can't change the rule too.
 pub spec fn follows_idle_rule(scene: Scene, settings: [Setting]) -> Bool {
-  (balanced, lowered) = (balance(scene), turn_down(scene))
+  (balanced, lowered) = (balance(scene), turn_down_idle(scene))
   allowed = marked_count(scene, balanced)
   all_face_someone = every speaker in scene.speakers { not scene.is_idle(speaker) }
   if all_face_someone or marked_count(scene, lowered) > allowed { return settings == balanced }
@@ -47,9 +48,9 @@ pub spec fn follows_shortage_rule(scene: Scene, settings: [Setting]) -> Bool {
 // Turning speakers down never costs a seat, and one is only ever left playing to nobody for the
 // sake of some seat.
 pub spec fn puts_seats_first(scene: Scene, settings: [Setting]) -> Bool {
-  (marked, lowered) = (marked_count(scene, settings), turn_down(scene))
+  (marked, lowered) = (marked_count(scene, settings), turn_down_idle(scene))
   marked <= marked_count(scene, balance(scene))
-    and (is_turned_down(scene, settings)
+    and (has_idle_down(scene, settings)
       or marked < marked_count(scene, lowered)
       or marked < marked_count(scene, drop_harmful_delays(scene, lowered)))
 }
@@ -72,24 +73,12 @@ pub fn tune(scene: Scene) -> List<Setting> {
   if marks_more(scene, usual, checked) { checked } else { usual }
 }
 
-// Turns the outputs that are short of delay right down, and sets the others as if those were off.
 // The search doesn't find this, since each step on the way leaves more seats marked.
 fn turn_down_short(scene: Scene, shortage: Shortage) -> List<Setting> {
   claim suits_equipment(scene, result) and suits_wiring(scene, result)
-  claim every i, speaker in scene.speakers {
-    result[i]
-      == if shortage.affects(speaker) {
-        scene.desk.right_down()
-      } else {
-        tune_by_aim(shortage.rest_of(scene))[shortage.index_in_rest(scene, i)]
-      }
-  }
+  claim is_set_aside(scene, result, it => shortage.affects(it), tune_by_aim)
 
-  others = tune_by_aim(shortage.rest_of(scene))
-  List.filled_by(scene.speakers.size, i => {
-    if shortage.affects(scene.speakers[i]) { return scene.desk.right_down() }
-    others[shortage.index_in_rest(scene, i)]
-  })
+  set_aside(scene, it => shortage.affects(it), tune_by_aim)
 }
 
 // The settings in which outputs are turned down only for facing nobody.
@@ -103,7 +92,7 @@ fn tune_by_aim(scene: Scene) -> List<Setting> {
   balanced = balance(scene)
   if not has_idle_speaker(scene) { return balanced }
 
-  lowered = turn_down(scene)
+  lowered = turn_down_idle(scene)
   if marks_more(scene, lowered, balanced) { return balanced }
 
   // A strong speaker can be heard even when it's right down, and the others' delays were chosen
@@ -114,23 +103,16 @@ fn tune_by_aim(scene: Scene) -> List<Setting> {
 
 fn has_idle_speaker(scene: Scene) -> Bool { scene.speakers.any(speaker => scene.is_idle(speaker)) }
 
-// Turns the outputs that face nobody right down, and sets the others as if those were off.
-fn turn_down(scene: Scene) -> List<Setting> {
-  claim suits_equipment(scene, result) and is_turned_down(scene, result)
-  claim suits_wiring(scene, result)
-  claim every i, speaker in scene.speakers {
-    scene.is_idle(speaker) or result[i] == balance(scene.facing_only())[scene.facing_index(i)]
-  }
+fn turn_down_idle(scene: Scene) -> List<Setting> {
+  claim suits_equipment(scene, result) and suits_wiring(scene, result)
+  claim has_idle_down(scene, result)
+  claim is_set_aside(scene, result, it => scene.is_idle(it), balance)
 
-  others = balance(scene.facing_only())
-  List.filled_by(scene.speakers.size, i => {
-    if scene.is_idle(scene.speakers[i]) { return scene.desk.right_down() }
-    others[scene.facing_index(i)]
-  })
+  set_aside(scene, it => scene.is_idle(it), balance)
 }
 
 // Whether every output that faces nobody is right down.
-pub fn is_turned_down(scene: Scene, settings: [Setting]) -> Bool {
+pub fn has_idle_down(scene: Scene, settings: [Setting]) -> Bool {
   require settings.size == scene.speakers.size
   claim result == every i, speaker in scene.speakers {
     not scene.is_idle(speaker) or settings[i] == scene.desk.right_down()

@@ -167,7 +167,7 @@ test "delays are dropped if they'd echo a speaker that's heard even when it's ri
     desk: Desk { level_step: 9 },
   }
 
-  expect seats_with_echo(scene, turn_down(scene)) == 1
+  expect seats_with_echo(scene, turn_down_idle(scene)) == 1
   expect tune(scene) == List.filled(2, Setting { trim: -396 })
   expect seats_not_clear(scene, tune(scene)) == 0
 }
