@@ -1,11 +1,40 @@
-// Says what a volunteer could change when the desk alone can't make every seat clear.
+// Tells a volunteer what the desk's settings can't: what's behind any echoes, and which speakers
+// are spare or at a limit. So a hall that's all clear can get advice too.
 import ./alignment { align_all }
 import ./desk { Setting, highest_trim }
+import ./plan { Plan, Service }
+import ./proposal { scene_of }
 import ./scene { Scene }
 import ./shortage { lacks_delay }
 import ./survey { survey }
 import ./tuning { has_idle_down, tune }
+import ./wiring_advice { wiring_advice }
 import ./wording { listed, time_text }
+
+// All of a service's notes, in the order that they're shown.
+pub fn advice(plan: Plan, service: Service, settings: [Setting]) -> List<Text> {
+  wiring_advice(plan, service, settings) + speaker_advice(scene_of(plan, service), settings)
+}
+
+// The cause of the echoes comes first, and then a note for each speaker that needs one.
+pub fn speaker_advice(scene: Scene, settings: [Setting]) -> List<Text> {
+  found = effects(scene, settings)
+  textbook = align_all(scene, scene.listeners())
+  var notes = List<Text>()
+  if cost_of_lateness(scene, settings, textbook) is some(note) {
+    notes.push(note)
+  } else if worst_echo(scene, found) is some(note) {
+    notes.push(note)
+  }
+
+  for i in 0..settings.size {
+    if about_speaker(scene, i, found[i + 1], settings, textbook[i]) is some(note) {
+      notes.push(note)
+    }
+  }
+
+  notes
+}
 
 // How one source's sound is taken at the seats in use.
 type Effect { noticed: Int = 0, echoes: Int = 0 }
@@ -24,25 +53,6 @@ fn effects(scene: Scene, settings: [Setting]) -> List<Effect> {
   }
 
   found
-}
-
-pub fn advice(scene: Scene, settings: [Setting]) -> List<Text> {
-  found = effects(scene, settings)
-  textbook = align_all(scene, scene.listeners())
-  var notes = List<Text>()
-  if cost_of_lateness(scene, settings, textbook) is some(note) {
-    notes.push(note)
-  } else if worst_echo(scene, found) is some(note) {
-    notes.push(note)
-  }
-
-  for i in 0..settings.size {
-    if about_speaker(scene, i, found[i + 1], settings, textbook[i]) is some(note) {
-      notes.push(note)
-    }
-  }
-
-  notes
 }
 
 // The others may be made to wait for a speaker that's too late by itself, so the one that's heard
@@ -99,10 +109,10 @@ fn about_speaker(
   spare = why_spare(scene, i, effect, settings)
   if lacks_delay(scene, scene.speakers[i], textbook) {
     need = "{name} would need about {(textbook.delay + 500) / 1000} ms, which is more delay than it can be given."
-    return if spare is some(reason) { "{need} It {reason}" } else { need }
+    return if spare is some(reason) { "{need} {reason.sentence("It")}" } else { need }
   }
 
-  if spare is some(reason) { return "{name} {reason}" }
+  if spare is some(reason) { return reason.sentence(name) }
 
   if settings[i].trim + scene.desk.level_step > highest_trim {
     return "{name} is turned all the way up. A speaker closer to its seats would help."
@@ -111,19 +121,22 @@ fn about_speaker(
   none
 }
 
-// The rest of the sentence that calls this speaker spare, if it is.
-fn why_spare(scene: Scene, i: Size, effect: Effect, settings: [Setting]) -> Text? {
-  is_idle = scene.is_idle(scene.speakers[i]) and has_idle_down(scene, settings)
-  if effect.noticed == 0 and (is_idle or not is_needed(scene, settings, i)) {
-    return "isn't noticed at any seat in use, so it could be switched off."
+// The reasons that a speaker could be switched off.
+type Spare = unnoticed | idle
+
+fn Spare.sentence(self, subject: Str) -> Text {
+  match self {
+    :unnoticed => "{subject} isn't noticed at any seat in use, so it could be switched off."
+    :idle => "{subject} faces no seat in use and is turned right down, so it could be switched off."
   }
+}
+
+fn why_spare(scene: Scene, i: Size, effect: Effect, settings: [Setting]) -> Spare? {
+  is_idle = scene.is_idle(scene.speakers[i]) and has_idle_down(scene, settings)
+  if effect.noticed == 0 and (is_idle or not is_needed(scene, settings, i)) { return :unnoticed }
 
   // A strong speaker can be noticed even when it's right down.
-  if is_idle {
-    return "faces no seat in use and is turned right down, so it could be switched off."
-  }
-
-  none
+  if is_idle { :idle } else { none }
 }
 
 // Whether more seats would be marked without this speaker, if the others were left as they are. One

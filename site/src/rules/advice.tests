@@ -1,8 +1,10 @@
 import random
+import ../testing/sample_plans { incurable_corridor, made_undelayable, wired }
 import ../testing/sample_scenes {
   drawn_church, late_hall, scattered_hall, seats_not_clear, seats_with_echo, wired_hall,
 }
 import ./hall { Point, Speaker }
+import ./proposal { propose }
 import ./units { decibel }
 
 test "in any hall, the advice says what a speaker would need just when it's short of delay" (
@@ -10,7 +12,7 @@ test "in any hall, the advice says what a speaker would need just when it's shor
 ) {
   set_time_limit(120s)
   scene = each(drawn_church(seed), late_hall(seed))
-  notes = advice(scene, tune(scene))
+  notes = speaker_advice(scene, tune(scene))
   for it in scene.speakers {
     expect notes.any(note => note.starts_with("{it.name} would need about "))
       == tuning.needs_too_much(scene, it)
@@ -36,7 +38,7 @@ test "in any hall, built-in delays are blamed just when a quicker link would lea
   }
 
   (before, after) = (seats_with_echo(scene, tune(scene)), seats_with_echo(quicker, tune(quicker)))
-  notes = advice(scene, tune(scene))
+  notes = speaker_advice(scene, tune(scene))
   expect notes.any(note => note.contains(" is the echo at ")) == (0 < before <= after)
   expect notes.any(note => note.contains("quicker link")) == (after < before)
   if after < before {
@@ -55,7 +57,8 @@ test "in any hall, the advice names each speaker that's turned down for facing n
   settings = tune(scene)
   if not has_idle_down(scene, settings) { return }
 
-  notes = advice(scene, settings).filter(note => note.ends_with("it could be switched off."))
+  notes =
+    speaker_advice(scene, settings).filter(note => note.ends_with("it could be switched off."))
   for idle in scene.speakers.filter(it => scene.faces_nobody(it)) {
     expect notes.any(note => note.starts_with(idle.name))
   }
@@ -69,7 +72,8 @@ test "in any hall, no other speaker is called spare if switching it off at the d
   var scene = scattered_hall(seed)
   (scene.rule.margin, scene.target) = (30, scene.target + 150)
   settings = tune(scene)
-  notes = advice(scene, settings).filter(note => note.ends_with("it could be switched off."))
+  notes =
+    speaker_advice(scene, settings).filter(note => note.ends_with("it could be switched off."))
   for i, named in scene.speakers {
     if not notes.any(note => note.starts_with(named.name)) { continue }
     if scene.faces_nobody(named) and has_idle_down(scene, settings) { continue }
@@ -78,4 +82,15 @@ test "in any hall, no other speaker is called spare if switching it off at the d
     muted[i].trim = -100 * decibel
     expect seats_not_clear(scene, muted) <= seats_not_clear(scene, settings)
   }
+}
+
+test "the notes on wiring come first, then the cause of the echoes, and then each speaker's" {
+  plan = made_undelayable(wired(incurable_corridor(), ["Amp", "Amp"]), [0])
+  service = plan.services[0]
+  expect advice(plan, service, propose(plan, service)) == [
+    "Amp gets no delay, because Main can't be delayed.",
+    "Main is the echo at 3 seats. Try aiming it away from them, or narrowing its spread.",
+    "Main is turned all the way up. A speaker closer to its seats would help.",
+    "Fill would need about 68 ms, which is more delay than it can be given.",
+  ]
 }

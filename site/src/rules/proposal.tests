@@ -1,6 +1,6 @@
 import ../testing/sample_plans { made_late, rear_pair_on_link, wired }
 import ../testing/sample_scenes { seats_not_clear }
-import ./advice { advice }
+import ./advice { speaker_advice }
 import ./clap { taps }
 import ./desk { Desk, without_delays }
 import ./echo { EchoRule }
@@ -147,7 +147,7 @@ test "any hall can be tuned, and each seat's own account agrees with its mark" (
   set_time_limit(120s)
   plan = hall.plan()
   (scene, settings) = (scene_of(plan, service), propose(plan, service))
-  expect advice(scene, settings).size <= settings.size + 1
+  expect speaker_advice(scene, settings).size <= settings.size + 1
   for report in survey(scene, settings).pews {
     for seat, mark in report.seats {
       hearing = hear(plan, scene, settings, report.pew, seat)
@@ -178,7 +178,7 @@ test "the furthest, faintest and loudest halls can be tuned and explained" {
   scene = scene_of(plan, service)
   slowest = List.filled(16, Setting { delay: 1_000_000, trim: -400 })
   for settings in [propose(plan, service), slowest, List.filled(16, Setting { trim: 100 })] {
-    expect advice(scene, settings).size <= 17
+    expect speaker_advice(scene, settings).size <= 17
     for seat, mark in survey(scene, settings).pews[0].seats {
       hearing = hear(plan, scene, settings, plan.pews[0], seat)
       expect explanation(hearing, service.target).starts_with(opening(mark.verdict))

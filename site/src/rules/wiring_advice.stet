@@ -19,9 +19,9 @@ pub fn wiring_advice(plan: Plan, service: Service, settings: [Setting]) -> List<
   if cost_of_sharing(scene, settings) is some(note) { notes.push(note) }
   for output in outputs(scene.speakers).filter(output => output.size > 1) {
     speakers = output.map(i => scene.speakers[i])
-    is_silenced =
-      settings[output[0]] == scene.desk.right_down() and shortage_of(scene).affects(speakers[0])
-    notes += about_output(scene, shown_output(plan.speakers, speakers[0]), speakers, is_silenced)
+    name = shown_output(plan.speakers, speakers[0])
+    if why_no_delay(name, speakers) is some(note) { notes.push(note) }
+    if why_playing(scene, name, speakers, settings[output[0]]) is some(note) { notes.push(note) }
   }
 
   notes
@@ -38,23 +38,26 @@ fn cost_of_sharing(scene: Scene, settings: [Setting]) -> Text? {
   "With every speaker on its own output, {marked_apart.with_noun("seat", "seats")} would be marked in place of {marked.with_commas()}."
 }
 
-fn about_output(scene: Scene, name: Str, speakers: [Speaker], is_silenced: Bool) -> List<Text> {
-  var notes = List<Text>()
+fn why_no_delay(output: Str, speakers: [Speaker]) -> Text? {
   undelayable = speakers.filter(speaker => not speaker.has_delay)
-  if not undelayable.is_empty() {
-    notes.push("{name} gets no delay, because {names_of(undelayable)} can't be delayed.")
-  }
+  if undelayable.is_empty() { return none }
 
-  if is_silenced { return notes }
+  "{output} gets no delay, because {names_of(undelayable)} can't be delayed."
+}
+
+// Names the speakers that face nobody, but are kept playing by the others on their output.
+fn why_playing(scene: Scene, output: Str, speakers: [Speaker], setting: Setting) -> Text? {
+  // An output that's right down for being short of delay keeps none of them playing.
+  if setting == scene.desk.right_down() and shortage_of(scene).affects(speakers[0]) { return none }
 
   aimless = speakers.filter(speaker => scene.faces_nobody(speaker))
-  if aimless.size == 1 {
-    notes.push("{names_of(aimless)} faces nobody, but keeps playing because it shares {name}.")
-  } else if 1 < aimless.size < speakers.size {
-    notes.push("{names_of(aimless)} face nobody, but keep playing because they share {name}.")
-  }
+  if aimless.is_empty() or aimless.size == speakers.size { return none }
 
-  notes
+  if aimless.size == 1 {
+    "{names_of(aimless)} faces nobody, but keeps playing because it shares {output}."
+  } else {
+    "{names_of(aimless)} face nobody, but keep playing because they share {output}."
+  }
 }
 
 fn names_of(speakers: [Speaker]) -> Text { listed(speakers.map(speaker => speaker.name)) }

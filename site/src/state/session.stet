@@ -7,7 +7,6 @@ import ../rules/edits { Piece, place_of }
 import ../rules/plan { Plan, Service }
 import ../rules/proposal { propose, scene_of }
 import ../rules/survey { survey }
-import ../rules/wiring_advice { wiring_advice }
 import ./store
 
 var chosen_service = 0
@@ -30,9 +29,7 @@ pub live scene = scene_of(store.plan, @service)
 // during a drag, which never switches a speaker, and are worked out again when it ends.
 live proposal = propose(store.saved, @saved_service)
 
-pub live notes = wiring_advice(store.saved, @saved_service, @proposal)
-  + advice(scene_of(store.saved, @saved_service), @proposal)
-
+pub live notes = advice(store.saved, @saved_service, @proposal)
 pub live proposed_channels = channels(store.plan, @service, @proposal)
 
 pub live delayed_seats = survey(@scene, @proposal)
