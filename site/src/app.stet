@@ -18,6 +18,7 @@ import ./panels/sheet { SheetDialog }
 import ./panels/summary { Legend, Summary }
 import ./panels/toolbar { Toolbar }
 import ./rules/layouts
+import ./state/hooks
 import ./state/layout
 import ./state/listening
 import ./state/presses
@@ -55,7 +56,7 @@ view Page() {
 }
 
 view TopBar() {
-  <header>
+  <header class={hooks.keeps_height}>
     <h1><Icon name={icons.church}/><span>"Speaker Delay Planner"</span></h1>
     <div class="services"><ServiceTabs/></div>
     <div class="actions">
@@ -69,9 +70,9 @@ view TopBar() {
 }
 
 view Hall() {
-  <section class="hall">
+  <section class="hall {hooks.children_keep_height}">
     <div class="above-plan"><StorageWarning/><Summary/><Toolbar/></div>
-    <div class="plan-frame"><HallPlan/></div>
+    <div class="plan-frame {hooks.plan_frame}"><HallPlan/></div>
     <div class="below-plan">
       <Legend seats={session.seats}/>
       if listening.heard is some(hearing) { <SeatPanel hearing={hearing}/> }
@@ -80,7 +81,7 @@ view Hall() {
 }
 
 view SidePanel() {
-  <aside>
+  <aside class={hooks.keeps_height}>
     <DeskPanel/>
     if session.selection is some(piece) {
       <Inspector piece={piece}/>

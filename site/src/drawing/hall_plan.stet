@@ -1,6 +1,7 @@
 // The plan of the hall, as it is for the service that's showing.
 import extra/zoomable { Zoomable }
 import ../state/gestures
+import ../state/hooks
 import ../state/layout
 import ../state/listening
 import ../state/session
@@ -21,6 +22,7 @@ pub view HallPlan() {
   <Zoomable label="Hall plan" fills={true} most={5.0}>
     <svg
       id="plan"
+      class={hooks.plan}
       viewBox={view_box(layout.framed_room)}
       role="group"
       aria-label="The hall from above"

@@ -1,11 +1,12 @@
 // The proposed settings, with a switch for each speaker.
 import icons { Icon }
+import ../state/hooks
 import ../state/session
 import ../state/store
 import ./desk_table { DeskTable, SpeakerNumber }
 
 pub view DeskPanel() {
-  <section id="desk" aria-label="Sound desk">
+  <section id="desk" class={hooks.keeps_height} aria-label="Sound desk">
     <h2>"Sound desk for {session.service.name}"</h2>
     <DeskTable
       channels={session.proposed_channels}
@@ -15,7 +16,7 @@ pub view DeskPanel() {
       view speaker(row) {
         <div class="channel">
           <input
-            id="switch-{row.id}"
+            id={hooks.lasting_id("switch", row.id)}
             type="checkbox"
             role="switch"
             aria-label="{row.name} is on"
@@ -24,7 +25,7 @@ pub view DeskPanel() {
           />
           <SpeakerNumber number={row.number} is_on={row.is_on}/>
           <button
-            id="name-{row.id}"
+            id={hooks.lasting_id("name", row.id)}
             class="plain"
             aria-pressed={session.selection == :speaker(row.id)}
             on.click={session.select(:speaker(row.id))}

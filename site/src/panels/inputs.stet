@@ -4,6 +4,7 @@ import unicode
 import widgets/combobox
 import ../rules/hall { Name, OutputName, max_name_letters }
 import ../rules/units { decimal_text, read_entry }
+import ../state/hooks
 import ../state/refusals
 
 // The number is a count of small units, of which `places` digits are shown after the point. An
@@ -51,7 +52,7 @@ pub view NumberField(
     {label}
     <span class="input">
       <input
-        class="entry"
+        class={hooks.entry}
         aria-label={label}
         inputmode={if low < 0 { "text" } else { "decimal" }}
         value={decimal_text(number, places)}
@@ -74,7 +75,7 @@ pub view NameField(label: Str, name: Str, on.change: Name, ...input) {
     {label}
     <input
       ...
-      class="entry"
+      class={hooks.entry}
       maxlength={max_name_letters}
       value={name}
       on.change={if Name.of(unicode.trim(value)) is some(entered) { on.change(entered) }}
@@ -101,7 +102,7 @@ pub view OutputField(name: Str, in_use: [Text], on.change: OutputName) {
     <label for="output">"Output"</label>
     <combobox.Combobox
       id="output"
-      class="entry"
+      class={hooks.entry}
       aria-describedby="output-hint"
       placeholder="Its own"
       maxlength={max_name_letters}
@@ -134,6 +135,7 @@ pub view DegreeSlider(
     <span>"{label} " <output>"{degrees}°"</output></span>
     <input
       type="range"
+      class={hooks.slider}
       aria-label={label}
       min={low}
       max={high}

@@ -3,6 +3,7 @@ import icons { Icon }
 import ../rules/edits { Piece, apply, place_of }
 import ../rules/hall { Pew, Place, Pulpit, Speaker, built_in_step }
 import ../rules/wiring { output_names, shown_output }
+import ../state/hooks
 import ../state/pieces
 import ../state/session
 import ../state/store
@@ -20,7 +21,7 @@ pub view Inspector(piece: Piece) {
 
 view Details(title: Str, children: view()) {
   <section id="details" aria-label="Details">
-    <header>
+    <header class={hooks.keeps_height}>
       <h2>{title}</h2>
       <button
         class="ghost icon small"
@@ -30,7 +31,7 @@ view Details(title: Str, children: view()) {
         <Icon name={icons.x}/>
       </button>
     </header>
-    <div class="fields">children()</div>
+    <div class="fields {hooks.children_keep_height}">children()</div>
   </section>
 }
 

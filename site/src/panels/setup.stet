@@ -7,6 +7,7 @@ import ../rules/hall { Room, longest_side }
 import ../rules/plan { Service }
 import ../rules/scene { allowed_above, allowed_below }
 import ../rules/units { decibel, decimal_text, meter, millisecond }
+import ../state/hooks
 import ../state/refusals
 import ../state/session
 import ../state/store
@@ -42,7 +43,7 @@ view Part(topic: Topic, title: Str, gist: Str, children: view()) {
 
   <details class="part" open={@unfolded.has(topic)}>
     <summary on.click.prevent={toggle()}><b>{title}</b><small>{gist}</small></summary>
-    <div class="fields">children()</div>
+    <div class="fields {hooks.children_keep_height}">children()</div>
   </details>
 }
 

@@ -2,9 +2,10 @@
 // grow or shrink, since that would move the parts around it, or bring a scroll bar.
 import browser
 import ../rules/hall { Room }
+import ./hooks
 import ./store
 
-const parts = ".app > header, .hall > *, aside, #desk, #details > header, .fields > *"
+const parts = ".{hooks.keeps_height}, .{hooks.children_keep_height} > *"
 
 // The pointers that are holding it.
 var holders = Set<Int>()
