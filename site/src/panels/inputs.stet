@@ -5,11 +5,15 @@ import widgets/combobox
 import ../rules/hall { Name, OutputName, max_name_letters }
 import ../rules/units { decimal_text, read_entry }
 import ../state/hooks
-import ../state/refusals
+import ../state/refusals { Entry }
+
+// A number that its field has taken, and the entry that it was read from.
+pub data Offer { number: Int, entry: Entry }
 
 // The number is a count of small units, of which `places` digits are shown after the point. An
 // entry that's out of range is turned down with a reason, and the field goes back to what it was.
-// `owner` is whose number it is, for a notice that outlasts the field.
+// `owner` is whose number it is, for a notice that outlasts the field. A caller that may object to
+// a number that's in range takes `on.offer` in place of `on.change`.
 pub view NumberField(
   label: Str,
   owner: Str = "",
@@ -20,6 +24,7 @@ pub view NumberField(
   places: Int = 0,
   hint: Str = "",
   on.change: Int,
+  on.offer: Offer,
 ) {
   var input: Element? = none
   var refused: Text? = none
@@ -38,17 +43,19 @@ pub view NumberField(
   fn enter(text: Str) {
     field = @input else panic("a field is drawn before it's typed in")
     subject = if owner.is_empty() { "{label}" } else { "{owner}: {label}" }
-    refusals.begin(refusals.Entry { field, subject, typed: text })
+    entry = Entry { field, subject, typed: text }
+    refusals.forget(field)
     if read_entry(text, places) is some(units) and low <= units <= high {
       @refused = none
       on.change(units)
+      on.offer(Offer { number: units, entry })
     } else {
       @refused = text
-      refusals.turn_down(allowed(text))
+      refusals.turn_down(entry, allowed(text))
     }
   }
 
-  <label>
+  <label class={hooks.number_field}>
     {label}
     <span class="input">
       <input
@@ -62,7 +69,7 @@ pub view NumberField(
       <span class="unit">{unit}</span>
     </span>
     if @refused is some(text) {
-      <small class="danger" role="alert">{allowed(text)}</small>
+      <small class="danger {hooks.reason}" role="alert">{allowed(text)}</small>
     } else if not hint.is_empty() {
       <small>{hint}</small>
     }

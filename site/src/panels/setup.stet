@@ -1,6 +1,5 @@
 // The settings that belong to no one piece. They show while nothing is selected.
 import icons { Icon }
-import widgets/toasts
 import ../rules/desk { Desk }
 import ../rules/echo { EchoRule }
 import ../rules/hall { Room, longest_side }
@@ -162,18 +161,14 @@ view EchoFields(rule: EchoRule) {
 }
 
 view HallFields(room: Room) {
-  fn resize(wanted: Room) {
-    if not store.change(plan => plan.resize(wanted)) {
-      toasts.show(
-        "Something is in the way of that wall. Move it or remove it first.",
-        kind: :warning,
-      )
+  fn resize(wanted: Room, entry: refusals.Entry) {
+    if store.change(plan => plan.resize(wanted)) { return }
 
-      refusals.turn_down(
-        "Enter a size that leaves everything within the walls.",
-        is_explained: true,
-      )
-    }
+    refusals.object(
+      entry,
+      "Something is in the way of that wall. Move it or remove it first.",
+      "Enter a size that leaves everything within the walls.",
+    )
   }
 
   <Part
@@ -195,7 +190,7 @@ view HallFields(room: Room) {
       low={8 * meter}
       high={longest_side}
       places={2}
-      on.change={resize(Room { ..room, depth: value })}
+      on.offer={resize(Room { ..room, depth: value.number }, value.entry)}
     />
     <NumberField
       label="Side to side"
@@ -204,7 +199,7 @@ view HallFields(room: Room) {
       low={8 * meter}
       high={longest_side}
       places={2}
-      on.change={resize(Room { ..room, width: value })}
+      on.offer={resize(Room { ..room, width: value.number }, value.entry)}
     />
   </Part>
 }

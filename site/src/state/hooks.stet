@@ -1,10 +1,15 @@
-// The classes and ids by which the code that handles a press finds things in the views. Both sides
-// take them from here, and no style sheet uses them, so a view's own names are free to change.
+// The classes and ids by which the handling of presses and bad entries finds things in the views.
+// Both sides take them from here, and no style sheet uses them, so a view's own names are free to
+// change.
 
 import browser
 
 // A text field whose entry waits for the release of the press that ends it.
 pub const entry: Literal = "entry"
+
+// A number's field with its label, and within that, the reason why an entry was turned down.
+pub const number_field: Literal = "number-field"
+pub const reason: Literal = "reason"
 
 // The plan and the sliders act as soon as they're pressed.
 pub const plan: Literal = "pressable-plan"

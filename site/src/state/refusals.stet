@@ -2,16 +2,15 @@
 // if that's then gone or covered, a notice takes its place.
 import browser
 import widgets/toasts
+import ./hooks
 import ./layout
 import ./presses
 
 // `subject` names the field, and whatever it belongs to.
 pub data Entry { field: Element, subject: Text, typed: Text }
 
-// `was_seen` is set once the page has settled with the reason in view.
+// `was_seen` is set once a reason has been in view, with the page settled or as a notice.
 type Refusal { field: Element, notice: Text, was_seen: Bool }
-
-var latest: Entry? = none
 
 // Those whose fields were in view when they were last looked for.
 var watched = List<Refusal>()
@@ -19,22 +18,33 @@ var watched = List<Refusal>()
 // A notice quotes no more than this of what was typed.
 const longest_quote = 120
 
-// Call this for each entry, before it's judged.
-pub fn begin(take entry: Entry) {
-  @watched.retain(refusal => not refusal.field.is_same_node(entry.field))
-  @latest = entry
+// A new entry in a field, good or bad, takes the place of one that was turned down there.
+pub fn forget(field: Element) {
+  @watched.retain(refusal => not refusal.field.is_same_node(field))
 }
 
-// Turns down the latest entry. `allowed` says what could be entered. With `is_explained`, the
-// caller has given its own reason, and none goes under the field.
-pub fn turn_down(allowed: Str, is_explained: Bool = false) {
-  entry = @latest.take() else panic("an entry has begun")
+// For an entry whose field shows `allowed` as its reason.
+pub fn turn_down(entry: Entry, allowed: Str) {
+  if entry.has_focus() {
+    reveal_reason(entry.field)
+  } else {
+    watch(entry, allowed, was_seen: false)
+  }
+}
 
-  // Someone who ends it with Enter is still looking at the field.
-  if entry.field.matches(":focus") { return reveal_reason(entry.field) }
+// For an entry that its field took, but the plan can't. The reason comes at once, as a notice, and
+// none goes under the field.
+pub fn object(entry: Entry, reason: Str, allowed: Str) {
+  toasts.show(reason, kind: :warning)
+  if not entry.has_focus() { watch(entry, allowed, was_seen: true) }
+}
 
+// Someone who ends an entry with Enter is still looking at its field.
+fn Entry.has_focus(self) -> Bool { @field.matches(":focus") }
+
+fn watch(entry: Entry, allowed: Str, was_seen: Bool) {
   notice = "{entry.subject} can't be {quoted(entry.typed)}, so it wasn't changed. {allowed}"
-  @watched.push(Refusal { field: entry.field, notice, was_seen: is_explained })
+  @watched.push(Refusal { field: entry.field, notice, was_seen })
 }
 
 fn quoted(typed: Str) -> Text {
@@ -43,7 +53,7 @@ fn quoted(typed: Str) -> Text {
 }
 
 fn reason_under(field: Element) -> Element? {
-  (try field.closest("label")).query_selector("[role=alert]")
+  (try field.closest(".{hooks.number_field}")).query_selector(".{hooks.reason}")
 }
 
 action reveal_reason(field: Element) {
