@@ -1,7 +1,7 @@
 // The rules are proved as far as the desk's rows and the survey. These tests cover the rest of the
 // way, to the screen and the paper.
 import test_tabs { BrowserTab, css }
-import ./rules/channels { DeskRow, channels, desk_rows }
+import ./rules/channels { ListedSpeaker, channels, listed_speakers }
 import ./rules/desk { without_delays }
 import ./rules/plan { Plan, Service }
 import ./rules/proposal { propose, scene_of }
@@ -32,22 +32,23 @@ fn seats_at(plan: Plan, service: Service) -> Survey {
 }
 
 fn expect_settings(tab: BrowserTab, within: Str, plan: Plan, service: Service) {
-  rows = desk_rows(channels(plan, service, propose(plan, service)), plan.desk)
-  if has_sharing(plan.speakers) { return expect_shared_rows(tab, within, rows) }
+  speakers = listed_speakers(channels(plan, service, propose(plan, service)), plan.desk)
+  if has_sharing(plan.speakers) { return expect_shared_rows(tab, within, speakers) }
 
-  expect tab.texts(css("{within} .channel")) == rows.map(row => "{row.number} {row.name}")
-  expect tab.texts(css("{within} td.delay")) == rows.map(row => row.delay)
-  expect tab.texts(css("{within} td.level")) == rows.map(row => row.level)
+  expect tab.texts(css("{within} .channel"))
+    == speakers.map(listed => "{listed.number} {listed.name}")
+  expect tab.texts(css("{within} td.delay")) == speakers.map(listed => listed.delay)
+  expect tab.texts(css("{within} td.level")) == speakers.map(listed => listed.level)
 }
 
 // Horns 0 and 2 are on one output, and horns 1 and 3 on another.
-fn expect_shared_rows(tab: BrowserTab, within: Str, rows: [DeskRow]) {
+fn expect_shared_rows(tab: BrowserTab, within: Str, speakers: [ListedSpeaker]) {
   shown = table_rows(tab, within: within)
   expect tab.texts(css("{within} .output-name")) == ["Even", "Odd"]
-  for i, row in rows {
-    expect shown[i % 2].contains("{row.number} {row.name}")
-    if row.is_on or not rows[(i + 2) % 4].is_on {
-      expect shown[i % 2].ends_with(" | {row.delay} | {row.level}")
+  for i, listed in speakers {
+    expect shown[i % 2].contains("{listed.number} {listed.name}")
+    if listed.is_on or not speakers[(i + 2) % 4].is_on {
+      expect shown[i % 2].ends_with(" | {listed.delay} | {listed.level}")
     }
   }
 }

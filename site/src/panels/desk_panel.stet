@@ -13,24 +13,24 @@ pub view DeskPanel() {
       desk={store.plan.desk}
       label="Proposed settings"
     >
-      view speaker(row) {
+      view speaker(listed) {
         <div class="channel">
           <input
-            id={hooks.lasting_id("switch", row.id)}
+            id={hooks.lasting_id("switch", listed.id)}
             type="checkbox"
             role="switch"
-            aria-label="{row.name} is on"
-            checked={row.is_on}
-            on.change={session.change_service(service => service.set_speaker(row.id, checked))}
+            aria-label="{listed.name} is on"
+            checked={listed.is_on}
+            on.change={session.change_service(service => service.set_speaker(listed.id, checked))}
           />
-          <SpeakerNumber number={row.number} is_on={row.is_on}/>
+          <SpeakerNumber number={listed.number} is_on={listed.is_on}/>
           <button
-            id={hooks.lasting_id("name", row.id)}
+            id={hooks.lasting_id("name", listed.id)}
             class="plain"
-            aria-pressed={session.selection == :speaker(row.id)}
-            on.click={session.select(:speaker(row.id))}
+            aria-pressed={session.selection == :speaker(listed.id)}
+            on.click={session.select(:speaker(listed.id))}
           >
-            {row.name}
+            {listed.name}
           </button>
         </div>
       }

@@ -1,6 +1,6 @@
 // The table of settings for the sound desk.
 import extra/data_table
-import ../rules/channels { Channel, DeskRow, OutputRow, output_rows }
+import ../rules/channels { Channel, ListedSpeaker, OutputRow, output_rows }
 import ../rules/desk { Desk }
 
 // The outputs stay in the order of their first speakers, so no column sorts.
@@ -16,7 +16,7 @@ pub view DeskTable(
   desk: Desk,
   label: Str,
   is_on_paper: Bool = false,
-  speaker: view(DeskRow),
+  speaker: view(ListedSpeaker),
 ) {
   live table = data_table.table(output_rows(channels, desk), row => "{row.speakers[0].id}", columns)
 
@@ -38,7 +38,7 @@ pub view DeskTable(
   </data_table.Table>
 }
 
-view Output(row: OutputRow, is_on_paper: Bool, speaker: view(DeskRow)) {
+view Output(row: OutputRow, is_on_paper: Bool, speaker: view(ListedSpeaker)) {
   if row.name == "" {
     speaker(row.speakers[0])
   } else {

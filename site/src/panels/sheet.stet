@@ -43,8 +43,10 @@ view Sheet(plan: Plan, service: Service, date: Str) {
       label="Settings for {service.name}"
       is_on_paper={true}
     >
-      view speaker(row) {
-        <div class="channel"><SpeakerNumber number={row.number} is_on={row.is_on}/>{row.name}</div>
+      view speaker(listed) {
+        <div class="channel">
+          <SpeakerNumber number={listed.number} is_on={listed.is_on}/>{listed.name}
+        </div>
       }
     </DeskTable>
     if allowance(@scene) is some(line) { <p class="allowance">{line}</p> }

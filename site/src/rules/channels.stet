@@ -47,25 +47,28 @@ pub fn channels(plan: Plan, service: Service, settings: [Setting]) -> List<Chann
   found
 }
 
-// A channel in the words that a volunteer sets the desk from, on the screen and on paper.
-pub data DeskRow { id: Int, number: Int, name: Text, is_on: Bool, delay: Text, level: Text }
-pub DeskRow is fields.Fields
+// One speaker within an OutputRow, in the words that a volunteer sets the desk from, on the screen
+// and on paper.
+pub data ListedSpeaker { id: Int, number: Int, name: Text, is_on: Bool, delay: Text, level: Text }
 
-spec fn DeskRow.reads_as(self, setting: Setting) -> Bool {
+spec fn ListedSpeaker.reads_as(self, setting: Setting) -> Bool {
   reads_as_delay(@delay.bytes, setting.delay) and reads_as_trim(@level.bytes, setting.trim)
 }
 
-pub fn desk_rows(channels: [Channel], desk: Desk) -> List<DeskRow> {
+pub fn listed_speakers(channels: [Channel], desk: Desk) -> List<ListedSpeaker> {
   claim result.size == channels.size
-  claim every i, row in result {
+  claim every i, listed in result {
     Channel { number, speaker, setting } = channels[i]
-    row.id == speaker.id and row.number == number and row.name == speaker.name and match setting {
-      some(set) => row.is_on and (set.delay < 0 or row.reads_as(set))
-      none => not row.is_on and row.delay == "–" and row.level == "Off"
-    }
+    listed.id == speaker.id
+      and listed.number == number
+      and listed.name == speaker.name
+      and match setting {
+        some(set) => listed.is_on and (set.delay < 0 or listed.reads_as(set))
+        none => not listed.is_on and listed.delay == "–" and listed.level == "Off"
+      }
   }
 
-  channels.map(channel => DeskRow {
+  channels.map(channel => ListedSpeaker {
     id: channel.speaker.id,
     number: channel.number,
     name: channel.speaker.name,
@@ -76,7 +79,14 @@ pub fn desk_rows(channels: [Channel], desk: Desk) -> List<DeskRow> {
 }
 
 // One line of the desk's table. A speaker whose output has no name is alone in its row.
-pub data OutputRow { name: Text, is_on: Bool, delay: Text, level: Text, speakers: List<DeskRow> }
+pub data OutputRow {
+  name: Text,
+  is_on: Bool,
+  delay: Text,
+  level: Text,
+  speakers: List<ListedSpeaker>,
+}
+
 pub OutputRow is fields.Fields
 
 spec fn agree_by_output(channels: [Channel]) -> Bool {
@@ -94,7 +104,7 @@ pub fn output_rows(channels: [Channel], desk: Desk) -> List<OutputRow> {
   spec wired = outputs(channels.map(channel => channel.speaker))
   claim result.size == wired.size
   claim every k, row in result {
-    row.speakers == wired[k].map(i => desk_rows(channels, desk)[i])
+    row.speakers == wired[k].map(i => listed_speakers(channels, desk)[i])
       and row.name == channels[wired[k][0]].speaker.output_name()
       and row.is_on == any speaker in row.speakers { speaker.is_on }
   }
@@ -110,10 +120,11 @@ pub fn output_rows(channels: [Channel], desk: Desk) -> List<OutputRow> {
     }
   }
 
-  rows = desk_rows(channels, desk)
+  listed = listed_speakers(channels, desk)
   prove every i, a in channels {
     every j, b in channels {
-      a.setting != b.setting or (rows[i].delay == rows[j].delay and rows[i].level == rows[j].level)
+      a.setting != b.setting
+        or (listed[i].delay == listed[j].delay and listed[i].level == listed[j].level)
     }
   }
 
@@ -121,21 +132,21 @@ pub fn output_rows(channels: [Channel], desk: Desk) -> List<OutputRow> {
     every output in wired {
       every i in output {
         every j in output {
-          not rows[i].is_on or not rows[j].is_on or channels[i].setting == channels[j].setting
+          not listed[i].is_on or not listed[j].is_on or channels[i].setting == channels[j].setting
         }
       }
     }
   }
 
   outputs(channels.map(channel => channel.speaker)).map(output => {
-    output_row(channels[output[0]].speaker.output_name(), rows, output)
+    output_row(channels[output[0]].speaker.output_name(), listed, output)
   })
 }
 
 // The speakers that are on all have the same setting, so the first of them speaks for the output.
-fn output_row(name: Str, rows: [DeskRow], output: [Int]) -> OutputRow {
-  first = rows[output.first_where(i => rows[i].is_on) else output[0]]
-  speakers = output.map(i => rows[i])
+fn output_row(name: Str, listed: [ListedSpeaker], output: [Int]) -> OutputRow {
+  first = listed[output.first_where(i => listed[i].is_on) else output[0]]
+  speakers = output.map(i => listed[i])
   OutputRow { name, is_on: first.is_on, delay: first.delay, level: first.level, speakers }
 }
 
@@ -153,10 +164,10 @@ pub proof fn a_row_gives_its_speakers_proposal(
   spec position = on_before(plan, service, i)
   claim scene_of(plan, service).speakers[position] == speaker
   claim if propose(plan, service) returns settings {
-    if desk_rows(channels(plan, service, settings), plan.desk) returns rows {
-      rows[i].name == speaker.name
-        and rows[i].reads_as(settings[position])
-        and if rows[i].reads_as(read) {
+    if listed_speakers(channels(plan, service, settings), plan.desk) returns listed {
+      listed[i].name == speaker.name
+        and listed[i].reads_as(settings[position])
+        and if listed[i].reads_as(read) {
           can_be_set(plan.desk, read) and (speaker.has_delay or read.delay == 0)
         }
     }
@@ -164,8 +175,8 @@ pub proof fn a_row_gives_its_speakers_proposal(
 
   position_in_filter(plan.speakers, i, it => service.uses_speaker(it.id))
   prove if propose(plan, service) returns settings {
-    if desk_rows(channels(plan, service, settings), plan.desk) returns rows {
-      if rows[i].reads_as(read) { read == settings[position] }
+    if listed_speakers(channels(plan, service, settings), plan.desk) returns listed {
+      if listed[i].reads_as(read) { read == settings[position] }
     }
   }
 }

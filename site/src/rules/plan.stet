@@ -8,7 +8,8 @@ import ./hall { Name, Pew, Place, Pulpit, Reach, Room, Speaker }
 import ./scene { Target }
 import ./units { decibel }
 
-// These keep a proposal quick enough to follow every change.
+// These bound how long the page waits for a proposal. Near them that takes seconds, as README.md
+// says.
 pub const max_speakers = 16
 pub const max_pews = 150
 pub const max_services = 8
