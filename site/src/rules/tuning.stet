@@ -73,7 +73,7 @@ pub fn tune(scene: Scene) -> List<Setting> {
   if marks_more(scene, usual, checked) { checked } else { usual }
 }
 
-// The search doesn't find this, since each step on the way leaves more seats marked.
+// The search doesn't find these settings, since each step on the way leaves more seats marked.
 fn turn_down_short(scene: Scene, shortage: Shortage) -> List<Setting> {
   claim suits_equipment(scene, result) and suits_wiring(scene, result)
   claim is_set_aside(scene, result, it => shortage.affects(it), tune_by_aim)

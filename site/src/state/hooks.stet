@@ -1,7 +1,6 @@
 // The classes and ids by which the handling of presses and bad entries finds things in the views.
 // Both sides take them from here, and no style sheet uses them, so a view's own names are free to
 // change.
-
 import browser
 
 // A text field whose entry waits for the release of the press that ends it.
